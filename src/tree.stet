@@ -1,0 +1,187 @@
+// A tree of named nodes. Each drive has one for what it holds, and a volume has one for its groups.
+//
+// The nodes are in one list, and one hash table finds a child by its parent and its name. So a
+// folder costs no more than a file, and moving one takes the same time whatever is in it. Nothing
+// here recurses, since a path may be of any depth.
+import xxh
+import ./path
+
+// The same changes to a new tree always give the same ids, so a drive's log can refer to them.
+pub type Id = u32
+
+pub const root: Id = 0
+
+// The root is nobody's child, so its id is free to end a chain of links.
+const no_link: Id = 0
+
+type Node<T: Owned> {
+  name: Text,
+  value: T,
+  is_in_use: Bool = true,
+  parent: Id = root,
+  first_child: Id = no_link,
+  next_sibling: Id = no_link,
+  previous_sibling: Id = no_link,
+  hash: u32 = 0,
+  next_in_bucket: Id = no_link,
+}
+
+// The number of buckets is a power of two, and at least the number of nodes.
+pub type Tree<T: Owned> { nodes: List<Node<T>>, buckets: List<Id>, vacant: List<Id> = [] }
+
+pub fn Tree.new(take root_value: T) -> Tree<T> {
+  Tree { nodes: [Node { name: "", value: root_value }], buckets: [no_link] }
+}
+
+pub fn Tree.has(self, id: Id) -> Bool { id < @nodes.size and @nodes[id].is_in_use }
+pub fn Tree.value(self, id: Id) -> edit T { @nodes[id].value }
+pub fn Tree.name(self, id: Id) -> Str { @nodes[id].name }
+pub fn Tree.parent(self, id: Id) -> Id { @nodes[id].parent }
+pub fn Tree.is_leaf(self, id: Id) -> Bool { @nodes[id].first_child == no_link }
+
+pub fn Tree.child(self, parent: Id, name: Str) -> Id? {
+  hash = hash_of(parent, name)
+  var id = @buckets[@bucket_of(hash)]
+  while id != no_link {
+    node = @nodes[id]
+    if node.hash == hash and node.parent == parent and node.name == name { return id }
+    id = node.next_in_bucket
+  }
+
+  none
+}
+
+// Follows a path as far as it exists. Returns the last node on it, and the part that's missing.
+pub fn Tree.follow(self, full_path: Str) -> (Id, Str) {
+  var id = root, rest = full_path
+  while path.split_first(rest) is some((name, below)) {
+    id = @child(id, name) else break
+    rest = below
+  }
+
+  (id, rest)
+}
+
+pub fn Tree.find(self, full_path: Str) -> Id? {
+  (id, rest) = @follow(full_path)
+  if rest.is_empty() { id } else { none }
+}
+
+pub fn Tree.path_of(self, id: Id) -> Text {
+  var chain = List<Id>(), at = id, text = ""
+  while at != root {
+    chain.push(at)
+    at = @parent(at)
+  }
+
+  for link in reverse chain { text.add("/{@name(link)}") }
+  text
+}
+
+// Whether `id` is `top` or is somewhere below it.
+pub fn Tree.is_within(self, id: Id, top: Id) -> Bool {
+  var at = id
+  while at != top and at != root { at = @parent(at) }
+  at == top
+}
+
+pub fn Tree.each_child(self, parent: Id, visit: fn(Id)) {
+  var id = @nodes[parent].first_child
+  while id != no_link {
+    visit(id)
+    id = @nodes[id].next_sibling
+  }
+}
+
+// Returns `top` and all that's below it, with each parent before its children.
+pub fn Tree.subtree(self, top: Id) -> List<Id> {
+  var ids: List<Id> = [top], done = 0
+  while done < ids.size {
+    parent = ids[done]
+    @each_child(parent, id => ids.push(id))
+    done += 1
+  }
+
+  ids
+}
+
+// The parent mustn't have a child of this name yet.
+pub fn Tree.add(edit self, parent: Id, name: Str, take value: T) -> Id {
+  node = Node { name, value }
+  id = @vacant.pop() else u32(@nodes.size)
+  if id < @nodes.size { @nodes[id] = node } else { @nodes.push(node) }
+  if @nodes.size > @buckets.size { @grow_buckets(new: id) }
+  @link(id, parent)
+  id
+}
+
+// The new parent mustn't be within the node, or have a child of this name.
+pub fn Tree.move(edit self, id: Id, parent: Id, name: Str) {
+  @unlink(id)
+  @nodes[id].name = name
+  @link(id, parent)
+}
+
+// Removes a node and all that's below it.
+pub fn Tree.remove(edit self, top: Id) {
+  require top != root
+
+  for id in reverse @subtree(top) {
+    @unlink(id)
+    @nodes[id].is_in_use = false
+    @vacant.push(id)
+  }
+}
+
+fn hash_of(parent: Id, name: Str) -> u32 { u32.wrap(xxh.xxh64(name, parent)) }
+
+fn Tree.bucket_of(self, hash: u32) -> Int { Int(hash) & (@buckets.size - 1) }
+
+fn Tree.link(edit self, id: Id, parent: Id) {
+  sibling = replace(edit @nodes[parent].first_child, id)
+  if sibling != no_link { @nodes[sibling].previous_sibling = id }
+
+  edit node = @nodes[id]
+  node.parent = parent
+  node.next_sibling = sibling
+  node.previous_sibling = no_link
+  node.hash = hash_of(parent, node.name)
+  @add_to_bucket(id)
+}
+
+fn Tree.unlink(edit self, id: Id) {
+  next = @nodes[id].next_sibling
+  previous = @nodes[id].previous_sibling
+  if next != no_link { @nodes[next].previous_sibling = previous }
+  if previous != no_link {
+    @nodes[previous].next_sibling = next
+  } else {
+    @nodes[@parent(id)].first_child = next
+  }
+
+  @remove_from_bucket(id)
+}
+
+fn Tree.add_to_bucket(edit self, id: Id) {
+  bucket = @bucket_of(@nodes[id].hash)
+  @nodes[id].next_in_bucket = replace(edit @buckets[bucket], id)
+}
+
+fn Tree.remove_from_bucket(edit self, id: Id) {
+  bucket = @bucket_of(@nodes[id].hash)
+  next = @nodes[id].next_in_bucket
+  var at = @buckets[bucket]
+  if at == id {
+    @buckets[bucket] = next
+    return
+  }
+
+  while @nodes[at].next_in_bucket != id { at = @nodes[at].next_in_bucket }
+  @nodes[at].next_in_bucket = next
+}
+
+// The list grows only when no node is vacant, so all are linked but the root and the new one.
+fn Tree.grow_buckets(edit self, new: Id) {
+  @buckets = List.filled(2 * @buckets.size, no_link)
+  for id in 1..Int(new) { @add_to_bucket(u32(id)) }
+}
