@@ -1,0 +1,180 @@
+// The bytes of a drive: a header, and then a log of changes to the drive's own tree.
+//
+// Numbers are little-endian. The header is
+//
+//     "LDGDRV01"
+//     u32  CRC-32C of the rest of the header
+//     u32  CRC-32C of the log's records, without the files' contents
+//     u64  size of the log
+//     u64  volume id
+//     u64  capacity
+//     u32  this drive's number
+//     u32  number of drives, and then for each, u64 generation and u64 changes
+//
+// A record starts with a tag and a u32 node id. A name is a varint size and UTF-8.
+//
+//     1 parent name                        an ancestor
+//     2 parent name u32-copies             a group
+//     3 parent name                        a folder
+//     4 parent name varint-size u32-CRC    a file, which its contents follow
+//     5 node name u32-parent               a move
+//     6 node                               a removal
+
+import crc
+import cursor { Cursor }
+import leb128
+
+const magic = "LDGDRV01"
+const checked_from = 12
+const versions_at = 48
+const version_size = 16
+
+// The bytes aren't a drive, or have been changed or cut short.
+pub data Damaged {}
+
+// What a drive is given when it's formatted.
+pub data Label { volume: u64, number: u32, capacity: Size }
+
+// How far a drive has got. A drive that replaces another starts the next generation.
+pub data Version { generation: Size = 0, changes: Size = 0 }
+
+pub Version is Ordered
+
+pub data Header { label: Label, versions: List<Version>, log_checksum: u32 }
+
+// An ancestor is a directory above a group, and a folder is one inside a group.
+pub type Item = ancestor | group(u32) | folder | file(File)
+pub data File { size: Size, checksum: u32 }
+
+// A put of a name that's taken replaces its item.
+pub type Record = put(u32, Str, Item) | move(u32, Str, u32) | remove(u32)
+
+pub fn header_size(drive_count: u32) -> Size { versions_at + version_size * Int(drive_count) }
+
+// Brings the header up to date with the log that follows it.
+pub fn write_header(edit image: [u8], label: Label, versions: [Version], log_checksum: u32) {
+  require versions.size <= u32.max_value(), header_size(u32(versions.size)) <= image.size
+
+  size = header_size(u32(versions.size))
+  image[..magic.size].copy_from(magic)
+  image.store_le32(12, log_checksum)
+  image.store_le64(16, u64(image.size - size))
+  image.store_le64(24, label.volume)
+  image.store_le64(32, u64(label.capacity))
+  image.store_le32(40, label.number)
+  image.store_le32(44, u32(versions.size))
+  for number, version in versions {
+    at = versions_at + version_size * number
+    image.store_le64(at, u64(version.generation))
+    image.store_le64(at + 8, u64(version.changes))
+  }
+
+  image.store_le32(magic.size, crc.crc32c(0, image[checked_from..size]))
+}
+
+pub fn read_header(image: [u8]) -> Header fails Damaged {
+  claim never panics
+  claim if succeeds { result.label.number < result.versions.size }
+
+  var input = cursor.new(image)
+  {
+    if input.bytes(magic.size) != magic.bytes { fail Damaged {} }
+    checksum = input.le32()
+    log_checksum = input.le32()
+    log_size = read_size(edit input)
+    volume = input.le64()
+    capacity = read_size(edit input)
+    number = input.le32()
+    var versions = List<Version>()
+    for _ in 0..input.le32() {
+      generation = read_size(edit input)
+      versions.push(Version { generation, changes: read_size(edit input) })
+    }
+
+    checked = image.slice(checked_from, input.position()) else fail Damaged {}
+    if crc.crc32c(0, checked) != checksum or input.remaining() != log_size { fail Damaged {} }
+    if number >= versions.size or image.size > capacity { fail Damaged {} }
+    Header { label: Label { volume, number, capacity }, versions, log_checksum }
+  } catch cursor.Error(_) {
+    fail Damaged {}
+  }
+}
+
+fn read_size(edit input: Cursor) -> Size { Size.of(input.le64()) else fail Damaged {} }
+
+// The bytes that an item takes in the log, with a file's contents.
+pub fn stored_size(name: Str, item: Item) -> Int {
+  5 + varint_size(name.size) + name.size + match item {
+    :ancestor | :folder => 0
+    :group(_) => 4
+    :file(file) => varint_size(file.size) + 4 + file.size
+  }
+}
+
+fn varint_size(n: Size) -> Int { max(n.bit_width(), 1).ceil_div(7) }
+
+// Writes all of a record but a file's contents.
+pub fn write_record(edit log: List<u8>, record: Record) {
+  match record {
+    :put(parent, name, item) => {
+      log.push(match item {
+        :ancestor => 1
+        :group(_) => 2
+        :folder => 3
+        :file(_) => 4
+      })
+
+      log.put_le32(parent)
+      cursor.put_length_prefixed(edit log, name)
+      match item {
+        :ancestor | :folder => {}
+        :group(copies) => log.put_le32(copies)
+        :file(file) => {
+          leb128.put(edit log, u64(file.size))
+          log.put_le32(file.checksum)
+        }
+      }
+    }
+    :move(node, name, parent) => {
+      log.push(5)
+      log.put_le32(node)
+      cursor.put_length_prefixed(edit log, name)
+      log.put_le32(parent)
+    }
+    :remove(node) => {
+      log.push(6)
+      log.put_le32(node)
+    }
+  }
+}
+
+// Reads the record at the start of `log`. Returns it and its size, without a file's contents.
+pub fn read_record(log: [u8]) -> (Record, Size) fails Damaged {
+  claim never panics
+
+  var input = cursor.new(log)
+  {
+    tag = input.u8()
+    id = input.le32()
+    if tag == 6 { return (:remove(id), input.position()) }
+
+    name = input.length_prefixed().utf8() else fail Damaged {}
+    record: Record = match tag {
+      1 => :put(id, name, :ancestor)
+      2 => :put(id, name, :group(input.le32()))
+      3 => :put(id, name, :folder)
+      4 => {
+        size = input.varint_size()
+        checksum = input.le32()
+        if size > input.remaining() { fail Damaged {} }
+        :put(id, name, :file(File { size, checksum }))
+      }
+      5 => :move(id, name, input.le32())
+      else => fail Damaged {}
+    }
+
+    (record, input.position())
+  } catch cursor.Error(_) {
+    fail Damaged {}
+  }
+}

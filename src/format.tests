@@ -1,0 +1,60 @@
+const label = Label { volume: 7, number: 1, capacity: 1000 }
+const versions: List<Version> = [Version { changes: 3 }, Version { generation: 1, changes: 9 }]
+
+fn image_with_a_log() -> List<u8> {
+  var image = List.filled(header_size(2) + 5, u8(0))
+  write_header(edit image, label, versions, 99)
+  image
+}
+
+test "a header reads back" {
+  expect read_header(image_with_a_log()) == Header { label, versions, log_checksum: 99 }
+}
+
+test "a change to any bit of a header is noticed" {
+  for at in 0..header_size(2) {
+    for bit in 0..8 {
+      var image = image_with_a_log()
+      image[at] ^= u8(1) << bit
+      expect read_header(image) fails Damaged {}
+    }
+  }
+}
+
+test "an image that's cut short or too long is refused" {
+  image = image_with_a_log()
+  for size in 0..image.size { expect read_header(image[..size]) fails Damaged {} }
+  expect read_header(concat([image, "x"])) fails Damaged {}
+}
+
+test "a record reads back" (id: u32, name: Text, number: u32, size: u16) {
+  file = File { size, checksum: number }
+  records: List<Record> = [
+    :put(id, name, :ancestor),
+    :put(id, name, :group(number)),
+    :put(id, name, :folder),
+    :put(id, name, :file(file)),
+    :move(id, name, number),
+    :remove(id),
+  ]
+
+  for record in records {
+    var log = List<u8>()
+    write_record(edit log, record)
+    record_size = log.size
+    if record is :put(_, _, :file(_)) { log.grow_by(size, 0) }
+    expect read_record(log) == (record, record_size)
+    expect read_record(log[..log.size - 1]) fails Damaged {}
+    if record is :put(_, _, item) { expect stored_size(name, item) == log.size }
+  }
+}
+
+// Images outlive the program that wrote them, so these bytes mustn't change.
+test "a file's record has the documented layout" {
+  var log = List<u8>()
+  write_record(edit log, :put(2, "ab", :file(File { size: 300, checksum: 0x01020304 })))
+  expect log == [4, 2, 0, 0, 0, 2, 'a', 'b', 0xac, 2, 4, 3, 2, 1]
+}
+
+expect stored_size("north", :ancestor) == 11
+expect stored_size("n".repeat(127), :folder) == 133 and stored_size("n".repeat(128), :folder) == 135
