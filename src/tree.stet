@@ -53,6 +53,8 @@ pub fn Tree.child(self, parent: Id, name: Str) -> Id? {
 
 // Follows a path as far as it exists. Returns the last node on it, and the part that's missing.
 pub fn Tree.follow(self, full_path: Str) -> (Id, Str) {
+  from full_path
+
   var id = root, rest = full_path
   while path.split_first(rest) is some((name, below)) {
     id = @child(id, name) else break

@@ -1,0 +1,206 @@
+// One simulated drive. It's a whole file system by itself, and knows nothing of what others hold.
+//
+// Every change is a record that's added to the image and applied to the tree, and opening an image
+// applies its records again. The volume decides whether a change is allowed and has room, so a
+// change that makes no sense here is a bug, and panics.
+import crc
+import ./format { Damaged, File, Item, Label, Record, Version }
+import ./path
+import ./tree { Id, Tree, root }
+
+// `offset` is where a file's contents are in the image.
+data Stored { item: Item, offset: Size = 0 }
+
+pub type Drive {
+  pub readonly label: Label,
+  pub readonly image: List<u8>,
+
+  // The size that the image would have without the records that later ones have overridden.
+  pub readonly used: Int,
+  pub readonly group_count: Int = 0,
+  drive_count: u32,
+  log_checksum: u32 = 0,
+  nodes: Tree<Stored> = Tree.new(Stored { item: :ancestor }),
+}
+
+// Returns an empty drive, whose image can be opened once `commit` has been called.
+pub fn Drive.new(label: Label, drive_count: u32) -> Drive {
+  size = format.header_size(drive_count)
+  Drive { label, drive_count, image: List.filled(size, u8(0)), used: size }
+}
+
+// Reads an image, and returns the drive with the versions that it last knew of.
+pub fn open(take image: List<u8>) -> (Drive, List<Version>) fails Damaged {
+  header = format.read_header(image)
+  var drive = Drive(header.label, u32(header.versions.size))
+  var at = drive.image.size
+  while at < image.size {
+    (record, size) = format.read_record(image[at..])
+    drive.log_checksum = crc.crc32c(drive.log_checksum, image[at..at + size])
+    at += size
+    drive.apply(record, offset: at)
+    if record is :put(_, _, :file(file)) { at += file.size }
+  }
+
+  if drive.log_checksum != header.log_checksum { fail Damaged {} }
+  if drive.nodes.subtree(root).any(id => drive.is_needless(id)) { fail Damaged {} }
+  drive.image = image
+  (drive, header.versions)
+}
+
+pub fn file_item(contents: [u8]) -> Item {
+  :file(File { size: contents.size, checksum: crc.crc32c(0, contents) })
+}
+
+// Returns the last item on a path that exists, and the part of the path that's missing.
+pub fn Drive.follow(self, full_path: Str) -> (Item, Str) {
+  from full_path
+
+  (id, rest) = @nodes.follow(full_path)
+  (@item(id), rest)
+}
+
+// Returns a file's contents, or none if the path isn't a file's.
+pub fn Drive.read(self, full_path: Str) -> [u8]? {
+  id = try @nodes.find(full_path)
+  if @item(id) is :file(_) { @contents(id) } else { none }
+}
+
+pub fn Drive.each_child(self, folder: Str, visit: fn(Str, Item)) {
+  @nodes.each_child(@id_of(folder), id => visit(@nodes.name(id), @item(id)))
+}
+
+// Adds or replaces an item, and makes the directories above it. Only a file has contents.
+pub fn Drive.put(edit self, full_path: Str, item: Item, contents: [u8] = "") {
+  (folder, name) = path.split_last(full_path)
+  _ = @record(:put(@make_directories(folder), name, item), contents)
+}
+
+// Makes the directories above `to`, and drops the ancestors that only `from` needed.
+pub fn Drive.move(edit self, from: Str, to: Str) {
+  (folder, name) = path.split_last(to)
+  _ = @record(:move(@id_of(from), name, @make_directories(folder)))
+}
+
+// Removes a path with all that's below it, and the ancestors that only it needed.
+pub fn Drive.remove(edit self, full_path: Str) { _ = @record(:remove(@id_of(full_path))) }
+
+// Ends a change, after which the image is valid again.
+pub fn Drive.commit(edit self, versions: [Version]) {
+  format.write_header(edit @image, @label, versions, @log_checksum)
+}
+
+fn Drive.item(self, id: Id) -> Item { @nodes.value(id).item }
+
+fn Drive.id_of(self, full_path: Str) -> Id {
+  @nodes.find(full_path) else panic("a drive lacks a path that the volume expects of it")
+}
+
+fn Drive.contents(self, id: Id) -> [u8] {
+  stored = @nodes.value(id)
+  size = if stored.item is :file(file) { file.size } else { 0 }
+  @image[stored.offset..stored.offset + size]
+}
+
+fn Drive.make_directories(edit self, full_path: Str) -> Id {
+  (last, missing) = @nodes.follow(full_path)
+  item: Item = if @item(last) is :ancestor { :ancestor } else { :folder }
+  var id = last, rest = missing
+  while path.split_first(rest) is some((name, below)) {
+    id = @record(:put(id, name, item))
+    rest = below
+  }
+
+  id
+}
+
+// Adds a record to the log and applies it. Returns the node that it's about.
+fn Drive.record(edit self, record: Record, contents: [u8] = "") -> Id {
+  start = @image.size
+  format.write_record(edit @image, record)
+  @log_checksum = crc.crc32c(@log_checksum, @image[start..])
+  offset = @image.size
+  @image.extend(contents)
+  @apply(record, offset) catch _ { panic("the volume asked a drive for an impossible change") }
+}
+
+// Fails if the record would break the shape of the tree, as one from a damaged image may.
+fn Drive.apply(edit self, record: Record, offset: Size) -> ignorable Id fails Damaged {
+  match record {
+    :put(parent, name, item) => {
+      if not @may_add(parent, name, item) { fail Damaged {} }
+      id = if @nodes.child(parent, name) is some(taken) {
+        if not may_replace(@item(taken), item) { fail Damaged {} }
+        @count(taken, -1)
+        @nodes.value(taken) = Stored { item, offset }
+        taken
+      } else {
+        @nodes.add(parent, name, Stored { item, offset })
+      }
+
+      @count(id, 1)
+      id
+    }
+    :move(id, name, parent) => {
+      if not @nodes.has(id) or not @may_add(parent, name, @item(id)) { fail Damaged {} }
+      if @nodes.is_within(parent, id) or @nodes.child(parent, name) is not none { fail Damaged {} }
+      old_parent = @nodes.parent(id)
+      @count(id, -1)
+      @nodes.move(id, parent, name)
+      @count(id, 1)
+      @prune(old_parent)
+      id
+    }
+    :remove(id) => {
+      if id == root or not @nodes.has(id) { fail Damaged {} }
+      parent = @nodes.parent(id)
+      @drop(id)
+      @prune(parent)
+      id
+    }
+  }
+}
+
+fn Drive.may_add(self, parent: Id, name: Str, item: Item) -> Bool {
+  if item is :group(copies) and not 1 <= copies <= @drive_count { return false }
+  @nodes.has(parent) and path.is_name(name) and may_hold(@item(parent), item)
+}
+
+table may_hold(parent: Item, child: Item) -> Bool {
+  :ancestor            | :ancestor or :group(_) => true
+  :group(_) or :folder | :folder or :file(_)    => true
+  _                    | _                      => false
+}
+
+table may_replace(before: Item, after: Item) -> Bool {
+  :file(_)  | :file(_)  => true
+  :group(_) | :group(_) => true
+  _         | _         => false
+}
+
+fn Drive.size_of_node(self, id: Id) -> Int { format.stored_size(@nodes.name(id), @item(id)) }
+
+// Adds a node to the totals, or with a sign of -1 takes it away.
+fn Drive.count(edit self, id: Id, sign: Int) {
+  @used += sign * @size_of_node(id)
+  if @item(id) is :group(_) { @group_count += sign }
+}
+
+fn Drive.drop(edit self, top: Id) {
+  for id in @nodes.subtree(top) { @count(id, -1) }
+  @nodes.remove(top)
+}
+
+// Whether a node is an ancestor that leads to no group.
+fn Drive.is_needless(self, id: Id) -> Bool {
+  id != root and @item(id) is :ancestor and @nodes.is_leaf(id)
+}
+
+fn Drive.prune(edit self, from: Id) {
+  var id = from
+  while @is_needless(id) {
+    parent = @nodes.parent(id)
+    @drop(id)
+    id = parent
+  }
+}
