@@ -8,6 +8,9 @@ import ./format { Damaged, File, Item, Label, Record, Version }
 import ./path
 import ./tree { Id, Tree, root }
 
+// A small log isn't worth rewriting until it has this much waste.
+const tolerated_waste = 4096
+
 // `offset` is where a file's contents are in the image.
 data Stored { item: Item, offset: Size = 0 }
 
@@ -42,11 +45,17 @@ pub fn open(take image: List<u8>) -> (Drive, List<Version>) fails Damaged {
     if record is :put(_, _, :file(file)) { at += file.size }
   }
 
-  if drive.log_checksum != header.log_checksum { fail Damaged {} }
+  if drive.log_checksum != header.log_checksum or drive.room() < 0 { fail Damaged {} }
   if drive.nodes.subtree(root).any(id => drive.is_needless(id)) { fail Damaged {} }
   drive.image = image
   (drive, header.versions)
 }
+
+// The last eighth of a drive is kept for its log, so that a full one isn't rewritten at each
+// change.
+pub fn usable_size(capacity: Size) -> Int { capacity - capacity / 8 }
+
+pub fn Drive.room(self) -> Int { usable_size(@label.capacity) - @used }
 
 pub fn file_item(contents: [u8]) -> Item {
   :file(File { size: contents.size, checksum: crc.crc32c(0, contents) })
@@ -70,6 +79,22 @@ pub fn Drive.each_child(self, folder: Str, visit: fn(Str, Item)) {
   @nodes.each_child(@id_of(folder), id => visit(@nodes.name(id), @item(id)))
 }
 
+// The bytes that the missing directories above a path would take.
+pub fn Drive.path_cost(self, full_path: Str) -> Int {
+  var rest = @nodes.follow(path.split_last(full_path).0).1, cost = 0
+  while path.split_first(rest) is some((name, below)) {
+    cost += format.stored_size(name, :folder)
+    rest = below
+  }
+
+  cost
+}
+
+// The bytes that a path and all that's below it take.
+pub fn Drive.size_of(self, full_path: Str) -> Int {
+  @nodes.subtree(@id_of(full_path)).sum(id => @size_of_node(id))
+}
+
 // Adds or replaces an item, and makes the directories above it. Only a file has contents.
 pub fn Drive.put(edit self, full_path: Str, item: Item, contents: [u8] = "") {
   (folder, name) = path.split_last(full_path)
@@ -85,9 +110,41 @@ pub fn Drive.move(edit self, from: Str, to: Str) {
 // Removes a path with all that's below it, and the ancestors that only it needed.
 pub fn Drive.remove(edit self, full_path: Str) { _ = @record(:remove(@id_of(full_path))) }
 
-// Ends a change, after which the image is valid again.
+// Copies a path of another drive, with all that's below it, to a path that's free here.
+pub fn Drive.copy_from(edit self, source: Drive, from: Str, to: Str) {
+  (folder, name) = path.split_last(to)
+  top = source.id_of(from)
+  id = @record(:put(@make_directories(folder), name, source.item(top)), source.contents(top))
+  @copy_children(source, top, id)
+}
+
+// Ends a change, after which the image is valid again, and within the drive's capacity.
 pub fn Drive.commit(edit self, versions: [Version]) {
+  require @room() >= 0
+
+  if @image.size > min(@label.capacity, 2 * @used + tolerated_waste) { self = @compacted() }
   format.write_header(edit @image, @label, versions, @log_checksum)
+}
+
+fn Drive.compacted(self) -> Drive {
+  var fresh = Drive(@label, @drive_count)
+  fresh.image.reserve(@used)
+  fresh.copy_children(self, root, root)
+  fresh
+}
+
+// A file keeps its recorded checksum, so that damage isn't made to look right by being copied.
+fn Drive.copy_children(edit self, source: Drive, from: Id, to: Id) {
+  var pending: List<(Id, Id)> = [(from, to)]
+  while pending.pop() is some((original, parent)) {
+    source.nodes.each_child(original, child => {
+      id = @record(
+        :put(parent, source.nodes.name(child), source.item(child)),
+        source.contents(child),
+      )
+      if not source.nodes.is_leaf(child) { pending.push((child, id)) }
+    })
+  }
 }
 
 fn Drive.item(self, id: Id) -> Item { @nodes.value(id).item }

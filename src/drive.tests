@@ -80,3 +80,38 @@ test "a record that would break the tree is refused, even with the right checksu
   drive.log_checksum = crc.crc32c(drive.log_checksum, drive.image[start..])
   expect drive.reopened() fails Damaged {}
 }
+
+test "a copy takes the space that was predicted" {
+  source = sample()
+  var target = Drive(label, 2)
+  target.put("/north/fans", :group(1))
+  expect target.path_cost("/north/pumps") == 0 and target.path_cost("/north/old/pumps") == 9
+
+  room = target.room()
+  target.copy_from(source, "/north/pumps", "/north/old/pumps")
+  expect room - target.room() == 9 + source.size_of("/north/pumps")
+  expect target.reopened().read("/north/old/pumps/start/steps") == "prime, then start".bytes
+}
+
+test "rewriting a file for ever stays within the capacity" {
+  var drive = sample()
+  for n in 0..200 {
+    contents = "{n % 10}".repeat(1500)
+    drive.write("/north/pumps/log", contents)
+    reopened = drive.reopened()
+    expect drive.image.size <= label.capacity and reopened.used == drive.used
+    expect reopened.read("/north/pumps/log") == contents.bytes
+    expect reopened.read("/north/pumps/start/steps") == "prime, then start".bytes
+  }
+}
+
+test "a huge drive doesn't keep its waste" {
+  var drive = Drive(Label { ..label, capacity: 1 << 50 }, 2)
+  drive.put("/g", :group(1))
+  for _ in 0..200 {
+    drive.write("/g/log", "x".repeat(1000))
+    drive.commit(versions)
+  }
+
+  expect drive.image.size < 8000
+}
