@@ -71,6 +71,8 @@ pub fn Drive.follow(self, full_path: Str) -> (Item, Str) {
 
 // Returns a file's contents, or none if the path isn't a file's.
 pub fn Drive.read(self, full_path: Str) -> [u8]? {
+  from self
+
   id = try @nodes.find(full_path)
   if @item(id) is :file(_) { @contents(id) } else { none }
 }

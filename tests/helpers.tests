@@ -1,0 +1,24 @@
+import drives { Volume }
+
+pub fn new_volume(drive_count: Size, capacity: Size = 10_000) -> Volume {
+  Volume.format(7, List.filled(drive_count, capacity))
+}
+
+// The black start procedure is on drives 0 and 1, pumps on 2, and fans on 3.
+pub fn control_room() -> Volume {
+  var volume = new_volume(4)
+  volume.declare("/north/black-start", copies: 2)
+  volume.declare("/north/plant/pumps")
+  volume.declare("/south/fans")
+  volume.write("/north/black-start/steps", "start the diesel")
+  volume.write("/north/black-start/maps/yard", "a map")
+  volume.write("/north/plant/pumps/steps", "prime")
+  volume.write("/south/fans/steps", "spin")
+  volume
+}
+
+pub fn text_at(volume: Volume, path: Str) -> Text { volume.read(path).utf8_lossy() }
+
+pub fn names_in(volume: Volume, path: Str) -> List<Text> {
+  volume.list(path).map(entry => entry.name)
+}

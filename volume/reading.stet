@@ -1,0 +1,56 @@
+part of drives
+
+// A file's case holds its size in bytes.
+pub type Kind = folder | group | file(Size)
+pub data Entry { name: Text, kind: Kind }
+
+// Returns all of a file, without copying it.
+pub fn Volume.read(self, path: Str) -> [u8] fails Error {
+  from self
+
+  full = parse(path)
+  match @place_of(full) {
+    :nowhere => fail :not_found
+    :ancestor(_) => fail :is_a_folder
+    :group(id) | :in_group(id) => {
+      source = @source(id)
+      if source.read(full) is some(contents) { return contents }
+      fail if source.follow(full).1.is_empty() { Error.is_a_folder } else { Error.not_found }
+    }
+  }
+}
+
+// Returns what's in a directory, sorted by name.
+pub fn Volume.list(self, path: Str) -> List<Entry> fails Error {
+  full = parse(path)
+  var entries = List<Entry>()
+  match @place_of(full) {
+    :nowhere => fail :not_found
+    :ancestor(id) => @index.each_child(id, child => {
+      kind: Kind = if @index.value(child) is none { :folder } else { :group }
+      entries.push(Entry { name: @index.name(child), kind })
+    })
+    :group(id) | :in_group(id) => {
+      source = @source(id)
+      (last, rest) = source.follow(full)
+      if not rest.is_empty() { fail :not_found }
+      if last is :file(_) { fail :not_a_folder }
+      source.each_child(full, (name, item) => {
+        kind: Kind = if item is :file(file) { :file(file.size) } else { :folder }
+        entries.push(Entry { name, kind })
+      })
+    }
+  }
+
+  entries.sort_by(entry => entry.name[..])
+  entries
+}
+
+// The drives that have a whole copy of the group that a path is in, in order.
+pub fn Volume.holders(self, path: Str) -> List<Int> fails Error {
+  match @place_of(parse(path)) {
+    :nowhere => fail :not_found
+    :ancestor(_) => fail :outside_group
+    :group(id) | :in_group(id) => @group(id).holders.sorted()
+  }
+}
