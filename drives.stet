@@ -8,7 +8,7 @@
 
 pub module
 
-part volume/changing, volume/reading
+part volume/changing, volume/mounting, volume/reading
 
 import ./src/drive as drives { Drive }
 import ./src/format { Item, Label, Version }
@@ -19,6 +19,7 @@ import ./src/tree { Id, Tree }
 pub table Error   | message: Str {
   bad_path        | "a path starts with a slash, and has no name that's empty, . or .."
   not_found       | "there's nothing at that path"
+  unavailable     | "that path is on a drive that's missing or damaged, or may be"
   already_exists  | "there's already something at that path"
   is_a_folder     | "that path is a folder, and not a file"
   not_a_folder    | "that path goes through a file"
@@ -26,7 +27,12 @@ pub table Error   | message: Str {
   inside_group    | "a group can't be inside another group"
   bad_copies      | "a group needs at least one copy, and can have only one on each drive"
   no_room         | "too few drives have room"
-  no_drives       | "a volume needs at least one drive"
+  drive_missing   | "that needs a drive that's missing"
+  no_such_drive   | "the volume has no drive of that number"
+  no_drives       | "a volume needs at least one usable drive"
+  mixed_volumes   | "the drives are from different volumes"
+  duplicate_drive | "two of the images are the same drive"
+  diverged        | "the drives disagree, since copies of them were changed separately"
   drive_too_small | "a drive is too small for its own header"
 }
 
@@ -35,16 +41,23 @@ Error is Shown {
 }
 
 pub type Volume {
-  drives: List<Drive>,
+  // A drive that's missing is none.
+  drives: List<Drive?>,
 
   // How far each drive has got. A drive saves this list whenever it changes.
   versions: List<Version>,
 
   // The groups, and the directories above them, which have no value. It's kept only in memory.
   index: Tree<Group?> = Tree.new(none),
+
+  // If a drive was missing at the mount, it may have groups that the index doesn't.
+  knows_every_group: Bool = true,
+
+  // The images that `mount` was given and couldn't use.
+  pub readonly set_aside: List<SetAside> = [],
 }
 
-// `copies` is how many were asked for, and `holders` are the drives that have one.
+// `copies` is how many were asked for, and `holders` are the present drives that have one.
 data Group { copies: u32, holders: List<Int> }
 
 // Makes an empty volume, with a drive for each capacity, in bytes. Give each volume its own `id`,
@@ -68,7 +81,21 @@ pub fn Volume.format(id: u64, capacities: [Size]) -> Volume fails Error {
 pub fn Volume.drive_count(self) -> Size { @drives.size }
 
 // The numbers of the drives that are plugged in.
-pub fn Volume.present_drives(self) -> List<Int> { List.filled_by(@drives.size, number => number) }
+pub fn Volume.present_drives(self) -> List<Int> {
+  @drives.filter_map(drive => Int((try drive).label.number))
+}
+
+// The numbers of the drives that are unplugged, or weren't mounted.
+pub fn Volume.missing_drives(self) -> List<Int> {
+  List.filled_by(@drives.size, number => number).filter(number => @drives[number] is none)
+}
+
+fn Volume.has_every_drive(self) -> Bool { @drives.all(drive => drive is not none) }
+
+fn Volume.check_present(self, number: Int) fails Error {
+  if not 0 <= number < @drives.size { fail :no_such_drive }
+  if @drives[number] is none { fail :drive_missing }
+}
 
 fn check_capacity(capacity: Size, drive_count: u32) fails Error {
   if drives.usable_size(capacity) < format.header_size(drive_count) { fail :drive_too_small }
@@ -76,7 +103,10 @@ fn check_capacity(capacity: Size, drive_count: u32) fails Error {
 
 fn parse(path: Str) -> Str fails Error { paths.parse(path) else fail :bad_path }
 
-fn Volume.drive(self, number: Int) -> edit Drive { @drives[number] }
+fn Volume.drive(self, number: Int) -> edit Drive {
+  edit drive = @drives[number] else panic("a missing drive was used")
+  drive
+}
 
 fn Volume.group(self, id: Id) -> edit Group {
   edit group = @index.value(id) else panic("a directory was taken for a group")
@@ -84,7 +114,14 @@ fn Volume.group(self, id: Id) -> edit Group {
 }
 
 // A drive to read a group from.
-fn Volume.source(self, id: Id) -> read Drive { @drive(@group(id).holders[0]) }
+fn Volume.source(self, id: Id) -> read Drive fails Error {
+  @drive(@group(id).holders.first() else fail :unavailable)
+}
+
+// The failure for a path that's in no known group.
+fn Volume.unknown_path(self) -> Error {
+  if @knows_every_group { :not_found } else { :unavailable }
+}
 
 // Where a path leads, as far as the index can tell without asking a drive.
 type Place = ancestor(Id) | group(Id) | in_group(Id) | nowhere
@@ -113,5 +150,8 @@ fn Volume.index_path(edit self, path: Str) -> Id {
 // Ends a change, on all the drives that it touched.
 fn Volume.commit(edit self, touched: [Int]) {
   for number in touched { @versions[number].changes += 1 }
-  for number in touched { @drives[number].commit(@versions) }
+  for number in touched {
+    edit drive = @drives[number] else panic("a missing drive was changed")
+    drive.commit(@versions)
+  }
 }

@@ -51,6 +51,8 @@ pub fn open(take image: List<u8>) -> (Drive, List<Version>) fails Damaged {
   (drive, header.versions)
 }
 
+pub fn Drive.into_image(take self) -> List<u8> { take @image }
+
 // The last eighth of a drive is kept for its log, so that a full one isn't rewritten at each
 // change.
 pub fn usable_size(capacity: Size) -> Int { capacity - capacity / 8 }
@@ -79,6 +81,33 @@ pub fn Drive.read(self, full_path: Str) -> [u8]? {
 
 pub fn Drive.each_child(self, folder: Str, visit: fn(Str, Item)) {
   @nodes.each_child(@id_of(folder), id => visit(@nodes.name(id), @item(id)))
+}
+
+// Returns each group's path and its number of copies.
+pub fn Drive.groups(self) -> List<(Text, u32)> {
+  @nodes.subtree(root).filter_map(id => {
+    :group(copies) = @item(id) else return none
+    (@nodes.path_of(id), copies)
+  })
+}
+
+// Whether two drives have the same names, sizes and checksums at a path and below it.
+pub fn Drive.agrees_with(self, other: Drive, full_path: Str) -> Bool {
+  var pending: List<(Id, Id)> = [(@id_of(full_path), other.id_of(full_path))], unmatched = 0
+  while pending.pop() is some((ours, theirs)) {
+    if @item(ours) != other.item(theirs) { return false }
+    other.nodes.each_child(theirs, _ => { unmatched += 1 })
+    @nodes.each_child(ours, child => {
+      if other.nodes.child(theirs, @nodes.name(child)) is some(twin) {
+        pending.push((child, twin))
+        unmatched -= 1
+      } else {
+        unmatched += 1
+      }
+    })
+  }
+
+  unmatched == 0
 }
 
 // The bytes that the missing directories above a path would take.

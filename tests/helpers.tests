@@ -22,3 +22,8 @@ pub fn text_at(volume: Volume, path: Str) -> Text { volume.read(path).utf8_lossy
 pub fn names_in(volume: Volume, path: Str) -> List<Text> {
   volume.list(path).map(entry => entry.name)
 }
+
+// Mounts copies of some of a volume's drives.
+pub fn mounted(volume: Volume, numbers: [Int]) -> Volume {
+  Volume.mount(numbers.map(number => copy volume.image(number)))
+}

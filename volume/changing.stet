@@ -5,6 +5,7 @@ part of drives
 pub fn Volume.declare(edit self, path: Str, copies: Int = 1) fails Error {
   full = parse(path)
   count = @checked_copies(copies)
+  @check_every_drive()
   @check_free_for_group(full)
 
   item: Item = :group(count)
@@ -51,6 +52,11 @@ fn Volume.checked_copies(self, copies: Int) -> u32 fails Error {
   u32(copies)
 }
 
+// A missing drive may carry any directory above the groups, or have taken any name there.
+fn Volume.check_every_drive(self) fails Error {
+  if not @has_every_drive() { fail :drive_missing }
+}
+
 fn Volume.check_free_for_group(self, path: Str) fails Error {
   match @place_of(path) {
     :nowhere => {}
@@ -59,12 +65,18 @@ fn Volume.check_free_for_group(self, path: Str) fails Error {
   }
 }
 
-// Returns the group that a path is in.
+// Returns the group that a path is in, if a change would reach all of its copies.
 fn Volume.group_to_change(self, path: Str) -> Id fails Error {
-  match @place_of(path) {
+  id = match @place_of(path) {
+    :nowhere if not @knows_every_group => fail :unavailable
     :nowhere | :ancestor(_) => fail :outside_group
-    :group(id) | :in_group(id) => id
+    :group(found) | :in_group(found) => found
   }
+
+  group = @group(id)
+  if group.holders.is_empty() { fail :unavailable }
+  if group.holders.size < group.copies { @check_every_drive() }
+  id
 }
 
 // Returns what's at a path in a group, or none if something could be made there.
@@ -82,7 +94,8 @@ fn Volume.make_room(edit self, id: Id, growth: Int) fails Error {
 
 // Chooses `count` drives that have room for a group of `size` bytes at `path`.
 fn Volume.choose_drives(self, path: Str, size: Int, count: Int, except: [Int]) -> List<Int>? {
-  var offers = @drives.map(drive => {
+  var offers = @drives.map(slot => {
+    drive = slot else return Offer { is_open: false, room: 0, path_cost: 0, group_count: 0 }
     Offer {
       is_open: true,
       room: drive.room(),

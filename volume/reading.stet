@@ -10,7 +10,7 @@ pub fn Volume.read(self, path: Str) -> [u8] fails Error {
 
   full = parse(path)
   match @place_of(full) {
-    :nowhere => fail :not_found
+    :nowhere => fail @unknown_path()
     :ancestor(_) => fail :is_a_folder
     :group(id) | :in_group(id) => {
       source = @source(id)
@@ -20,12 +20,13 @@ pub fn Volume.read(self, path: Str) -> [u8] fails Error {
   }
 }
 
-// Returns what's in a directory, sorted by name.
+// Returns what's in a directory, sorted by name. Above the groups, a volume that was mounted
+// without some drive lists only what the others have.
 pub fn Volume.list(self, path: Str) -> List<Entry> fails Error {
   full = parse(path)
   var entries = List<Entry>()
   match @place_of(full) {
-    :nowhere => fail :not_found
+    :nowhere => fail @unknown_path()
     :ancestor(id) => @index.each_child(id, child => {
       kind: Kind = if @index.value(child) is none { :folder } else { :group }
       entries.push(Entry { name: @index.name(child), kind })
@@ -49,7 +50,7 @@ pub fn Volume.list(self, path: Str) -> List<Entry> fails Error {
 // The drives that have a whole copy of the group that a path is in, in order.
 pub fn Volume.holders(self, path: Str) -> List<Int> fails Error {
   match @place_of(parse(path)) {
-    :nowhere => fail :not_found
+    :nowhere => fail @unknown_path()
     :ancestor(_) => fail :outside_group
     :group(id) | :in_group(id) => @group(id).holders.sorted()
   }

@@ -1,0 +1,105 @@
+part of drives
+
+// An image that wasn't used, by its position in the list that was mounted. One is out of date if it
+// missed a change that another drive knows it had, or has been replaced.
+pub data SetAside { position: Int, reason: SetAsideReason }
+pub type SetAsideReason = unreadable | out_of_date
+
+// Mounts any of a volume's drives, in any order. An image that can't be trusted counts as a missing
+// drive, and is listed in `set_aside`.
+pub fn Volume.mount(take images: List<List<u8>>) -> Volume fails Error {
+  var opened = List<Opened>(), set_aside = List<SetAside>()
+  for position, image in take images {
+    (drive, versions) = drives.open(image) catch _ {
+      set_aside.push(SetAside { position, reason: :unreadable })
+      continue
+    }
+
+    opened.push(Opened { position, drive, versions })
+  }
+
+  versions = latest_versions(opened)
+  var volume = Volume { drives: List.filled_by(versions.size, _ => none), versions, set_aside }
+  for image in take opened { volume.plug_in(image) }
+  if volume.present_drives().is_empty() { fail :no_drives }
+
+  volume.set_aside.sort_by(image => image.position)
+  volume.knows_every_group = volume.has_every_drive()
+  for number in volume.present_drives() { volume.index_drive(number) }
+  volume
+}
+
+// Returns the images of the drives that are present, in order.
+pub fn Volume.unmount(take self) -> List<List<u8>> {
+  var images = List<List<u8>>()
+  for slot in take @drives {
+    if take slot is some(drive) { images.push(drive.into_image()) }
+  }
+
+  images
+}
+
+// Returns a drive's bytes as they are now, which are all that's needed to mount it.
+pub fn Volume.image(self, number: Int) -> [u8] fails Error {
+  @check_present(number)
+  @drive(number).image
+}
+
+// Simulates the failure of a drive, and returns its image. The volume carries on without it.
+pub fn Volume.unplug(edit self, number: Int) -> ignorable List<u8> fails Error {
+  @check_present(number)
+  for id in @group_ids() { @group(id).holders.retain(holder => holder != number) }
+  drive = @drives[number].take() else panic("the drive was present")
+  drive.into_image()
+}
+
+fn Volume.group_ids(self) -> List<Id> {
+  @index.subtree(tree.root).filter(id => @index.value(id) is not none)
+}
+
+type Opened { position: Int, drive: Drive, versions: List<Version> }
+
+// The furthest that any of the images knows each drive to have got.
+fn latest_versions(opened: [Opened]) -> List<Version> fails Error {
+  first = opened.first() else fail :no_drives
+  var latest = copy first.versions
+  for image in opened {
+    is_same_volume = image.drive.label.volume == first.drive.label.volume
+    if not is_same_volume or image.versions.size != latest.size { fail :mixed_volumes }
+    for number, version in image.versions {
+      if version > latest[number] { latest[number] = version }
+    }
+  }
+
+  latest
+}
+
+fn Volume.plug_in(edit self, take image: Opened) fails Error {
+  number = image.drive.label.number
+  if image.versions[number] < @versions[number] {
+    @set_aside.push(SetAside { position: image.position, reason: :out_of_date })
+    return
+  }
+
+  if @drives[number] is not none { fail :duplicate_drive }
+  @drives[number] = take image.drive
+}
+
+// Versions can't tell when two copies of one image were each changed, so the groups are compared
+// too.
+fn Volume.index_drive(edit self, number: Int) fails Error {
+  for (path, copies) in @drive(number).groups() {
+    match @place_of(path) {
+      :nowhere => {
+        id = @index_path(path)
+        @index.value(id) = Group { copies, holders: [number] }
+      }
+      :group(id) => {
+        if not @source(id).agrees_with(@drive(number), path) { fail :diverged }
+        if @group(id).holders.size == copies { fail :diverged }
+        @group(id).holders.push(number)
+      }
+      :ancestor(_) | :in_group(_) => fail :diverged
+    }
+  }
+}
