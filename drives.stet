@@ -8,7 +8,7 @@
 
 pub module
 
-part volume/changing, volume/mounting, volume/reading
+part volume/changing, volume/mounting, volume/reading, volume/reporting
 
 import ./src/drive as drives { Drive }
 import ./src/format { Item, Label, Version }

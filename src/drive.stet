@@ -91,6 +91,13 @@ pub fn Drive.groups(self) -> List<(Text, u32)> {
   })
 }
 
+// Returns each ancestor's path and the bytes that it takes.
+pub fn Drive.ancestors(self) -> List<(Text, Int)> {
+  @nodes.subtree(root)[1..]
+    .filter(id => @item(id) is :ancestor)
+    .map(id => (@nodes.path_of(id), @size_of_node(id)))
+}
+
 // Whether two drives have the same names, sizes and checksums at a path and below it.
 pub fn Drive.agrees_with(self, other: Drive, full_path: Str) -> Bool {
   var pending: List<(Id, Id)> = [(@id_of(full_path), other.id_of(full_path))], unmatched = 0

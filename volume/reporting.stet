@@ -1,0 +1,53 @@
+part of drives
+
+// The paths of groups, sorted. Every file of a served group can be read, and none of a lost one.
+// `may_omit_losses` says that the volume was mounted without some drive, and so can't name the
+// groups that only missing drives have.
+pub data Report { served: List<Text>, lost: List<Text>, may_omit_losses: Bool }
+
+// Says what would be left if only these drives survived. They have to be present, in any order.
+pub fn Volume.report(self, survivors: [Int]) -> Report fails Error {
+  var survives = List.filled(@drives.size, false)
+  for number in survivors {
+    @check_present(number)
+    survives[number] = true
+  }
+
+  var served = List<Text>(), lost = List<Text>()
+  for id in @group_ids() {
+    edit side = if @group(id).holders.any(number => survives[number]) { served } else { lost }
+    side.push(@index.path_of(id))
+  }
+
+  Report { served: served.sorted(), lost: lost.sorted(), may_omit_losses: not @knows_every_group }
+}
+
+// Sizes are in bytes. `directories` is the part of `used` that's spent on those above the groups.
+pub data DriveUsage { number: Int, groups: Int, used: Int, room: Int, directories: Int }
+
+// `duplicated_directories` counts every copy of a directory above the groups but the first.
+pub data Usage { drives: List<DriveUsage>, duplicated_directories: Int }
+
+// Says how the space on the present drives is spent.
+pub fn Volume.usage(self) -> Usage {
+  var usage = Usage { drives: [], duplicated_directories: 0 }, seen = Set<Text>()
+  for number in @present_drives() {
+    drive = @drive(number)
+    var directories = 0
+    for (path, size) in drive.ancestors() {
+      directories += size
+      if not seen.add(path) { usage.duplicated_directories += size }
+    }
+
+    groups = drive.group_count
+    usage.drives.push(DriveUsage {
+      number,
+      groups,
+      used: drive.used,
+      room: drive.room(),
+      directories,
+    })
+  }
+
+  usage
+}
