@@ -8,7 +8,7 @@
 
 pub module
 
-part volume/changing, volume/mounting, volume/reading, volume/reporting
+part volume/changing, volume/mounting, volume/reading, volume/renaming, volume/reporting
 
 import ./src/drive as drives { Drive }
 import ./src/format { Item, Label, Version }
@@ -23,6 +23,8 @@ pub table Error   | message: Str {
   already_exists  | "there's already something at that path"
   is_a_folder     | "that path is a folder, and not a file"
   not_a_folder    | "that path goes through a file"
+  not_empty       | "that folder isn't empty"
+  into_itself     | "a folder can't be moved into itself"
   outside_group   | "that path isn't inside a group"
   inside_group    | "a group can't be inside another group"
   bad_copies      | "a group needs at least one copy, and can have only one on each drive"

@@ -31,3 +31,7 @@ pub fn split_last(path: Str) -> (Str, Str) {
   (folder, name) = path.cut_last('/')
   (folder, name else panic("the root has no name"))
 }
+
+pub fn is_below(path: Str, folder: Str) -> Bool {
+  path.strip_prefix(folder) is some(rest) and rest.starts_with("/")
+}

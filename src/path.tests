@@ -12,3 +12,5 @@ expect is_name("...") and not is_name("a/b") and not is_name("..") and not is_na
 expect split_first("/a/b/c") == ("a", "/b/c") and split_first("/a") == ("a", "")
 expect split_first("") is none
 expect split_last("/a/b/c") == ("/a/b", "c") and split_last("/a") == ("", "a")
+expect is_below("/a/b", "/a") and is_below("/a", "")
+expect not is_below("/ab", "/a") and not is_below("/a", "/a")

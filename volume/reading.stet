@@ -32,11 +32,8 @@ pub fn Volume.list(self, path: Str) -> List<Entry> fails Error {
       entries.push(Entry { name: @index.name(child), kind })
     })
     :group(id) | :in_group(id) => {
-      source = @source(id)
-      (last, rest) = source.follow(full)
-      if not rest.is_empty() { fail :not_found }
-      if last is :file(_) { fail :not_a_folder }
-      source.each_child(full, (name, item) => {
+      if @item_at(id, full) is :file(_) { fail :not_a_folder }
+      @source(id).each_child(full, (name, item) => {
         kind: Kind = if item is :file(file) { :file(file.size) } else { :folder }
         entries.push(Entry { name, kind })
       })
@@ -54,4 +51,10 @@ pub fn Volume.holders(self, path: Str) -> List<Int> fails Error {
     :ancestor(_) => fail :outside_group
     :group(id) | :in_group(id) => @group(id).holders.sorted()
   }
+}
+
+fn Volume.item_at(self, id: Id, path: Str) -> Item fails Error {
+  (last, rest) = @source(id).follow(path)
+  if not rest.is_empty() { fail :not_found }
+  last
 }

@@ -1,0 +1,86 @@
+import ./helpers { control_room, mounted, names_in, new_volume, text_at }
+
+test "renaming a directory updates every drive that carries it, and no other" {
+  var volume = control_room()
+  untouched = copy volume.image(3)
+  volume.rename("/north", "/grid/upper")
+  for number in 0..3 { expect names_in(mounted(volume, [number]), "/") == ["grid"] }
+  expect text_at(mounted(volume, [1]), "/grid/upper/black-start/steps") == "start the diesel"
+  expect text_at(mounted(volume, [2]), "/grid/upper/plant/pumps/steps") == "prime"
+  expect volume.image(3) == untouched
+  expect names_in(volume, "/") == ["grid", "south"]
+}
+
+test "a group takes its new ancestors, and leaves none behind" {
+  var volume = control_room()
+  volume.rename("/north/plant/pumps", "/south/pumps")
+  expect names_in(mounted(volume, [2]), "/") == ["south"]
+  expect names_in(volume, "/north") == ["black-start"]
+  expect text_at(volume, "/south/pumps/steps") == "prime"
+}
+
+test "a rename inside a group reaches each copy" {
+  var volume = control_room()
+  volume.rename("/north/black-start/maps", "/north/black-start/old/maps")
+  alone = mounted(volume, [each(0, 1)])
+  expect text_at(alone, "/north/black-start/old/maps/yard") == "a map"
+  expect names_in(alone, "/north/black-start") == ["old", "steps"]
+}
+
+test "a folder that moves to another group moves to that group's drives" {
+  var volume = control_room()
+  volume.rename("/north/black-start/maps", "/south/fans/maps")
+  expect text_at(mounted(volume, [3]), "/south/fans/maps/yard") == "a map"
+  expect names_in(mounted(volume, [each(0, 1)]), "/north/black-start") == ["steps"]
+}
+
+test "a rename that can't reach every carrier changes none" {
+  var volume = control_room()
+  volume.unplug(1)
+  before = volume.present_drives().map(number => copy volume.image(number))
+  expect volume.rename("/north", "/upper") fails :drive_missing
+  expect volume.rename("/south/fans/steps", "/north/black-start/fans") fails :drive_missing
+  expect volume.remove_tree(
+    each("/north/black-start", "/north/black-start/maps")
+  ) fails :drive_missing
+  expect volume.unmount() == before
+}
+
+test "a rename that one carrier has no room for changes none" {
+  var volume = control_room()
+  volume.write("/north/plant/pumps/filler", "x".repeat(8550))
+  expect volume.rename("/north", "/{"n".repeat(50)}") fails :no_room
+  for number in 0..3 { expect names_in(mounted(volume, [number]), "/") == ["north"] }
+}
+
+test "a rename says why it's refused" {
+  var volume = control_room()
+  expect volume.rename(each("/", "/north"), "/north/x") fails :into_itself
+  expect volume.rename("/north", each("/", "/north", "/south")) fails :already_exists
+  expect volume.rename("/south/fans/steps", "/north/plant/pumps/steps") fails :already_exists
+  expect volume.rename("/north", "/south/fans/north") fails :inside_group
+  expect volume.rename("/south/fans/steps", "/south/steps") fails :outside_group
+  expect volume.rename(each("/west", "/south/fans/x"), "/south/fans/y") fails :not_found
+}
+
+test "removing the last group of a directory removes the directory" {
+  var volume = control_room()
+  expect volume.remove("/south/fans") fails :not_empty
+  expect volume.remove_tree("/south") fails :outside_group
+  volume.remove("/south/fans/steps")
+  volume.remove("/south/fans")
+  volume.remove_tree("/north/black-start")
+  expect names_in(volume, "/") == ["north"]
+  expect names_in(mounted(volume, [0, 1, 3]), "/") == []
+}
+
+test "a path may be very deep" {
+  var volume = new_volume(2, capacity: 1 << 20)
+  deep = "/d".repeat(20_000)
+  volume.declare(deep, copies: 2)
+  volume.write("{deep}{deep}", "bottom")
+  volume.rename("/d", "/e")
+  expect text_at(mounted(volume, [1]), "/e{deep[2..]}{deep}") == "bottom"
+  volume.remove_tree("/e{deep[2..]}")
+  expect names_in(volume, "/") == []
+}

@@ -1,0 +1,121 @@
+part of drives
+
+// Moves a file, a folder, a group or a directory of groups to a path that's free, on every drive
+// that carries it, and makes the directories that lead there. What's in a group may move to another
+// one.
+pub fn Volume.rename(edit self, from: Str, to: Str) fails Error {
+  source = parse(from)
+  target = parse(to)
+  if paths.is_below(target, source) { fail :into_itself }
+  match @place_of(source) {
+    :nowhere => fail @unknown_path()
+    :ancestor(id) | :group(id) => @rename_groups(id, source, target)
+    :in_group(_) => @rename_contents(source, target)
+  }
+}
+
+// Removes a file, or a folder or group that's empty.
+pub fn Volume.remove(edit self, path: Str) fails Error {
+  if not (@list(path) catch :not_a_folder { [] }).is_empty() { fail :not_empty }
+  @remove_tree(path)
+}
+
+// Removes a file, or a folder or group with all that's in it.
+pub fn Volume.remove_tree(edit self, path: Str) fails Error {
+  full = parse(path)
+  match @place_of(full) {
+    :nowhere => fail @unknown_path()
+    :ancestor(_) => fail :outside_group
+    :group(id) => {
+      @check_every_drive()
+      @remove_from(@carriers(full), full)
+      @unindex(id)
+    }
+    :in_group(_) => {
+      id = @group_to_change(full)
+      _ = @item_at(id, full)
+      @remove_from(copy @group(id).holders, full)
+    }
+  }
+}
+
+// No file is copied, since each drive moves its own part of the directory.
+fn Volume.rename_groups(edit self, id: Id, from: Str, to: Str) fails Error {
+  @check_every_drive()
+  @check_free_for_group(to)
+  carriers = @carriers(from)
+  for number in carriers {
+    drive = @drive(number)
+    if drive.room() < drive.path_cost(to) + name_growth(from, to) { fail :no_room }
+  }
+
+  for number in carriers { @drive(number).move(from, to) }
+  @commit(carriers)
+
+  (folder, name) = paths.split_last(to)
+  old_parent = @index.parent(id)
+  @index.move(id, @index_path(folder), name)
+  @prune_index(old_parent)
+}
+
+fn Volume.rename_contents(edit self, from: Str, to: Str) fails Error {
+  old_group = @group_to_change(from)
+  _ = @item_at(old_group, from)
+  new_group = @group_to_change(to)
+  if @existing_item(new_group, to) is not none { fail :already_exists }
+  arriving = if new_group == old_group { 0 } else { @source(old_group).size_of(from) }
+  @make_room(new_group, @source(new_group).path_cost(to) + name_growth(from, to) + arriving)
+
+  old_holders = copy @group(old_group).holders
+  new_holders = copy @group(new_group).holders
+  gaining = new_holders.filter(number => not old_holders.has(number))
+  for number in gaining { @copy_between(old_holders[0], number, from, to) }
+  for number in old_holders {
+    if new_holders.has(number) {
+      @drive(number).move(from, to)
+    } else {
+      @drive(number).remove(from)
+    }
+  }
+
+  @commit(old_holders + gaining)
+}
+
+fn name_growth(from: Str, to: Str) -> Int {
+  format.stored_size(paths.split_last(to).1, :folder)
+    - format.stored_size(paths.split_last(from).1, :folder)
+}
+
+// The present drives that have a path.
+fn Volume.carriers(self, path: Str) -> List<Int> {
+  @present_drives().filter(number => @drive(number).follow(path).1.is_empty())
+}
+
+fn Volume.copy_between(edit self, giver: Int, taker: Int, from: Str, to: Str) {
+  @drives.edit_two(giver, taker, (source, target) => {
+    original = source else panic("a missing drive was copied")
+    edit drive = target else panic("a missing drive was changed")
+    drive.copy_from(original, from, to)
+  })
+}
+
+fn Volume.remove_from(edit self, numbers: [Int], path: Str) {
+  for number in numbers { @drive(number).remove(path) }
+  @commit(numbers)
+}
+
+fn Volume.unindex(edit self, id: Id) {
+  parent = @index.parent(id)
+  @index.remove(id)
+  @prune_index(parent)
+}
+
+// Drops a directory that no longer leads to a group, and so on upward.
+fn Volume.prune_index(edit self, from: Id) {
+  var id = from
+  while id != tree.root and @index.is_leaf(id) {
+    parent = @index.parent(id)
+    @index.remove(id)
+    id = parent
+  }
+}
