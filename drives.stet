@@ -8,7 +8,12 @@
 
 pub module
 
-part volume/changing, volume/mounting, volume/reading, volume/renaming, volume/reporting
+part volume/changing
+part volume/copies
+part volume/mounting
+part volume/reading
+part volume/renaming
+part volume/reporting
 
 import ./src/drive as drives { Drive }
 import ./src/format { Item, Label, Version }
@@ -26,6 +31,7 @@ pub table Error   | message: Str {
   not_empty       | "that folder isn't empty"
   into_itself     | "a folder can't be moved into itself"
   outside_group   | "that path isn't inside a group"
+  not_a_group     | "that path isn't a group"
   inside_group    | "a group can't be inside another group"
   bad_copies      | "a group needs at least one copy, and can have only one on each drive"
   no_room         | "too few drives have room"

@@ -86,24 +86,3 @@ fn Volume.existing_item(self, id: Id, path: Str) -> Item? fails Error {
   if last is :file(_) { fail :not_a_folder }
   none
 }
-
-// Makes sure that each copy of a group can grow by `growth` bytes.
-fn Volume.make_room(edit self, id: Id, growth: Int) fails Error {
-  if @group(id).holders.any(number => @drive(number).room() < growth) { fail :no_room }
-}
-
-// Chooses `count` drives that have room for a group of `size` bytes at `path`.
-fn Volume.choose_drives(self, path: Str, size: Int, count: Int, except: [Int]) -> List<Int>? {
-  var offers = @drives.map(slot => {
-    drive = slot else return Offer { is_open: false, room: 0, path_cost: 0, group_count: 0 }
-    Offer {
-      is_open: true,
-      room: drive.room(),
-      path_cost: drive.path_cost(path),
-      group_count: drive.group_count,
-    }
-  })
-
-  for number in except { offers[number].is_open = false }
-  placement.choose(offers, size, count)
-}

@@ -91,14 +91,6 @@ fn Volume.carriers(self, path: Str) -> List<Int> {
   @present_drives().filter(number => @drive(number).follow(path).1.is_empty())
 }
 
-fn Volume.copy_between(edit self, giver: Int, taker: Int, from: Str, to: Str) {
-  @drives.edit_two(giver, taker, (source, target) => {
-    original = source else panic("a missing drive was copied")
-    edit drive = target else panic("a missing drive was changed")
-    drive.copy_from(original, from, to)
-  })
-}
-
 fn Volume.remove_from(edit self, numbers: [Int], path: Str) {
   for number in numbers { @drive(number).remove(path) }
   @commit(numbers)

@@ -1,0 +1,74 @@
+// Decides which drives have a group, and moves whole copies between them.
+part of drives
+
+// Changes how many drives have a group. Spare copies go from the drives that have the most groups.
+pub fn Volume.set_copies(edit self, path: Str, copies: Int) fails Error {
+  full = parse(path)
+  count = @checked_copies(copies)
+  @check_every_drive()
+  :group(id) = @place_of(full) else fail :not_a_group
+  _ = @group_to_change(full)
+
+  before = @group(id).holders.sorted_by(number => @drive(number).group_count)
+  added = @new_homes(id, max(count - before.size, 0), growth: 0) else fail :no_room
+  for number in added { @add_copy(id, number) }
+  for number in before[min(count, before.size)..] { @drop_copy(id, number) }
+  for number in copy @group(id).holders { @drive(number).put(full, :group(count)) }
+  @group(id).copies = count
+  @commit(before + added)
+}
+
+// Makes sure that each copy of a group can grow by `growth` bytes. One that can't is moved, whole,
+// to another drive. So this has to be the last check of a change.
+fn Volume.make_room(edit self, id: Id, growth: Int) fails Error {
+  cramped = @group(id).holders.filter(number => @drive(number).room() < growth)
+  if cramped.is_empty() { return }
+
+  homes = @new_homes(id, cramped.size, growth) else fail :no_room
+  for number in homes { @add_copy(id, number) }
+  for number in cramped { @drop_copy(id, number) }
+  @commit(cramped + homes)
+}
+
+// Chooses `count` drives that don't have a group, and have room for it and `growth` bytes more.
+fn Volume.new_homes(self, id: Id, count: Int, growth: Int) -> List<Int>? {
+  path = @index.path_of(id)
+  holders = @group(id).holders
+  @choose_drives(path, @drive(holders[0]).size_of(path) + growth, count, except: holders)
+}
+
+fn Volume.add_copy(edit self, id: Id, number: Int) {
+  path = @index.path_of(id)
+  @copy_between(@group(id).holders[0], number, path, path)
+  @group(id).holders.push(number)
+}
+
+fn Volume.drop_copy(edit self, id: Id, number: Int) {
+  path = @index.path_of(id)
+  @drive(number).remove(path)
+  @group(id).holders.retain(holder => holder != number)
+}
+
+// Chooses `count` drives that have room for a group of `size` bytes at `path`.
+fn Volume.choose_drives(self, path: Str, size: Int, count: Int, except: [Int]) -> List<Int>? {
+  var offers = @drives.map(slot => {
+    drive = slot else return Offer { is_open: false, room: 0, path_cost: 0, group_count: 0 }
+    Offer {
+      is_open: true,
+      room: drive.room(),
+      path_cost: drive.path_cost(path),
+      group_count: drive.group_count,
+    }
+  })
+
+  for number in except { offers[number].is_open = false }
+  placement.choose(offers, size, count)
+}
+
+fn Volume.copy_between(edit self, giver: Int, taker: Int, from: Str, to: Str) {
+  @drives.edit_two(giver, taker, (source, target) => {
+    original = source else panic("a missing drive was copied")
+    edit drive = target else panic("a missing drive was changed")
+    drive.copy_from(original, from, to)
+  })
+}
