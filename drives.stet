@@ -13,6 +13,7 @@ part volume/copies
 part volume/mounting
 part volume/reading
 part volume/renaming
+part volume/repairing
 part volume/reporting
 
 import ./src/drive as drives { Drive }
@@ -36,6 +37,7 @@ pub table Error   | message: Str {
   bad_copies      | "a group needs at least one copy, and can have only one on each drive"
   no_room         | "too few drives have room"
   drive_missing   | "that needs a drive that's missing"
+  drive_present   | "a drive has to be unplugged before it's replaced"
   no_such_drive   | "the volume has no drive of that number"
   no_drives       | "a volume needs at least one usable drive"
   mixed_volumes   | "the drives are from different volumes"
@@ -49,6 +51,8 @@ Error is Shown {
 }
 
 pub type Volume {
+  pub readonly id: u64,
+
   // A drive that's missing is none.
   drives: List<Drive?>,
 
@@ -76,6 +80,7 @@ pub fn Volume.format(id: u64, capacities: [Size]) -> Volume fails Error {
   for capacity in capacities { check_capacity(capacity, count) }
 
   var volume = Volume {
+    id,
     drives: List.filled_by(count, number => {
       Drive(Label { volume: id, number: u32(number), capacity: capacities[number] }, count)
     }),

@@ -19,7 +19,8 @@ pub fn Volume.mount(take images: List<List<u8>>) -> Volume fails Error {
   }
 
   versions = latest_versions(opened)
-  var volume = Volume { drives: List.filled_by(versions.size, _ => none), versions, set_aside }
+  id = opened[0].drive.label.volume
+  var volume = Volume { id, drives: List.filled_by(versions.size, _ => none), versions, set_aside }
   for image in take opened { volume.plug_in(image) }
   if volume.present_drives().is_empty() { fail :no_drives }
 

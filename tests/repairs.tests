@@ -1,0 +1,60 @@
+import drives { Repair, SetAside, Volume }
+import ./helpers { control_room, mounted, names_in, text_at }
+
+test "replacing drives restores the copies, and gives up what had none" {
+  var volume = control_room()
+  volume.unplug(0)
+  volume.unplug(3)
+  expect volume.short_groups() == ["/north/black-start", "/south/fans"]
+  expect volume.replace(0, 10_000) is none
+  expect volume.read("/south/fans/steps") fails :unavailable
+  expect volume.repair() fails :drive_missing
+
+  expect volume.replace(3, 10_000)
+    == Repair { lost: ["/south/fans"], short: [], may_omit_losses: false }
+  expect volume.holders("/north/black-start") == [0, 1]
+  expect text_at(mounted(volume, [0]), "/north/black-start/maps/yard") == "a map"
+  expect names_in(volume, "/") == ["north"]
+  volume.declare("/south/fans")
+}
+
+test "a whole volume can be rebuilt around one survivor" {
+  var volume = mounted(control_room(), [1])
+  for number in [0, 2] { expect volume.replace(number, 10_000) is none }
+  expect volume.replace(3, 10_000) == Repair { lost: [], short: [], may_omit_losses: true }
+  expect volume.holders("/north/black-start").size == 2
+  expect volume.read("/south/fans/steps") fails :not_found
+}
+
+test "a drive that was replaced can't rejoin, however much it did alone" {
+  var volume = control_room()
+  var alone = Volume.mount([volume.unplug(3)])
+  _ = volume.replace(3, 10_000)
+  for n in 0..20 { alone.write("/south/fans/steps", "{n}") }
+
+  again = Volume.mount(alone.unmount() + [copy volume.image(each(0..4))])
+  expect again.set_aside == [SetAside { position: 0, reason: :out_of_date }]
+}
+
+test "a group with no room for its copy stays short until there is some" {
+  var volume = Volume.format(7, [3000, 3000, 3000])
+  volume.declare("/vital", copies: 2)
+  volume.declare("/bulk")
+  volume.write("/vital/f", "v".repeat(1000))
+  volume.write("/bulk/f", "b".repeat(2000))
+  volume.unplug(0)
+  expect volume.replace(0, 500)?.short == ["/vital"]
+
+  volume.write("/vital/g", "still writable")
+  volume.remove("/bulk/f")
+  expect volume.repair().short == [] and volume.holders("/vital") == [1, 2]
+}
+
+test "a replacement says why it's refused" {
+  var volume = control_room()
+  expect volume.replace(0, 10_000) fails :drive_present
+  expect volume.replace(each(-1, 4), 10_000) fails :no_such_drive
+  volume.unplug(0)
+  expect volume.replace(0, 100) fails :drive_too_small
+  expect volume.missing_drives() == [0]
+}

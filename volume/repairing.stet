@@ -1,0 +1,61 @@
+part of drives
+
+// `lost` are the groups that had no copy left, and are now gone. `short` are those that still have
+// fewer whole copies than they should. `may_omit_losses` is as in a Report.
+pub data Repair { lost: List<Text>, short: List<Text>, may_omit_losses: Bool }
+
+// Gives up on a missing drive, and puts a blank one in its place. The old one can still be mounted
+// alone, but not with this volume. Once no drive is missing, it repairs the volume and says how
+// that went. Until then it returns none.
+pub fn Volume.replace(edit self, number: Int, capacity: Size) -> Repair? fails Error {
+  if not 0 <= number < @drives.size { fail :no_such_drive }
+  if @drives[number] is not none { fail :drive_present }
+  count = u32(@drives.size)
+  check_capacity(capacity, count)
+
+  @drives[number] = Drive(Label { volume: @id, number: u32(number), capacity }, count)
+  @versions[number] = Version { generation: @versions[number].generation + 1 }
+
+  // Each drive is told, so that any of them can tell that the old one is out of date.
+  @commit(@present_drives())
+  if @has_every_drive() { @repair() } else { none }
+}
+
+// Gives each group back the copies that it lacks, as far as there's room.
+pub fn Volume.repair(edit self) -> Repair fails Error {
+  @check_every_drive()
+
+  // If room runs out, it should have gone to the groups that were nearest to being lost.
+  ids = @short_ids().sorted_by(id => @group(id).holders.size)
+  var lost = List<Text>()
+  for id in ids {
+    if @group(id).holders.is_empty() {
+      lost.push(@index.path_of(id))
+      @unindex(id)
+    } else {
+      @restore_copies(id)
+    }
+  }
+
+  may_omit_losses = not replace(edit @knows_every_group, true)
+  Repair { lost: lost.sorted(), short: @short_groups(), may_omit_losses }
+}
+
+// The paths of the known groups that have fewer whole copies present than they should, sorted.
+pub fn Volume.short_groups(self) -> List<Text> {
+  @short_ids().map(id => @index.path_of(id)).sorted()
+}
+
+fn Volume.short_ids(self) -> List<Id> {
+  @group_ids().filter(id => @group(id).holders.size < @group(id).copies)
+}
+
+fn Volume.restore_copies(edit self, id: Id) {
+  while @group(id).holders.size < @group(id).copies {
+    homes = @new_homes(id, 1, growth: 0) else break
+    @add_copy(id, homes[0])
+
+    // The source is told too, so that an image of the new home from before this is out of date.
+    @commit([@group(id).holders[0], homes[0]])
+  }
+}
