@@ -37,6 +37,7 @@ pub table Error   | message: Str {
   bad_copies      | "a group needs at least one copy, and can have only one on each drive"
   no_room         | "too few drives have room"
   drive_missing   | "that needs a drive that's missing"
+  needs_repair    | "a copy of that group is damaged, and has to be repaired first"
   drive_present   | "a drive has to be unplugged before it's replaced"
   no_such_drive   | "the volume has no drive of that number"
   no_drives       | "a volume needs at least one usable drive"
@@ -69,8 +70,9 @@ pub type Volume {
   pub readonly set_aside: List<SetAside> = [],
 }
 
-// `copies` is how many were asked for, and `holders` are the present drives that have one.
-data Group { copies: u32, holders: List<Int> }
+// `copies` is how many were asked for, and `holders` are the present drives that have a whole one.
+// A copy in which any file is `damaged` serves nothing, so that nobody works from part of a group.
+data Group { copies: u32, holders: List<Int>, damaged: List<Int> = [] }
 
 // Makes an empty volume, with a drive for each capacity, in bytes. Give each volume its own `id`,
 // so that its drives can't be mistaken for another's.

@@ -98,6 +98,13 @@ pub fn Drive.ancestors(self) -> List<(Text, Int)> {
     .map(id => (@nodes.path_of(id), @size_of_node(id)))
 }
 
+// Whether each file at a path or below it matches its checksum.
+pub fn Drive.is_intact(self, full_path: Str) -> Bool {
+  @nodes.subtree(@id_of(full_path)).all(id => {
+    @item(id) is not :file(_) or @item(id) == file_item(@contents(id))
+  })
+}
+
 // Whether two drives have the same names, sizes and checksums at a path and below it.
 pub fn Drive.agrees_with(self, other: Drive, full_path: Str) -> Bool {
   var pending: List<(Id, Id)> = [(@id_of(full_path), other.id_of(full_path))], unmatched = 0

@@ -27,3 +27,11 @@ pub fn names_in(volume: Volume, path: Str) -> List<Text> {
 pub fn mounted(volume: Volume, numbers: [Int]) -> Volume {
   Volume.mount(numbers.map(number => copy volume.image(number)))
 }
+
+// Mounts a volume again, after flipping a bit of some text on one drive.
+pub fn with_damage(take volume: Volume, number: Int, text: Str) -> Volume {
+  var images = volume.unmount()
+  at = images[number].find_bytes(text) else panic("the drive lacks the text")
+  images[number][at] ^= 1
+  Volume.mount(images)
+}

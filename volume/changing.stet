@@ -75,6 +75,7 @@ fn Volume.group_to_change(self, path: Str) -> Id fails Error {
 
   group = @group(id)
   if group.holders.is_empty() { fail :unavailable }
+  if not group.damaged.is_empty() { fail :needs_repair }
   if group.holders.size < group.copies { @check_every_drive() }
   id
 }

@@ -6,7 +6,8 @@ pub data SetAside { position: Int, reason: SetAsideReason }
 pub type SetAsideReason = unreadable | out_of_date
 
 // Mounts any of a volume's drives, in any order. An image that can't be trusted counts as a missing
-// drive, and is listed in `set_aside`.
+// drive, and is listed in `set_aside`. Every file's checksum is tested here, and a damaged copy of
+// a group counts as missing too.
 pub fn Volume.mount(take images: List<List<u8>>) -> Volume fails Error {
   var opened = List<Opened>(), set_aside = List<SetAside>()
   for position, image in take images {
@@ -49,7 +50,12 @@ pub fn Volume.image(self, number: Int) -> [u8] fails Error {
 // Simulates the failure of a drive, and returns its image. The volume carries on without it.
 pub fn Volume.unplug(edit self, number: Int) -> ignorable List<u8> fails Error {
   @check_present(number)
-  for id in @group_ids() { @group(id).holders.retain(holder => holder != number) }
+  for id in @group_ids() {
+    edit group = @group(id)
+    group.holders.retain(holder => holder != number)
+    group.damaged.retain(holder => holder != number)
+  }
+
   drive = @drives[number].take() else panic("the drive was present")
   drive.into_image()
 }
@@ -86,21 +92,32 @@ fn Volume.plug_in(edit self, take image: Opened) fails Error {
   @drives[number] = take image.drive
 }
 
-// Versions can't tell when two copies of one image were each changed, so the groups are compared
-// too.
 fn Volume.index_drive(edit self, number: Int) fails Error {
   for (path, copies) in @drive(number).groups() {
-    match @place_of(path) {
-      :nowhere => {
-        id = @index_path(path)
-        @index.value(id) = Group { copies, holders: [number] }
-      }
-      :group(id) => {
-        if not @source(id).agrees_with(@drive(number), path) { fail :diverged }
-        if @group(id).holders.size == copies { fail :diverged }
-        @group(id).holders.push(number)
-      }
-      :ancestor(_) | :in_group(_) => fail :diverged
+    id = @index_copy(number, path, copies)
+    is_intact = @drive(number).is_intact(path)
+    edit group = @group(id)
+    if is_intact { group.holders.push(number) } else { group.damaged.push(number) }
+  }
+}
+
+// Returns the group that a drive's copy belongs to, which may be new to the index. Versions can't
+// tell when two copies of one image were each changed, so it's compared with a copy that's known.
+fn Volume.index_copy(edit self, number: Int, path: Str, copies: u32) -> Id fails Error {
+  match @place_of(path) {
+    :nowhere => {
+      id = @index_path(path)
+      @index.value(id) = Group { copies, holders: [] }
+      id
     }
+    :group(id) => {
+      known = @group(id).holders + @group(id).damaged
+      if known.size == copies or not @drive(known[0]).agrees_with(@drive(number), path) {
+        fail :diverged
+      }
+
+      id
+    }
+    :ancestor(_) | :in_group(_) => fail :diverged
   }
 }

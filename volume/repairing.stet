@@ -21,7 +21,8 @@ pub fn Volume.replace(edit self, number: Int, capacity: Size) -> Repair? fails E
   if @has_every_drive() { @repair() } else { none }
 }
 
-// Gives each group back the copies that it lacks, as far as there's room.
+// Gives each group back the copies that it lacks, as far as there's room. One whose copies are all
+// damaged is left for its owner to remove.
 pub fn Volume.repair(edit self) -> Repair fails Error {
   @check_every_drive()
 
@@ -29,11 +30,11 @@ pub fn Volume.repair(edit self) -> Repair fails Error {
   ids = @short_ids().sorted_by(id => @group(id).holders.size)
   var lost = List<Text>()
   for id in ids {
-    if @group(id).holders.is_empty() {
+    if not @group(id).holders.is_empty() {
+      @restore_copies(id)
+    } else if @group(id).damaged.is_empty() {
       lost.push(@index.path_of(id))
       @unindex(id)
-    } else {
-      @restore_copies(id)
     }
   }
 
@@ -51,6 +52,7 @@ fn Volume.short_ids(self) -> List<Id> {
 }
 
 fn Volume.restore_copies(edit self, id: Id) {
+  @remove_from(@group(id).damaged.take(), @index.path_of(id))
   while @group(id).holders.size < @group(id).copies {
     homes = @new_homes(id, 1, growth: 0) else break
     @add_copy(id, homes[0])
