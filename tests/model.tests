@@ -1,0 +1,106 @@
+// A plain file system with no drives, written from the spec and the README. It shares no code with
+// the package.
+
+pub type Node = group(Int) | folder | file(Text)
+
+pub type Change =
+  | declare(Text, Int)
+  | set_copies(Text, Int)
+  | write(Text, Text)
+  | make_folder(Text)
+  | rename(Text, Text)
+  | remove_tree(Text)
+
+// The directories above groups aren't stored, since they follow from the groups.
+pub data Model { nodes: Map<Text, Node> = Map() }
+
+pub fn is_within(path: Str, top: Str) -> Bool { "{path}/".starts_with("{top}/") }
+
+// The directories above a path, apart from the root.
+pub fn parents(path: Str) -> List<Text> {
+  var found = List<Text>()
+  for at in 1..path.size {
+    if path[at] == '/' { found.push(path[..at]) }
+  }
+
+  found
+}
+
+pub fn Model.groups(self) -> List<Text> {
+  @nodes.keys().filter(path => @nodes[path] is :group(_)).sorted()
+}
+
+pub fn Model.group_above(self, path: Str) -> Text? {
+  parents(path).first_where(parent => @nodes.get(parent) is some(:group(_)))
+}
+
+fn Model.has(self, path: Str) -> Bool { @nodes.any((other, _) => is_within(other, path)) }
+
+fn Model.can_hold_file(self, path: Str) -> Bool {
+  @group_above(path) is not none
+    and not parents(path).any(parent => @nodes.get(parent) is some(:file(_)))
+}
+
+fn Model.put(edit self, path: Str, node: Node) {
+  for parent in parents(path) {
+    if @group_above(parent) is not none { @nodes[parent] = :folder }
+  }
+
+  @nodes[path] = node
+}
+
+// Makes a change, or returns false if it makes no sense.
+pub fn Model.apply(edit self, change: Change) -> Bool {
+  match change {
+    :declare(path, copies) => {
+      if @has(path) or @group_above(path) is not none { return false }
+      @put(path, :group(copies))
+    }
+    :set_copies(path, copies) => {
+      if not @groups().has(path) { return false }
+      @put(path, :group(copies))
+    }
+    :write(path, contents) => {
+      if not @can_hold_file(path) or @nodes.get(path) == :folder { return false }
+      @put(path, :file(contents))
+    }
+    :make_folder(path) => {
+      if not @can_hold_file(path) or @has(path) { return false }
+      @put(path, :folder)
+    }
+    :rename(from, to) => {
+      if not @has(from) or @has(to) or is_within(to, from) { return false }
+      is_in_group = @group_above(from) is not none
+      if is_in_group and not @can_hold_file(to) { return false }
+      if not is_in_group and @group_above(to) is not none { return false }
+      moving = @nodes.filter((path, _) => is_within(path, from))
+      @nodes.retain((path, _) => not is_within(path, from))
+      for path, node in moving { @put("{to}{path[from.size..]}", node) }
+    }
+    :remove_tree(top) => {
+      if not @nodes.has(top) { return false }
+      @nodes.retain((path, _) => not is_within(path, top))
+    }
+  }
+
+  true
+}
+
+// All that a drive with these groups should show: each path, with a file's contents or its kind.
+pub fn Model.view(self, groups: [Text]) -> Map<Text, Text> {
+  var view = Map<Text, Text>()
+  for group in groups {
+    for parent in parents(group) { view[parent] = "a folder" }
+  }
+
+  for path, node in @nodes {
+    if not groups.any(group => is_within(path, group)) { continue }
+    view[path] = match node {
+      :group(_) => "a group"
+      :folder => "a folder"
+      :file(contents) => contents
+    }
+  }
+
+  view
+}

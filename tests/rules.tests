@@ -1,0 +1,188 @@
+// Runs random changes and drive failures beside the model, and tests the rules after each one.
+import drives { Error, Volume }
+import random { Rng }
+import ./helpers { mounted, new_volume, text_at }
+import ./model { Change, Model, is_within }
+
+const drive_count = 3
+
+// On tight drives, changes are refused for lack of room, groups move, and logs are compacted.
+table Space | capacity: Size {
+  ample     | 1_000_000
+  tight     | 700
+}
+
+// `shelf` has the images of the drives that are unplugged.
+type World {
+  space: Space,
+  volume: Volume,
+  model: Model = Model {},
+  shelf: Map<Int, List<u8>> = Map(),
+}
+
+test "the rules hold through changes and failures" (seed: u64, space: Space) {
+  set_time_limit(120s)
+  var rng = random.new(seed)
+  var world = World { space, volume: new_volume(drive_count, space.capacity) }
+  for _ in 0..80 {
+    match rng.below(20) {
+      0 => world.unplug(rng.below(drive_count))
+      1 | 2 | 3 => world.remount()
+      4 | 5 => world.replace(rng.below(drive_count))
+      else => world.change(random_change(edit rng, world.model))
+    }
+
+    held = world.check_each_drive()
+    world.check_survivors(held, world.volume.present_drives().filter(_ => rng.chance(0.6)))
+  }
+}
+
+fn random_change(edit rng: Rng, model: Model) -> Change {
+  old_path = random_path(edit rng, model, extra_names: 0)
+  new_path = random_path(edit rng, model, extra_names: rng.between(1, 2))
+  contents = "{rng.below(10)}".repeat(rng.below(200))
+  copies = rng.between(1, drive_count)
+  match rng.below(14) {
+    0 | 1 => :declare("/{random_name(edit rng)}/{random_name(edit rng)}", min(copies, 2))
+    2 => :declare(new_path, copies)
+    3 => :set_copies(old_path, copies)
+    4 | 5 | 6 => :write(new_path, contents)
+    7 => :write(old_path, contents)
+    8 => :make_folder(new_path)
+    9 => :remove_tree(old_path)
+    else => :rename(old_path, new_path)
+  }
+}
+
+fn random_name(edit rng: Rng) -> Text { ["a", "ab", "c", "a-longer-name"][rng.below(4)] }
+
+// A path that exists, with some names after it.
+fn random_path(edit rng: Rng, model: Model, extra_names: Int) -> Text {
+  var path = rng.choice(model.view(model.groups()).keys()) else "/a"
+  if extra_names > 0 and rng.chance(0.15) { path = "" }
+  for _ in 0..extra_names { path.add("/{random_name(edit rng)}") }
+  path
+}
+
+fn apply(edit volume: Volume, change: Change) {
+  match change {
+    :declare(path, copies) => volume.declare(path, copies)
+    :set_copies(path, copies) => volume.set_copies(path, copies)
+    :write(path, contents) => volume.write(path, contents)
+    :make_folder(path) => volume.make_folder(path)
+    :rename(from, to) => volume.rename(from, to)
+    :remove_tree(path) => volume.remove_tree(path)
+  }
+}
+
+fn World.change(edit self, change: Change) {
+  before = @images()
+  var changed = copy @model
+  makes_sense = changed.apply(change)
+  apply(edit @volume, change) catch error {
+    expect @images() == before
+    expect not makes_sense or @excuses(error)
+    return
+  }
+
+  expect makes_sense
+  @model = changed
+}
+
+fn World.excuses(self, error: Error) -> Bool {
+  if error is :no_room { return @space is :tight }
+  error is :drive_missing | :unavailable and not @shelf.is_empty()
+}
+
+fn World.unplug(edit self, number: Int) {
+  if not @shelf.has(number) { @shelf[number] = @volume.unplug(number) }
+}
+
+fn World.remount(edit self) {
+  @volume = Volume.mount(@images().reversed())
+  @shelf.clear()
+  expect @volume.set_aside == [] and @volume.repair().lost == []
+}
+
+fn World.replace(edit self, number: Int) {
+  if @shelf.swap_remove(number) is none { return }
+  _ = @volume.replace(number, @space.capacity)
+  left = @images().flat_map(image => served_by(Volume.mount([copy image])))
+  for group in @model.groups() {
+    if not left.has(group) { expect @model.apply(:remove_tree(group)) }
+  }
+}
+
+fn World.images(self) -> List<List<u8>> {
+  List.filled_by(drive_count, number => {
+    if @shelf.has(number) { copy @shelf[number] } else { copy @volume.image(number) }
+  })
+}
+
+// Each drive, even an unplugged one, shows whole and current groups, their paths, and nothing else.
+// Returns the groups that each has.
+fn World.check_each_drive(self) -> List<List<Text>> {
+  var held = List<List<Text>>()
+  for image in @images() {
+    expect image.size <= @space.capacity
+    alone = Volume.mount([copy image])
+    groups = served_by(alone)
+    expect view_of(alone) == @model.view(groups)
+    held.push(groups)
+  }
+
+  short = @volume.short_groups()
+  if @space is :ample and @shelf.is_empty() { expect short == [] }
+  for path, node in @model.nodes {
+    :group(copies) = node else continue
+    found = held.count(groups => groups.has(path))
+    expect 1 <= found <= copies
+    expect found == copies or short.has(path)
+  }
+
+  held
+}
+
+fn World.check_survivors(self, held: [List<Text>], survivors: [Int]) {
+  served = @model.groups().filter(group => survivors.any(number => held[number].has(group)))
+  report = @volume.report(survivors)
+  expect report.served == served
+  if @shelf.is_empty() {
+    expect report.lost == @model.groups().filter(group => not served.has(group))
+  }
+
+  @check_reads(@volume, @volume.present_drives().flat_map(number => copy held[number]))
+  if not survivors.is_empty() { @check_reads(mounted(@volume, survivors), served) }
+}
+
+fn World.check_reads(self, volume: Volume, served: [Text]) {
+  for path, node in @model.nodes {
+    :file(contents) = node else continue
+    if served.any(group => is_within(path, group)) {
+      expect text_at(volume, path) == contents
+    } else {
+      expect volume.read(path) fails :unavailable
+    }
+  }
+}
+
+fn served_by(volume: Volume) -> List<Text> { volume.report(volume.present_drives()).served }
+
+// Opens everything that a volume lists.
+fn view_of(volume: Volume) -> Map<Text, Text> {
+  var view = Map<Text, Text>(), pending: List<Text> = [""]
+  while pending.pop() is some(folder) {
+    for entry in volume.list(if folder.is_empty() { "/" } else { folder }) {
+      path = "{folder}/{entry.name}"
+      view[path] = match entry.kind {
+        :group => "a group"
+        :folder => "a folder"
+        :file(_) => text_at(volume, path)
+      }
+
+      if entry.kind is not :file(_) { pending.push(path) }
+    }
+  }
+
+  view
+}
