@@ -51,7 +51,8 @@ Error is Shown {
   fn text(self) -> Text { @message }
 }
 
-pub type Volume {
+// It can't be copied, since two copies that were each changed would disagree about the same drives.
+pub unique type Volume {
   pub readonly id: u64,
 
   // A drive that's missing is none.

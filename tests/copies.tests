@@ -47,7 +47,7 @@ test "a group that outgrows a drive moves whole to one that has no copy of it" {
 
 test "a group is never split, or doubled up on a drive, to make it fit" {
   var volume = two_copies_on_uneven_drives([50_000, 1000, 1000])
-  before = copy volume
+  before = mounted(volume, [0, 1, 2])
   expect volume.write("/b/log/tuesday", "x".repeat(1000)) fails :no_room
   expect volume.unmount() == before.unmount()
 }
