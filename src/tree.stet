@@ -22,15 +22,16 @@ type Node<T: Owned> {
   first_child: Id = no_link,
   next_sibling: Id = no_link,
   previous_sibling: Id = no_link,
-  hash: u32 = 0,
-  next_in_bucket: Id = no_link,
 }
 
-// The number of buckets is a power of two, and at least the number of nodes.
-pub type Tree<T: Owned> { nodes: List<Node<T>>, buckets: List<Id>, vacant: List<Id> = [] }
+// The hash is kept here so that a search reads no node but the one that it's after.
+data Slot { id: Id = no_link, hash: u32 = 0 }
+
+// The table is probed linearly. Its size is a power of two, and at least twice the number of nodes.
+pub type Tree<T: Owned> { nodes: List<Node<T>>, slots: List<Slot>, vacant: List<Id> = [] }
 
 pub fn Tree.new(take root_value: T) -> Tree<T> {
-  Tree { nodes: [Node { name: "", value: root_value }], buckets: [no_link] }
+  Tree { nodes: [Node { name: "", value: root_value }], slots: [Slot {}, Slot {}] }
 }
 
 pub fn Tree.has(self, id: Id) -> Bool { id < @nodes.size and @nodes[id].is_in_use }
@@ -41,11 +42,14 @@ pub fn Tree.is_leaf(self, id: Id) -> Bool { @nodes[id].first_child == no_link }
 
 pub fn Tree.child(self, parent: Id, name: Str) -> Id? {
   hash = hash_of(parent, name)
-  var id = @buckets[@bucket_of(hash)]
-  while id != no_link {
-    node = @nodes[id]
-    if node.hash == hash and node.parent == parent and node.name == name { return id }
-    id = node.next_in_bucket
+  var at = @wrapped(hash)
+  while @slots[at].id != no_link {
+    slot = @slots[at]
+    if slot.hash == hash and @parent(slot.id) == parent and @name(slot.id) == name {
+      return slot.id
+    }
+
+    at = @wrapped(at + 1)
   }
 
   none
@@ -112,7 +116,7 @@ pub fn Tree.add(edit self, parent: Id, name: Str, take value: T) -> Id {
   node = Node { name, value }
   id = @vacant.pop() else u32(@nodes.size)
   if id < @nodes.size { @nodes[id] = node } else { @nodes.push(node) }
-  if @nodes.size > @buckets.size { @grow_buckets(new: id) }
+  if 2 * @nodes.size > @slots.size { @grow_table() }
   @link(id, parent)
   id
 }
@@ -137,7 +141,7 @@ pub fn Tree.remove(edit self, top: Id) {
 
 fn hash_of(parent: Id, name: Str) -> u32 { u32.wrap(xxh.xxh64(name, parent)) }
 
-fn Tree.bucket_of(self, hash: u32) -> Int { Int(hash) & (@buckets.size - 1) }
+fn Tree.wrapped(self, position: Int) -> Int { position & (@slots.size - 1) }
 
 fn Tree.link(edit self, id: Id, parent: Id) {
   sibling = replace(edit @nodes[parent].first_child, id)
@@ -147,8 +151,7 @@ fn Tree.link(edit self, id: Id, parent: Id) {
   node.parent = parent
   node.next_sibling = sibling
   node.previous_sibling = no_link
-  node.hash = hash_of(parent, node.name)
-  @add_to_bucket(id)
+  @add_slot(Slot { id, hash: hash_of(parent, @name(id)) })
 }
 
 fn Tree.unlink(edit self, id: Id) {
@@ -161,29 +164,36 @@ fn Tree.unlink(edit self, id: Id) {
     @nodes[@parent(id)].first_child = next
   }
 
-  @remove_from_bucket(id)
+  @remove_slot(id)
 }
 
-fn Tree.add_to_bucket(edit self, id: Id) {
-  bucket = @bucket_of(@nodes[id].hash)
-  @nodes[id].next_in_bucket = replace(edit @buckets[bucket], id)
+fn Tree.add_slot(edit self, slot: Slot) {
+  var at = @wrapped(slot.hash)
+  while @slots[at].id != no_link { at = @wrapped(at + 1) }
+  @slots[at] = slot
 }
 
-fn Tree.remove_from_bucket(edit self, id: Id) {
-  bucket = @bucket_of(@nodes[id].hash)
-  next = @nodes[id].next_in_bucket
-  var at = @buckets[bucket]
-  if at == id {
-    @buckets[bucket] = next
-    return
+fn Tree.remove_slot(edit self, id: Id) {
+  var gap = @wrapped(hash_of(@parent(id), @name(id)))
+  while @slots[gap].id != id { gap = @wrapped(gap + 1) }
+
+  // A search stops at a gap, so any later slot whose search would cross this one moves into it.
+  var at = @wrapped(gap + 1)
+  while @slots[at].id != no_link {
+    if @wrapped(at - Int(@slots[at].hash)) >= @wrapped(at - gap) {
+      @slots[gap] = @slots[at]
+      gap = at
+    }
+
+    at = @wrapped(at + 1)
   }
 
-  while @nodes[at].next_in_bucket != id { at = @nodes[at].next_in_bucket }
-  @nodes[at].next_in_bucket = next
+  @slots[gap] = Slot {}
 }
 
-// The list grows only when no node is vacant, so all are linked but the root and the new one.
-fn Tree.grow_buckets(edit self, new: Id) {
-  @buckets = List.filled(2 * @buckets.size, no_link)
-  for id in 1..Int(new) { @add_to_bucket(u32(id)) }
+fn Tree.grow_table(edit self) {
+  larger = List.filled(2 * @slots.size, Slot {})
+  for slot in replace(edit @slots, larger) {
+    if slot.id != no_link { @add_slot(slot) }
+  }
 }

@@ -59,3 +59,10 @@ fn is_under(text: Str, top: Str) -> Bool { "{text}/".starts_with("{top}/") }
 fn moved(text: Str, from: Str, to: Str) -> Text {
   if is_under(text, from) { "{to}{text[from.size..]}" } else { text }
 }
+
+test "removing from a crowded table leaves the other names findable" {
+  var tree = Tree<Int>.new(0)
+  for n in 0..4095 { _ = tree.add(root, "{n}", n) }
+  for n in 0..4095 by 3 { tree.remove(id_of(tree, "/{n}")) }
+  for n in 0..4095 { expect (tree.child(root, "{n}") is none) == (n % 3 == 0) }
+}
