@@ -58,3 +58,10 @@ test "a file's record has the documented layout" {
 
 expect stored_size("north", :ancestor) == 11
 expect stored_size("n".repeat(127), :folder) == 133 and stored_size("n".repeat(128), :folder) == 135
+
+test "a header that contradicts itself is refused, even with the right checksum" {
+  var image = image_with_a_log()
+  wrong = each(Label { ..label, number: 2 }, Label { ..label, capacity: image.size - 1 })
+  write_header(edit image, wrong, versions, 99)
+  expect read_header(image) fails Damaged {}
+}

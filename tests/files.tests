@@ -1,4 +1,4 @@
-import drives { Entry, Volume }
+import drives { Entry, Error, Volume }
 import ./helpers { control_room, names_in, new_volume, text_at }
 
 test "a file reads back as it was last written" {
@@ -63,3 +63,5 @@ test "a drive can be filled to the last usable byte" {
 
 expect Volume.format(7, []) fails :no_drives
 expect Volume.format(7, [1000, 80]) fails :drive_too_small
+expect new_volume(3).drive_count() == 3
+expect "{Error.not_found}" == "there's nothing at that path"

@@ -24,6 +24,7 @@ test "the rules hold through changes and failures" (seed: u64, space: Space) {
   set_time_limit(120s)
   var rng = random.new(seed)
   var world = World { space, volume: new_volume(drive_count, space.capacity) }
+  var history = List<List<List<u8>>>()
   for _ in 0..80 {
     match rng.below(20) {
       0 => world.unplug(rng.below(drive_count))
@@ -34,6 +35,25 @@ test "the rules hold through changes and failures" (seed: u64, space: Space) {
 
     held = world.check_each_drive()
     world.check_survivors(held, world.volume.present_drives().filter(_ => rng.chance(0.6)))
+
+    history.push(world.images())
+    check_mixed_ages(edit rng, history)
+  }
+}
+
+// Of images from different moments, enough are set aside that the copies of each group agree.
+fn check_mixed_ages(edit rng: Rng, history: [List<List<u8>>]) {
+  recent = history.last_items(6)
+  mixed =
+    Volume.mount(List.filled_by(drive_count, number => copy recent[rng.below(recent.size)][number]))
+  expect mixed.set_aside.all(image => image.reason is :out_of_date)
+  for path in served_by(mixed) {
+    holders = mixed.holders(path)
+    views = holders.map(
+      number => view_of(mounted(mixed, [number]))
+        .filter((each_path, _) => is_within(each_path, path))
+    )
+    expect views.all(view => view == views[0])
   }
 }
 

@@ -87,3 +87,27 @@ test "a path that's a group on one drive and a directory on another is refused" 
   theirs.declare(second, copies: 2)
   expect Volume.mount([copy ours.image(0), copy theirs.image(1)]) fails :diverged
 }
+
+test "a drive that missed a rename can't bring the old path back" {
+  var volume = control_room()
+  before = copy volume.image(2)
+  volume.rename("/north", "/upper")
+  again = Volume.mount([before, copy volume.image(each(0, 1))])
+  expect again.present_drives().size == 1 and names_in(again, "/") == ["upper"]
+}
+
+test "two drives that each replaced the other can't be mounted together" {
+  volume = new_volume(2)
+  var ours = mounted(volume, [0]), theirs = mounted(volume, [1])
+  _ = ours.replace(1, 1000)
+  _ = theirs.replace(0, 1000)
+  expect Volume.mount([copy ours.image(0), copy theirs.image(1)]) fails :no_drives
+}
+
+test "a copy with a file that the other lacks is refused, whichever is mounted first" {
+  var ours = control_room(), theirs = control_room()
+  ours.write("/north/black-start/steps", "start the diesel")
+  theirs.write("/north/black-start/more", "more")
+  (first, second) = each((0, 1), (1, 0))
+  expect Volume.mount([copy ours.image(first), copy theirs.image(second)]) fails :diverged
+}
