@@ -91,11 +91,9 @@ pub fn Drive.groups(self) -> List<(Text, u32)> {
   })
 }
 
-// Returns each ancestor's path and the bytes that it takes.
-pub fn Drive.ancestors(self) -> List<(Text, Int)> {
-  @nodes.subtree(root)[1..]
-    .filter(id => @item(id) is :ancestor)
-    .map(id => (@nodes.path_of(id), @size_of_node(id)))
+// The bytes that the directories above the groups take.
+pub fn Drive.ancestors_size(self) -> Int {
+  @nodes.subtree(root)[1..].filter(id => @item(id) is :ancestor).sum(id => @size_of_node(id))
 }
 
 // Whether each file at a path or below it matches its checksum.

@@ -80,6 +80,7 @@ test "a path may be very deep" {
   volume.declare(deep, copies: 2)
   volume.write("{deep}{deep}", "bottom")
   volume.rename("/d", "/e")
+  expect volume.usage().duplicated_directories == 19_999 * 7
   expect text_at(mounted(volume, [1]), "/e{deep[2..]}{deep}") == "bottom"
   volume.remove_tree("/e{deep[2..]}")
   expect names_in(volume, "/") == []

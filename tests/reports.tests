@@ -31,6 +31,13 @@ test "usage counts each extra copy of a directory" {
     == DriveUsage { number: 2, groups: 1, used: 170, room: 8580, directories: 22 }
 }
 
+test "usage leaves out the drives that are missing" {
+  var volume = control_room()
+  volume.unplug(2)
+  expect volume.usage().drives.map(drive => drive.number) == [0, 1, 3]
+  expect volume.usage().duplicated_directories == 11
+}
+
 test "shared directories are seldom copied, and no drive has much more than its share" {
   var paths = List.filled_by(4000, n => "/area{n % 5}/station{n % 200}/procedure{n}")
   if each(true, false) {

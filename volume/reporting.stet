@@ -30,24 +30,32 @@ pub data Usage { drives: List<DriveUsage>, duplicated_directories: Int }
 
 // Says how the space on the present drives is spent.
 pub fn Volume.usage(self) -> Usage {
-  var usage = Usage { drives: [], duplicated_directories: 0 }, seen = Set<Text>()
-  for number in @present_drives() {
+  each_drive = @present_drives().map(number => {
     drive = @drive(number)
-    var directories = 0
-    for (path, size) in drive.ancestors() {
-      directories += size
-      if not seen.add(path) { usage.duplicated_directories += size }
-    }
-
-    groups = drive.group_count
-    usage.drives.push(DriveUsage {
+    DriveUsage {
       number,
-      groups,
+      groups: drive.group_count,
       used: drive.used,
       room: drive.room(),
-      directories,
-    })
+      directories: drive.ancestors_size(),
+    }
+  })
+
+  all_copies = each_drive.sum(drive => drive.directories)
+  Usage { drives: each_drive, duplicated_directories: all_copies - @size_of_directories() }
+}
+
+// The bytes for one copy of each directory that a present drive has above its groups.
+fn Volume.size_of_directories(self) -> Int {
+  var seen = Set<Id>(), size = 0
+  for id in @group_ids() {
+    if @group(id).holders.is_empty() and @group(id).damaged.is_empty() { continue }
+    var at = @index.parent(id)
+    while at != tree.root and seen.add(at) {
+      size += format.stored_size(@index.name(at), :ancestor)
+      at = @index.parent(at)
+    }
   }
 
-  usage
+  size
 }
