@@ -87,8 +87,8 @@ pub fn read_header(image: [u8]) -> Header fails Damaged {
     number = input.le32()
     var versions = List<Version>()
     for _ in 0..input.le32() {
-      generation = read_size(edit input)
-      versions.push(Version { generation, changes: read_size(edit input) })
+      generation = read_count(edit input)
+      versions.push(Version { generation, changes: read_count(edit input) })
     }
 
     checked = image.slice(checked_from, input.position()) else fail Damaged {}
@@ -101,6 +101,13 @@ pub fn read_header(image: [u8]) -> Header fails Damaged {
 }
 
 fn read_size(edit input: Cursor) -> Size { Size.of(input.le64()) else fail Damaged {} }
+
+// No drive lives to count this high, and a forged count mustn't overflow at the next change.
+fn read_count(edit input: Cursor) -> Size {
+  count = read_size(edit input)
+  if count > 1 << 55 { fail Damaged {} }
+  count
+}
 
 // The bytes that an item takes in the log, with a file's contents.
 pub fn stored_size(name: Str, item: Item) -> Int {

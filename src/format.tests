@@ -65,3 +65,10 @@ test "a header that contradicts itself is refused, even with the right checksum"
   write_header(edit image, wrong, versions, 99)
   expect read_header(image) fails Damaged {}
 }
+
+test "a count that couldn't be increased is refused" {
+  var image = image_with_a_log()
+  forged = each(Version { generation: 1 << 56 }, Version { changes: 1 << 56 })
+  write_header(edit image, label, [forged, Version {}], 99)
+  expect read_header(image) fails Damaged {}
+}
