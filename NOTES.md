@@ -20,3 +20,26 @@
 5. The report for a set of survivors names exactly the groups that those drives can open.
 6. A change that's refused changes nothing on any drive.
 7. A drive spends no space on a directory that none of its groups needs.
+
+## Other rules that a user would notice
+- A directory above the groups exists only while a group is under it, and can't be removed by itself.
+  A folder inside a group stays until it's removed.
+- A rename never replaces what's at its target. A file or folder may move to another group, but not
+  out of all groups, and a group can't move into one.
+- One damaged file makes that copy of its group serve nothing. If another copy is whole, it's read
+  instead, and the group can't be changed until `repair`. If none is, the group is unavailable until
+  it's removed.
+- Damage to a drive's header or to its log's records makes the whole drive count as missing.
+- A volume remembers the groups of a drive that's unplugged while it runs. One that was mounted
+  without the drive can't name them, so it doesn't list them, and its reports say `may_omit_losses`.
+- Replacing the last missing drive gives up the groups that have no copy left, which are then "not
+  found".
+- An old image is recognized only beside a drive that has changed since. Mounted alone, it serves
+  what it had then.
+- Mounting fails if two copies of a group differ, or drives disagree about where a group is, as can
+  happen when two copies of one image were each changed. Either side can still be mounted by itself.
+- An eighth of each drive is kept for its log, and can't be filled.
+- Only the group that's being changed is moved to make room. Renaming a group or a directory above
+  one moves none. A rename needs room for the new path before the old one is freed.
+- Drives are balanced by their number of groups, and not by bytes or capacity. Groups aren't spread
+  out again after a removal or a replacement.

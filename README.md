@@ -1,4 +1,95 @@
 # drives
 
-A multi-drive file system that keeps related files and their whole path together, so that every
-surviving drive is still useful when the others fail. SPEC.md is the brief.
+A file system over several simulated drives, in which each surviving drive stays useful. Files live
+in *groups*, which are folders that you declare. A drive holds a group whole, along with the
+directories above it, so losing drives costs a few complete folders and never a piece of each.
+
+Add the package with `stet add DIR local/drives`, where DIR is this folder.
+
+```stet
+import local/drives { Volume }
+
+fn main() {
+  var volume = Volume.format(id: 1, capacities: [1_000_000, 1_000_000, 1_000_000])
+  volume.declare("/north/black-start", copies: 2)
+  volume.declare("/north/switching")
+  volume.write("/north/black-start/steps.txt", "Start the diesel.")
+  volume.write("/north/switching/steps.txt", "Open the breaker.")
+  volume.rename("/north", "/highlands")
+
+  // What if only drive 1 were left?
+  Console.print("Lost: {volume.report([1]).lost.join(", ")}")
+
+  // A drive's image is plain bytes, and is all that's needed to mount it.
+  alone = Volume.mount([volume.unplug(1)])
+  Console.print(alone.read("/highlands/black-start/steps.txt").utf8_lossy())
+  _ = alone.read("/highlands/switching/steps.txt") catch :unavailable {
+    Console.print("Switching is unavailable.")
+  }
+}
+```
+```text
+Lost: /highlands/switching
+Start the diesel.
+Switching is unavailable.
+```
+
+demo/main.stet goes on to lose two drives and replace them. Build and run it with
+`stet build demo/main.stet -o tmp/demo && tmp/demo`.
+
+## Calls
+A path starts with a slash, and has no name that's empty, `.` or `..`. Drives are numbered from 0. A
+call fails with a case of `drives.Error`, and has then changed nothing.
+
+| Call | What it does |
+|-|-|
+| `Volume.format(id, capacities)` | Makes an empty volume. Give each volume its own id. |
+| `declare(path, copies = 1)` | Makes a group on that many different drives. |
+| `set_copies(path, copies)` | Gives a group more copies, or fewer. |
+| `write(path, contents)`, `make_folder(path)` | Change every copy of a group, and make the folders on the way. |
+| `read(path)`, `list(path)` | Return a whole file, without copying it, or a directory's entries. |
+| `rename(from, to)` | Moves anything to a free path, on every drive that carries it. |
+| `remove(path)`, `remove_tree(path)` | Remove a file, a folder or a group. The first needs it to be empty. |
+| `report(survivors)` | Names the groups that those drives would serve, and those that would be lost. |
+| `holders(path)`, `short_groups()` | Say which drives have a group, and which groups lack a copy. |
+| `usage()` | Gives each drive's space, and the bytes spent on duplicated directories. |
+| `unplug(number)`, `missing_drives()`, `present_drives()` | Simulate a failure, and say which drives are left. |
+| `image(number)`, `unmount()` | Return the bytes of one drive, or of all that are present. |
+| `Volume.mount(images)` | Mounts any of the drives. One that's unreadable or out of date is listed in `set_aside`. |
+| `replace(number, capacity)`, `repair()` | Put a blank drive in a missing one's place, and restore the copies. |
+
+While a drive is missing, you can change only the inside of groups whose copies are all present.
+
+## How it works
+- **A drive** is a header and a checksummed log of changes to its own tree (src/format.stet). The
+  log is rewritten when it fills, or is about half waste.
+- **A group goes where its path is cheapest,** among the drives that hold at most a quarter more
+  groups than the emptiest. A copy of a directory costs 6 bytes and its name. A group that outgrows a
+  drive moves, whole, to another.
+- **Nothing is shared between drives.** Mounting rebuilds the index of groups in memory. Each header
+  says how far every drive had got, which shows up an image that missed a change.
+
+The drives are bytes in memory, so a drive fails between two calls and never during one. Saving the
+images is up to you.
+
+bench/main.stet puts a million files of 200 bytes in 100,000 groups on 8 drives. On the machine where
+this was written, a write took about 0.8 µs, a read 0.4 µs in order or 1.3 µs at random, renaming a
+tenth of the volume 0.6 µs, and a mount under a second. Duplicated directories took 66 KB of 287 MB.
+
+## What's proved, and what's tested
+**Proved:**
+- The function that chooses drives returns as many as were asked for, all different, and each one
+  offered to it with room for the group and its path. It refuses only when too few are.
+- Its step that picks one drive never takes one with over a quarter more groups than another that has
+  room, or one where the path costs more than on a drive that has room and is no busier.
+- No bytes can make the readers of a header or a record panic.
+
+The volume's offers to that function, what it does with the answer, and replaying a log are only
+tested.
+
+**Tested:** all seven rules in NOTES.md. Random changes, failures and replacements run beside a plain
+model, on roomy drives and on tight ones. After each step every drive is mounted alone and compared
+with the model, and so are the report and the files of a random set of survivors. Damaged, old and
+foreign images have tests of their own.
+
+**Checked at run time:** every checksum at each mount, and that each record keeps a drive's tree sound.
