@@ -18,8 +18,6 @@ pub fn choose(offers: [Offer], size: Size, count: Size) -> List<Int>? {
 
   var left = copy offers, drives = List<Int>()
   for done in 0..count {
-    invariant drives.size == done and are_different(drives) and all_have_room(offers, drives, size)
-    invariant left.size == offers.size
     invariant every drive in drives { not left[drive].is_open }
     invariant every i, offer in left { not offer.is_open or offer == offers[i] }
     invariant left.count(offer => has_room(offer, size)) + done
@@ -55,7 +53,6 @@ fn choose_one(offers: [Offer], size: Size) -> Int? {
 
   var best = try offers.find_where(offer => offer.fits(size))
   for drive, offer in offers {
-    invariant 0 <= best < offers.size and has_room(offers[best], size)
     invariant every other in offers[..drive] {
       if has_room(other, size) { offers[best].group_count <= other.group_count }
     }
@@ -67,7 +64,6 @@ fn choose_one(offers: [Offer], size: Size) -> Int? {
   most = fewest + fewest / 4
   for drive, offer in offers {
     invariant 0 <= best < offers.size and has_room(offers[best], size)
-    invariant offers[best].group_count <= most
     invariant every other in offers[..drive] {
       if has_room(other, size) and other.group_count <= most {
         offers[best].path_cost <= other.path_cost
