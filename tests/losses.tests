@@ -77,6 +77,20 @@ test "a replacement beside a lone drive is unsettled too" {
   expect_warning(Volume.mount(alone.unmount() + [images[1]]), ["/b", "/c"])
 }
 
+test "a drive that was replaced twice, by drives that never met, still leaves a warning" {
+  var first = mounted(three_groups(), [2]), second = mounted(three_groups(), [1])
+  expect first.replace(0, 10_000) is none and second.replace(0, 10_000) is none
+  expect_warning(Volume.mount(second.unmount() + [copy first.image(2)]), ["/b", "/c"])
+
+  // Now drive 2 knows of a later drive 0 than the one that's mounted.
+  first.unplug(0)
+  expect first.replace(0, 10_000) is none
+  second = mounted(three_groups(), [1])
+  expect second.replace(0, 10_000) is none
+  var volume = Volume.mount(second.unmount() + [copy first.image(2)])
+  expect volume.missing_drives() == [0] and volume.replace(0, 10_000) == warning
+}
+
 test "a volume that kept running names its losses, which settles them" {
   var volume = three_groups()
   for number in [0, 1] { volume.unplug(number) }

@@ -12,12 +12,14 @@ table Space | capacity: Size {
   tight     | 700
 }
 
-// `shelf` has the images of the drives that are unplugged.
+// `shelf` has the images of the drives that are unplugged. `is_unsettled` says that a drive has
+// been replaced since the last repair.
 type World {
   space: Space,
   volume: Volume,
   model: Model = Model {},
   shelf: Map<Int, List<u8>> = Map(),
+  is_unsettled: Bool = false,
 }
 
 test "the rules hold through changes and failures" (seed: u64, space: Space) {
@@ -26,10 +28,11 @@ test "the rules hold through changes and failures" (seed: u64, space: Space) {
   var world = World { space, volume: new_volume(drive_count, space.capacity) }
   var history = List<List<List<u8>>>()
   for _ in 0..80 {
-    match rng.below(20) {
+    match rng.below(21) {
       0 => world.unplug(rng.below(drive_count))
       1 | 2 | 3 => world.remount()
       4 | 5 => world.replace(rng.below(drive_count))
+      6 => world.replace_beside_loose_drive(rng.below(drive_count))
       else => world.change(random_change(edit rng, world.model))
     }
 
@@ -118,15 +121,30 @@ fn World.unplug(edit self, number: Int) {
   if not @shelf.has(number) { @shelf[number] = @volume.unplug(number) }
 }
 
-fn World.remount(edit self) {
+fn World.mount_all(edit self) {
   @volume = Volume.mount(@images().reversed())
   @shelf.clear()
-  expect @volume.set_aside == [] and @volume.repair().lost == []
+  expect @volume.set_aside == []
+}
+
+fn World.remount(edit self) {
+  @mount_all()
+  repair = @volume.repair()
+  expect repair.lost == [] and repair.may_omit_losses == @is_unsettled
+  @is_unsettled = false
+}
+
+// Leaves every drive present with no repair, so that the changes which follow are made unsettled.
+fn World.replace_beside_loose_drive(edit self, number: Int) {
+  @unplug(number)
+  @unplug((number + 1) % drive_count)
+  @replace(number)
+  @mount_all()
 }
 
 fn World.replace(edit self, number: Int) {
   if @shelf.swap_remove(number) is none { return }
-  _ = @volume.replace(number, @space.capacity)
+  @is_unsettled = @volume.replace(number, @space.capacity) is none
   left = @images().flat_map(image => served_by(Volume.mount([copy image])))
   for group in @model.groups() {
     if not left.has(group) { expect @model.apply(:remove_tree(group)) }
@@ -152,7 +170,7 @@ fn World.check_each_drive(self) -> List<List<Text>> {
   }
 
   short = @volume.short_groups()
-  if @space is :ample and @shelf.is_empty() { expect short == [] }
+  if @space is :ample and @shelf.is_empty() and not @is_unsettled { expect short == [] }
   for path, node in @model.nodes {
     :group(copies) = node else continue
     found = held.count(groups => groups.has(path))

@@ -1,0 +1,148 @@
+// Loses, replaces and mounts drives at random, beside a ledger of what the user has been told.
+import drives { Repair, Volume }
+import random { Rng }
+import ./helpers { new_volume }
+
+type DriveCount = Int where 2 <= it <= 4
+
+// It's small, so that a few writes compact a drive's log.
+const capacity = 1500
+
+// The ledger is kept from the calls and their answers alone, and never looks inside an image.
+type World {
+  volume: Volume,
+
+  // The images of the drives that are missing.
+  shelf: Map<Int, List<u8>> = Map(),
+
+  // The groups that haven't been removed, and that no repair has accounted for.
+  owed: Set<Text> = Set(),
+
+  // The drive's number, for each replacement since the last repair.
+  unsettled: List<Int> = [],
+
+  // Since the last repair, the latest mount lacked a drive or was made while one was unsettled.
+  should_warn: Bool = false,
+}
+
+test "no group goes missing until a repair has accounted for it" (seed: u64, count: DriveCount) {
+  set_time_limit(120s)
+  var rng = random.new(seed), world = World { volume: new_volume(count, capacity) }
+  for step in 0..80 {
+    match rng.below(12) {
+      0 | 1 | 2 => world.unplug(rng.below(count))
+      3 | 4 => world.replace(rng.below(count))
+      5 | 6 => world.remount(leave_out: [])
+      7 => world.remount(leave_out: List.filled_by(count - 1, _ => rng.below(count)))
+      8 => world.repair()
+      else => world.change(edit rng, fresh_path: "/g{step}")
+    }
+
+    // The rules hold now, and would if every drive were mounted now.
+    whole = world.mounted(leave_out: [])
+    check_nothing_vanished(world.volume, world.owed)
+    check_nothing_vanished(whole, world.owed)
+    check_warning(world.volume, world.should_warn)
+    check_warning(whole, not world.unsettled.is_empty())
+  }
+}
+
+// The harm, whatever the rule for warnings may be.
+fn check_nothing_vanished(volume: Volume, owed: Set<Text>) {
+  report = volume.report(volume.present_drives())
+  for group in owed {
+    expect report.may_omit_losses or report.served.has(group) or report.lost.has(group)
+    if not report.served.has(group) { expect volume.read("{group}/steps") fails :unavailable }
+  }
+}
+
+fn check_warning(volume: Volume, should_warn: Bool) {
+  expect volume.report([]).may_omit_losses == should_warn
+  if should_warn {
+    expect volume.read("/never") fails :unavailable
+  } else {
+    expect volume.read("/never") fails :not_found
+  }
+}
+
+fn World.images(self) -> List<List<u8>> {
+  List.filled_by(@volume.drive_count(), number => {
+    if @shelf.has(number) { copy @shelf[number] } else { copy @volume.image(number) }
+  })
+}
+
+fn World.unplug(edit self, number: Int) {
+  if not @shelf.has(number) { @shelf[number] = @volume.unplug(number) }
+}
+
+// Drives that never met can each replace the same one, and then the later may count as out of date.
+fn World.mounted(self, leave_out: [Int]) -> Volume {
+  var images = List<List<u8>>()
+  for number, image in @images() {
+    if not leave_out.has(number) { images.push(image) }
+  }
+
+  volume = Volume.mount(images)
+  for number in volume.missing_drives() {
+    expect leave_out.has(number) or @unsettled.count(other => other == number) > 1
+  }
+
+  volume
+}
+
+fn World.remount(edit self, leave_out: [Int]) {
+  images = @images()
+  @volume = @mounted(leave_out)
+  @shelf = Map.of(@volume.missing_drives(), number => (number, images[number]))
+  @should_warn = not @unsettled.is_empty() or not @shelf.is_empty()
+}
+
+fn World.replace(edit self, number: Int) {
+  if @shelf.swap_remove(number) is none { return }
+  @unsettled.push(number)
+  repair = @volume.replace(number, capacity)
+  expect (repair is not none) == @shelf.is_empty()
+  if repair is some(account) { @take_account(account) }
+}
+
+fn World.repair(edit self) {
+  if @shelf.is_empty() {
+    @take_account(@volume.repair())
+  } else {
+    expect @volume.repair() fails :drive_missing
+  }
+}
+
+fn World.take_account(edit self, repair: Repair) {
+  served = @volume.report(@volume.present_drives()).served
+  @owed.retain(group => served.has(group) or not (repair.may_omit_losses or repair.lost.has(group)))
+  check_nothing_vanished(@volume, @owed)
+  expect repair.may_omit_losses == @should_warn
+  @unsettled.clear()
+  @should_warn = false
+}
+
+// With every drive present, none of these may be refused.
+fn World.change(edit self, edit rng: Rng, fresh_path: Str) {
+  group = rng.choice(@volume.report(@volume.present_drives()).served) else ""
+  {
+    match if group.is_empty() { 0 } else { rng.below(7) } {
+      0 | 1 | 2 => {
+        @volume.declare(fresh_path, copies: if rng.chance(0.3) { 2 } else { 1 })
+        @owed.add(fresh_path)
+      }
+      3 => {
+        @volume.rename(group, fresh_path)
+        _ = @owed.swap_remove(group)
+        @owed.add(fresh_path)
+      }
+      4 => {
+        @volume.remove_tree(group)
+        _ = @owed.swap_remove(group)
+      }
+      else => for n in 0..100 { @volume.write("{group}/steps", "{n}") }
+    }
+  } catch error {
+    expect error is :drive_missing and not @shelf.is_empty()
+  }
+}
