@@ -64,7 +64,8 @@ pub unique type Volume {
   // The groups, and the directories above them, which have no value. It's kept only in memory.
   index: Tree<Group?> = Tree.new(none),
 
-  // If a drive was missing at the mount, it may have groups that the index doesn't.
+  // The index may lack the groups of a drive that was missing at the mount, or that had been
+  // replaced with no repair since.
   knows_every_group: Bool = true,
 
   // The images that `mount` was given and couldn't use.

@@ -161,6 +161,9 @@ pub fn Drive.copy_from(edit self, source: Drive, from: Str, to: Str) {
   @copy_children(source, top, id)
 }
 
+// The image says so from the next commit.
+pub fn Drive.set_unsettled(edit self, is_unsettled: Bool) { @label.is_unsettled = is_unsettled }
+
 // Ends a change, after which the image is valid again, and within the drive's capacity.
 pub fn Drive.commit(edit self, versions: [Version]) {
   require @room() >= 0

@@ -5,7 +5,7 @@
 //     "LDGDRV01"
 //     u32  CRC-32C of the rest of the header
 //     u32  CRC-32C of the log's records, without the files' contents
-//     u64  size of the log
+//     u64  size of the log, with the top bit set if the drive is unsettled
 //     u64  volume id
 //     u64  capacity
 //     u32  this drive's number
@@ -28,12 +28,14 @@ const magic = "LDGDRV01"
 const checked_from = 12
 const versions_at = 48
 const version_size = 16
+const unsettled_bit: u64 = 1 << 63
 
 // The bytes aren't a drive, or have been changed or cut short.
 pub data Damaged {}
 
-// What a drive is given when it's formatted.
-pub data Label { volume: u64, number: u32, capacity: Size }
+// What a drive says of itself. It's unsettled if it's a replacement, or was missing when one was
+// made, and no repair has given an account since.
+pub data Label { volume: u64, number: u32, capacity: Size, is_unsettled: Bool = false }
 
 // How far a drive has got. A drive that replaces another starts the next generation.
 pub data Version { generation: Size = 0, changes: Size = 0 }
@@ -56,9 +58,10 @@ pub fn write_header(edit image: [u8], label: Label, versions: [Version], log_che
   require versions.size <= u32.max_value(), header_size(u32(versions.size)) <= image.size
 
   size = header_size(u32(versions.size))
+  flag: u64 = if label.is_unsettled { unsettled_bit } else { 0 }
   image[..magic.size].copy_from(magic)
   image.store_le32(12, log_checksum)
-  image.store_le64(16, u64(image.size - size))
+  image.store_le64(16, u64(image.size - size) | flag)
   image.store_le64(24, label.volume)
   image.store_le64(32, u64(label.capacity))
   image.store_le32(40, label.number)
@@ -81,7 +84,9 @@ pub fn read_header(image: [u8]) -> Header fails Damaged {
     if input.bytes(magic.size) != magic.bytes { fail Damaged {} }
     checksum = input.le32()
     log_checksum = input.le32()
-    log_size = read_size(edit input)
+    size_and_flag = input.le64()
+    log_size = Size.of(size_and_flag & ~unsettled_bit) else fail Damaged {}
+    is_unsettled = (size_and_flag & unsettled_bit) != 0
     volume = input.le64()
     capacity = read_size(edit input)
     number = input.le32()
@@ -94,7 +99,7 @@ pub fn read_header(image: [u8]) -> Header fails Damaged {
     checked = image.slice(checked_from, input.position()) else fail Damaged {}
     if crc.crc32c(0, checked) != checksum or input.remaining() != log_size { fail Damaged {} }
     if number >= versions.size or image.size > capacity { fail Damaged {} }
-    Header { label: Label { volume, number, capacity }, versions, log_checksum }
+    Header { label: Label { volume, number, capacity, is_unsettled }, versions, log_checksum }
   } catch cursor.Error(_) {
     fail Damaged {}
   }

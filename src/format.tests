@@ -11,6 +11,14 @@ test "a header reads back" {
   expect read_header(image_with_a_log()) == Header { label, versions, log_checksum: 99 }
 }
 
+test "a header says whether its drive is unsettled" {
+  var image = image_with_a_log()
+  unsettled = Label { ..label, is_unsettled: true }
+  write_header(edit image, unsettled, versions, 99)
+  expect image[16..24] == [5, 0, 0, 0, 0, 0, 0, 0x80]
+  expect read_header(image) == Header { label: unsettled, versions, log_checksum: 99 }
+}
+
 test "a change to any bit of a header is noticed" {
   for at in 0..header_size(2) {
     for bit in 0..8 {

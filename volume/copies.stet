@@ -6,7 +6,9 @@ pub fn Volume.set_copies(edit self, path: Str, copies: Int) fails Error {
   full = parse(path)
   count = @checked_copies(copies)
   @check_every_drive()
-  :group(id) = @place_of(full) else fail :not_a_group
+  place = @place_of(full)
+  if place is :nowhere and not @knows_every_group { fail :unavailable }
+  :group(id) = place else fail :not_a_group
   _ = @group_to_change(full)
 
   before = @group(id).holders.sorted_by(number => @drive(number).group_count)

@@ -26,7 +26,7 @@ pub fn Volume.mount(take images: List<List<u8>>) -> Volume fails Error {
   if volume.present_drives().is_empty() { fail :no_drives }
 
   volume.set_aside.sort_by(image => image.position)
-  volume.knows_every_group = volume.has_every_drive()
+  volume.knows_every_group = volume.has_every_drive() and volume.unsettled_drives().is_empty()
   for number in volume.present_drives() { volume.index_drive(number) }
   volume
 }
@@ -90,6 +90,12 @@ fn Volume.plug_in(edit self, take image: Opened) fails Error {
 
   if @drives[number] is not none { fail :duplicate_drive }
   @drives[number] = take image.drive
+
+  // In images from before headers had the flag, a drive that missed a replacement is the only sign
+  // that it's unsettled. The drive catches up at its next change, which saves the flag instead.
+  for other, version in image.versions {
+    if version.generation < @versions[other].generation { @drive(number).set_unsettled(true) }
+  }
 }
 
 fn Volume.index_drive(edit self, number: Int) fails Error {

@@ -6,14 +6,16 @@ pub data Repair { lost: List<Text>, short: List<Text>, may_omit_losses: Bool }
 
 // Gives up on a missing drive, and puts a blank one in its place. The old one can still be mounted
 // alone, but not with this volume. Once no drive is missing, it repairs the volume and says how
-// that went. Until then it returns none.
+// that went. Until then it returns none, and the replacement is unsettled: a volume that's mounted
+// before the next repair can't name what was lost, even with every drive present.
 pub fn Volume.replace(edit self, number: Int, capacity: Size) -> Repair? fails Error {
   if not 0 <= number < @drives.size { fail :no_such_drive }
   if @drives[number] is not none { fail :drive_present }
   count = u32(@drives.size)
   check_capacity(capacity, count)
 
-  @drives[number] = Drive(Label { volume: @id, number: u32(number), capacity }, count)
+  label = Label { volume: @id, number: u32(number), capacity, is_unsettled: true }
+  @drives[number] = Drive(label, count)
   @versions[number] = Version { generation: @versions[number].generation + 1 }
 
   // Each drive is told, so that any of them can tell that the old one is out of date.
@@ -22,7 +24,7 @@ pub fn Volume.replace(edit self, number: Int, capacity: Size) -> Repair? fails E
 }
 
 // Gives each group back the copies that it lacks, as far as there's room. One whose copies are all
-// damaged is left for its owner to remove.
+// damaged is left for its owner to remove. Its account settles every replacement.
 pub fn Volume.repair(edit self) -> Repair fails Error {
   @check_every_drive()
 
@@ -38,6 +40,10 @@ pub fn Volume.repair(edit self) -> Repair fails Error {
     }
   }
 
+  unsettled = @unsettled_drives()
+  for number in unsettled { @drive(number).set_unsettled(false) }
+  @commit(unsettled)
+
   may_omit_losses = not replace(edit @knows_every_group, true)
   Repair { lost: lost.sorted(), short: @short_groups(), may_omit_losses }
 }
@@ -45,6 +51,10 @@ pub fn Volume.repair(edit self) -> Repair fails Error {
 // The paths of the known groups that have fewer whole copies present than they should, sorted.
 pub fn Volume.short_groups(self) -> List<Text> {
   @short_ids().map(id => @index.path_of(id)).sorted()
+}
+
+fn Volume.unsettled_drives(self) -> List<Int> {
+  @present_drives().filter(number => @drive(number).label.is_unsettled)
 }
 
 fn Volume.short_ids(self) -> List<Id> {
