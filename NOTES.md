@@ -1,15 +1,12 @@
 # Notes
 
 ## Open questions about the spec
-- **What is a group?** The spec opens one "by its full path", so a group is a declared folder with
-  all that's under it. Groups don't nest, and every file is in one.
-- **How does a lone drive know that a file is on a missing one?** It can't, unless every drive lists
-  every name, which is the duplication that the spec wants small. So a volume that was mounted
-  without some drive says "unavailable" of any path outside the groups that it has, even one that
-  never existed. It says "not found" only when it's sure.
-- **May a volume change while a drive is missing?** Only inside a group whose copies are all there.
-  Any other change might leave the missing drive with a wrong path, so it's refused until that drive
-  is mounted again or replaced.
+- **Should an image from before headers had the unsettled flag always warn?** It doesn't record
+  whether a repair followed a replacement. It warns if some drive hasn't changed since it missed one,
+  and otherwise counts as settled, since the only other choice is to warn of every old replacement.
+- **Do rules 8 and 9 cover going back to an old image?** They're taken not to. If a group was declared
+  on one drive, and no other has changed since, an earlier image of that drive mounts as current, and
+  the group is "not found". To notice, every declaration would have to write to other drives too.
 
 ## Rules that must always hold
 1. Any one drive, mounted alone, opens every file of every group that it holds, by its full path.
@@ -20,8 +17,17 @@
 5. The report for a set of survivors names exactly the groups that those drives can open.
 6. A change that's refused changes nothing on any drive.
 7. A drive spends no space on a directory that none of its groups needs.
+8. No group that I didn't remove becomes "not found" until a repair has named it as lost, or has
+   warned me that it may omit losses.
+9. A report that says it omits no losses names every group, as served or as lost, apart from those
+   that I removed or that a repair has accounted for.
 
 ## Other rules that a user would notice
+- A group is a declared folder with all that's under it. Groups don't nest, and every file is in one.
+- A volume that was mounted without some drive says "unavailable" of any path outside the groups that
+  it has, even one that never existed. It says "not found" only when it's sure.
+- While a drive is missing, a volume may change only inside a group whose copies are all there. Any
+  other change is refused until that drive is mounted again or replaced.
 - A directory above the groups exists only while a group is under it, and can't be removed by itself.
   A folder inside a group stays until it's removed.
 - A rename never replaces what's at its target. A file or folder may move to another group, but not
@@ -32,8 +38,18 @@
 - Damage to a drive's header or to its log's records makes the whole drive count as missing.
 - A volume remembers the groups of a drive that's unplugged while it runs. One that was mounted
   without the drive can't name them, so it doesn't list them, and its reports say `may_omit_losses`.
-- Replacing the last missing drive gives up the groups that have no copy left, which are then "not
-  found".
+- A replacement is unsettled until a repair has given its account, whether that repair was asked for
+  or came with replacing the last missing drive. It gives up the groups that have no copy left, which
+  are then "not found".
+- A volume that's mounted while a replacement is unsettled, even with every drive, says
+  `may_omit_losses` in each report, and "unavailable" of a path outside its groups. That lasts through
+  any changes and mounts. The next repair says `may_omit_losses` too, and settles it for later mounts.
+- An unsettled replacement forbids no change. So a lost group's path can be declared again, and the
+  new group then answers for the paths inside it.
+- A repair that settles a replacement changes the new drive, and any that was missing when it was put
+  in, so their earlier images are out of date.
+- If two drives, mounted apart, each replace the same third one, either replacement may be set aside
+  as out of date when they meet.
 - An old image is recognized only beside a drive that has changed since. Mounted alone, it serves
   what it had then.
 - Mounting fails if two copies of a group differ, or drives disagree about where a group is, as can

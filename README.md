@@ -60,6 +60,11 @@ call fails with a case of `drives.Error`, and has then changed nothing.
 
 While a drive is missing, you can change only the inside of groups whose copies are all present.
 
+Replacing the last missing drive repairs the volume, and says what was lost. If you replace one and
+then mount before any repair, the volume can't name what that drive had, even with every drive
+present. Until you call `repair`, its reports say `may_omit_losses`, and a path outside its groups is
+unavailable. That repair says `may_omit_losses` too, so check the groups against a backup.
+
 ## How it works
 - **A drive** is a header and a checksummed log of changes to its own tree (src/format.stet). The
   log is rewritten when it fills, or is about half waste.
@@ -67,7 +72,8 @@ While a drive is missing, you can change only the inside of groups whose copies 
   groups than the emptiest. A copy of a directory costs 6 bytes and its name. A group that outgrows a
   drive moves, whole, to another.
 - **Nothing is shared between drives.** Mounting rebuilds the index of groups in memory. Each header
-  says how far every drive had got, which shows up an image that missed a change.
+  says how far every drive had got, which shows up an image that missed a change. A replacement's
+  header also says whether it still awaits a repair.
 
 The drives are bytes in memory, so a drive fails between two calls and never during one. Saving the
 images is up to you.
@@ -87,9 +93,10 @@ tenth of the volume 0.6 µs, and a mount under a second. Duplicated directories 
 The volume's offers to that function, what it does with the answer, and replaying a log are only
 tested.
 
-**Tested:** all seven rules in NOTES.md. Random changes, failures and replacements run beside a plain
+**Tested:** all nine rules in NOTES.md. Random changes, failures and replacements run beside a plain
 model, on roomy drives and on tight ones. After each step every drive is mounted alone and compared
-with the model, and so are the report and the files of a random set of survivors. Damaged, old and
-foreign images have tests of their own.
+with the model, and so are the report and the files of a random set of survivors. Other random runs
+lose, replace and mount drives beside a ledger of the groups that no repair has accounted for.
+Damaged, old and foreign images have tests of their own, as do images in the earlier format.
 
 **Checked at run time:** every checksum at each mount, and that each record keeps a drive's tree sound.
