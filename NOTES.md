@@ -1,6 +1,9 @@
 # Notes
 
 ## Open questions about the spec
+- **Does rule 8 cover a lost group's path that I use again?** It's taken not to. An unsettled volume
+  allows every change and can't name what it lost, so a group can be declared at or above a lost
+  one's path, or renamed to there. What that group lacks is then "not found". Reports still warn.
 - **Should an image from before headers had the unsettled flag always warn?** It doesn't record
   whether a repair followed a replacement. It warns if some drive hasn't changed since it missed one,
   and otherwise counts as settled, since the only other choice is to warn of every old replacement.
@@ -44,8 +47,6 @@
 - A volume that's mounted while a replacement is unsettled, even with every drive, says
   `may_omit_losses` in each report, and "unavailable" of a path outside its groups. That lasts through
   any changes and mounts. The next repair says `may_omit_losses` too, and settles it for later mounts.
-- An unsettled replacement forbids no change. So a lost group's path can be declared again, and the
-  new group then answers for the paths inside it.
 - A repair that settles a replacement changes the new drive, and any that was missing when it was put
   in, so their earlier images are out of date.
 - If two drives, mounted apart, each replace the same third one, either replacement may be set aside

@@ -124,6 +124,14 @@ test "no call denies that a group exists while a replacement is unsettled" {
   expect volume.remove_tree(path) fails :unavailable
 }
 
+test "a lost group's path can be used again, and the warning stays" {
+  var volume = unsettled()
+  volume.declare("/a")
+  expect volume.read("/a/steps") fails :not_found
+  volume = remounted(volume)
+  expect volume.repair() == warning
+}
+
 // These were saved before a header could say that it's unsettled, so don't make them again. They're
 // `three_groups` as it starts, after drive 0 is replaced while 1 is loose, and after 1 is too.
 const old_whole = embed "old_images/whole/"
