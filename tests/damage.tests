@@ -1,5 +1,5 @@
-import drives { Volume }
-import ./helpers { control_room, mounted, text_at, with_damage }
+import drives { Repair, Volume }
+import ./helpers { control_room, mounted, names_in, text_at, with_damage }
 
 test "a damaged copy is passed over, and repaired from a whole one" {
   var volume = with_damage(control_room(), 0, "a map")
@@ -46,4 +46,26 @@ test "whichever byte of a lone drive is damaged, its one group is not served" {
     expect volume.read("/north/black-start/steps") fails :unavailable
     expect volume.read("/north/black-start/maps/yard") fails :unavailable
   }
+}
+
+test "a group's rename reaches a damaged copy as well as a whole one" {
+  var volume = with_damage(control_room(), 0, "a map")
+  volume.rename("/north/black-start", "/restart")
+  expect names_in(mounted(volume, [each(0, 1)]), "/") == ["restart"]
+  expect mounted(volume, [0]).report([0]).lost == ["/restart"]
+  expect volume.repair().short == []
+}
+
+test "a drive with a damaged copy can be unplugged and replaced" {
+  var volume = with_damage(control_room(), 0, "a map")
+  volume.unplug(0)
+  expect volume.write("/north/black-start/steps", "x") fails :drive_missing
+  expect volume.replace(0, 10_000) == Repair { lost: [], short: [], may_omit_losses: false }
+  expect text_at(mounted(volume, [0]), "/north/black-start/maps/yard") == "a map"
+}
+
+test "a group is given up when the drive with its only, damaged copy is replaced" {
+  var volume = with_damage(control_room(), 3, "spin")
+  volume.unplug(3)
+  expect volume.replace(3, 10_000)?.lost == ["/south/fans"]
 }

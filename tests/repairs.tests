@@ -1,5 +1,5 @@
 import drives { Repair, SetAside, Volume }
-import ./helpers { control_room, mounted, names_in, text_at }
+import ./helpers { control_room, mounted, names_in, new_volume, text_at }
 
 test "replacing drives restores the copies, and gives up what had none" {
   var volume = control_room()
@@ -57,4 +57,40 @@ test "a replacement says why it's refused" {
   volume.unplug(0)
   expect volume.replace(0, 100) fails :drive_too_small
   expect volume.missing_drives() == [0]
+}
+
+test "the last room goes to the group that's nearest to being lost" {
+  (safer, weaker) = each(("/a", "/b"), ("/b", "/a"))
+  var volume = new_volume(3, capacity: 3000)
+  for group in ["/a", "/b"] {
+    volume.declare(group, copies: if group == safer { 3 } else { 2 })
+    volume.write("{group}/f", "x".repeat(1000))
+  }
+
+  // This fills the drive that lacks the weaker group, and the new drive has room for one group.
+  volume.declare("/bulk")
+  volume.write("/bulk/f", "x".repeat(1000))
+  failed = volume.holders(weaker)[0]
+  volume.unplug(failed)
+  expect volume.replace(failed, 1500)?.short == [safer]
+  expect volume.holders(weaker).size == 2 and volume.holders(safer).size == 2
+}
+
+test "the source of a restored copy knows that its new home has changed" {
+  var volume = new_volume(3)
+  volume.declare("/a", copies: 2)
+  volume.write("/a/f", "x".repeat(1000))
+  volume.write("/a/g", "y")
+  volume.declare("/b")
+  volume.write("/b/f", "x".repeat(8000))
+  volume.unplug(0)
+  expect volume.replace(0, 500)?.short == ["/a"]
+  volume.remove("/b/f")
+  before = copy volume.image(2)
+  expect volume.repair().short == [] and volume.holders("/a") == [1, 2]
+
+  // If this image passed for current, /a could be changed without its second copy.
+  var again = Volume.mount([copy volume.image(0), copy volume.image(1), before])
+  expect again.set_aside == [SetAside { position: 2, reason: :out_of_date }]
+  expect again.write("/a/g", "z") fails :drive_missing
 }

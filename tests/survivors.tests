@@ -111,3 +111,12 @@ test "a copy with a file that the other lacks is refused, whichever is mounted f
   (first, second) = each((0, 1), (1, 0))
   expect Volume.mount([copy ours.image(first), copy theirs.image(second)]) fails :diverged
 }
+
+test "more copies of a group than were asked for are refused, even if they agree" {
+  var ours = new_volume(2), theirs = new_volume(2)
+  ours.declare("/a")
+  theirs.declare("/b")
+  theirs.declare("/a")
+  expect ours.holders("/a") == [0] and theirs.holders("/a") == [1]
+  expect Volume.mount([copy ours.image(0), copy theirs.image(1)]) fails :diverged
+}
