@@ -9,7 +9,17 @@ pub type Change =
   | write(Text, Text)
   | make_folder(Text)
   | rename(Text, Text)
+  | remove(Text)
   | remove_tree(Text)
+
+// The path that a change is about, which for a rename is the old one.
+pub fn Change.path(self) -> Text {
+  match self {
+    :declare(path, _) | :set_copies(path, _) => path
+    :write(path, _) | :rename(path, _) => path
+    :make_folder(path) | :remove(path) | :remove_tree(path) => path
+  }
+}
 
 // The directories above groups aren't stored, since they follow from the groups.
 pub data Model { nodes: Map<Text, Node> = Map() }
@@ -30,11 +40,16 @@ pub fn Model.groups(self) -> List<Text> {
   @nodes.keys().filter(path => @nodes[path] is :group(_)).sorted()
 }
 
+pub fn Model.copies(self, group: Str) -> Int {
+  :group(copies) = @nodes[group] else panic("that isn't a group")
+  copies
+}
+
 pub fn Model.group_above(self, path: Str) -> Text? {
   parents(path).first_where(parent => @nodes.get(parent) is some(:group(_)))
 }
 
-fn Model.has(self, path: Str) -> Bool { @nodes.any((other, _) => is_within(other, path)) }
+pub fn Model.has(self, path: Str) -> Bool { @nodes.any((other, _) => is_within(other, path)) }
 
 fn Model.can_hold_file(self, path: Str) -> Bool {
   @group_above(path) is not none
@@ -76,6 +91,10 @@ pub fn Model.apply(edit self, change: Change) -> Bool {
       moving = @nodes.filter((path, _) => is_within(path, from))
       @nodes.retain((path, _) => not is_within(path, from))
       for path, node in moving { @put("{to}{path[from.size..]}", node) }
+    }
+    :remove(top) => {
+      if @nodes.any((path, _) => path != top and is_within(path, top)) { return false }
+      return @nodes.swap_remove(top) is not none
     }
     :remove_tree(top) => {
       if not @nodes.has(top) { return false }

@@ -1,8 +1,9 @@
 // Runs random changes and drive failures beside the model, and tests the rules after each one.
-import drives { Error, Volume }
+import drives { Volume }
 import random { Rng }
 import ./helpers { mounted, new_volume, text_at }
 import ./model { Change, Model, is_within }
+import ./refusals { Drive, obstacles }
 
 const drive_count = 3
 
@@ -13,13 +14,14 @@ table Space | capacity: Size {
 }
 
 // `shelf` has the images of the drives that are unplugged. `is_unsettled` says that a drive has
-// been replaced since the last repair.
+// been replaced since the last repair. `seen` is what each drive had after the last step.
 type World {
   space: Space,
   volume: Volume,
   model: Model = Model {},
   shelf: Map<Int, List<u8>> = Map(),
   is_unsettled: Bool = false,
+  seen: List<Drive> = [],
 }
 
 test "the rules hold through changes and failures" (seed: u64, space: Space) {
@@ -27,6 +29,7 @@ test "the rules hold through changes and failures" (seed: u64, space: Space) {
   var rng = random.new(seed)
   var world = World { space, volume: new_volume(drive_count, space.capacity) }
   var history = List<List<List<u8>>>()
+  world.check_each_drive()
   for _ in 0..80 {
     match rng.below(21) {
       0 => world.unplug(rng.below(drive_count))
@@ -36,8 +39,8 @@ test "the rules hold through changes and failures" (seed: u64, space: Space) {
       else => world.change(random_change(edit rng, world.model))
     }
 
-    held = world.check_each_drive()
-    world.check_survivors(held, world.volume.present_drives().filter(_ => rng.chance(0.6)))
+    world.check_each_drive()
+    world.check_survivors(world.volume.present_drives().filter(_ => rng.chance(0.6)))
 
     history.push(world.images())
     check_mixed_ages(edit rng, history)
@@ -65,7 +68,7 @@ fn random_change(edit rng: Rng, model: Model) -> Change {
   new_path = random_path(edit rng, model, extra_names: rng.between(1, 2))
   contents = "{rng.below(10)}".repeat(rng.below(200))
   copies = rng.between(1, drive_count)
-  match rng.below(14) {
+  match rng.below(15) {
     0 | 1 => :declare("/{random_name(edit rng)}/{random_name(edit rng)}", min(copies, 2))
     2 => :declare(new_path, copies)
     3 => :set_copies(old_path, copies)
@@ -73,6 +76,7 @@ fn random_change(edit rng: Rng, model: Model) -> Change {
     7 => :write(old_path, contents)
     8 => :make_folder(new_path)
     9 => :remove_tree(old_path)
+    10 => :remove(old_path)
     else => :rename(old_path, new_path)
   }
 }
@@ -94,6 +98,7 @@ fn apply(edit volume: Volume, change: Change) {
     :write(path, contents) => volume.write(path, contents)
     :make_folder(path) => volume.make_folder(path)
     :rename(from, to) => volume.rename(from, to)
+    :remove(path) => volume.remove(path)
     :remove_tree(path) => volume.remove_tree(path)
   }
 }
@@ -102,19 +107,19 @@ fn World.change(edit self, change: Change) {
   before = @images()
   var changed = copy @model
   makes_sense = changed.apply(change)
+  reasons = if makes_sense { obstacles(@model, @seen, change) } else { [] }
   apply(edit @volume, change) catch error {
     expect @images() == before
-    expect not makes_sense or @excuses(error)
+    if makes_sense {
+      expect reasons.has(error) or (error is :no_room and @space is :tight)
+    }
+
+    if error is :not_found { expect not @model.has(change.path()) }
     return
   }
 
-  expect makes_sense
+  expect makes_sense and reasons == []
   @model = changed
-}
-
-fn World.excuses(self, error: Error) -> Bool {
-  if error is :no_room { return @space is :tight }
-  error is :drive_missing | :unavailable and not @shelf.is_empty()
 }
 
 fn World.unplug(edit self, number: Int) {
@@ -158,38 +163,35 @@ fn World.images(self) -> List<List<u8>> {
 }
 
 // Each drive, even an unplugged one, shows whole and current groups, their paths, and nothing else.
-// Returns the groups that each has.
-fn World.check_each_drive(self) -> List<List<Text>> {
-  var held = List<List<Text>>()
-  for image in @images() {
+fn World.check_each_drive(edit self) {
+  @seen.clear()
+  for number, image in @images() {
     expect image.size <= @space.capacity
     alone = Volume.mount([copy image])
     groups = served_by(alone)
     expect view_of(alone) == @model.view(groups)
-    held.push(groups)
+    @seen.push(Drive { is_present: not @shelf.has(number), groups })
   }
 
   short = @volume.short_groups()
   if @space is :ample and @shelf.is_empty() and not @is_unsettled { expect short == [] }
   for path, node in @model.nodes {
     :group(copies) = node else continue
-    found = held.count(groups => groups.has(path))
+    found = @seen.count(drive => drive.groups.has(path))
     expect 1 <= found <= copies
     expect found == copies or short.has(path)
   }
-
-  held
 }
 
-fn World.check_survivors(self, held: [List<Text>], survivors: [Int]) {
-  served = @model.groups().filter(group => survivors.any(number => held[number].has(group)))
+fn World.check_survivors(self, survivors: [Int]) {
+  served = @model.groups().filter(group => survivors.any(number => @seen[number].groups.has(group)))
   report = @volume.report(survivors)
   expect report.served == served
   if @shelf.is_empty() {
     expect report.lost == @model.groups().filter(group => not served.has(group))
   }
 
-  @check_reads(@volume, @volume.present_drives().flat_map(number => copy held[number]))
+  @check_reads(@volume, @volume.present_drives().flat_map(number => copy @seen[number].groups))
   if not survivors.is_empty() { @check_reads(mounted(@volume, survivors), served) }
 }
 
