@@ -58,5 +58,7 @@
 - An eighth of each drive is kept for its log, and can't be filled.
 - Only the group that's being changed is moved to make room. Renaming a group or a directory above
   one moves none. A rename needs room for the new path before the old one is freed.
+- What's renamed into another group needs room for its contents only on the drives that lack them.
+  But if that group has to move, its new drive needs room for all of it, beside all that's there.
 - Drives are balanced by their number of groups, and not by bytes or capacity. Groups aren't spread
   out again after a removal or a replacement.

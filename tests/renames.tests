@@ -85,3 +85,12 @@ test "a path may be very deep" {
   volume.remove_tree("/e{deep[2..]}")
   expect names_in(volume, "/") == []
 }
+
+test "a file that stays on its drive needs no room for a second copy" {
+  var volume = new_volume(1)
+  for group in ["/a", "/b"] { volume.declare(group) }
+  volume.write("/a/f", "x".repeat(8000))
+  to = each("/a/g", "/b/f")
+  volume.rename("/a/f", to)
+  expect text_at(mounted(volume, [0]), to) == "x".repeat(8000)
+}

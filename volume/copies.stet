@@ -23,7 +23,11 @@ pub fn Volume.set_copies(edit self, path: Str, copies: Int) fails Error {
 // Makes sure that each copy of a group can grow by `growth` bytes. One that can't is moved, whole,
 // to another drive. So this has to be the last check of a change.
 fn Volume.make_room(edit self, id: Id, growth: Int) fails Error {
-  cramped = @group(id).holders.filter(number => @drive(number).room() < growth)
+  @move_copies(id, @group(id).holders.filter(number => @drive(number).room() < growth), growth)
+}
+
+// Moves a group off the `cramped` drives, to others where it can grow by `growth` bytes.
+fn Volume.move_copies(edit self, id: Id, cramped: [Int], growth: Int) fails Error {
   if cramped.is_empty() { return }
 
   homes = @new_homes(id, cramped.size, growth) else fail :no_room

@@ -63,8 +63,15 @@ fn Volume.rename_contents(edit self, from: Str, to: Str) fails Error {
   _ = @item_at(old_group, from)
   new_group = @group_to_change(to)
   if @existing_item(new_group, to) is not none { fail :already_exists }
-  arriving = if new_group == old_group { 0 } else { @source(old_group).size_of(from) }
-  @make_room(new_group, @source(new_group).path_cost(to) + name_growth(from, to) + arriving)
+
+  // A drive that has both groups moves the item in place, and needs room only for its new path.
+  in_place = @source(new_group).path_cost(to) + name_growth(from, to)
+  copied = in_place + if new_group == old_group { 0 } else { @source(old_group).size_of(from) }
+  cramped = @group(new_group).holders.filter(number => {
+    @drive(number).room() < if @group(old_group).holders.has(number) { in_place } else { copied }
+  })
+
+  @move_copies(new_group, cramped, growth: copied)
 
   old_holders = copy @group(old_group).holders
   new_holders = copy @group(new_group).holders
