@@ -21,6 +21,11 @@ pub fn Change.path(self) -> Text {
   }
 }
 
+// Where a path is after the change.
+pub fn Change.moved(self, path: Str) -> Text {
+  if self is :rename(from, to) and is_within(path, from) { "{to}{path[from.size..]}" } else { path }
+}
+
 // The directories above groups aren't stored, since they follow from the groups.
 pub data Model { nodes: Map<Text, Node> = Map() }
 
@@ -104,6 +109,9 @@ pub fn Model.apply(edit self, change: Change) -> Bool {
 
   true
 }
+
+// The paths that a drive with these groups needs.
+pub fn Model.paths(self, groups: [Text]) -> List<Text> { @view(groups).keys() }
 
 // All that a drive with these groups should show: each path, with a file's contents or its kind.
 pub fn Model.view(self, groups: [Text]) -> Map<Text, Text> {

@@ -94,3 +94,22 @@ test "a file that stays on its drive needs no room for a second copy" {
   volume.rename("/a/f", to)
   expect text_at(mounted(volume, [0]), to) == "x".repeat(8000)
 }
+
+test "a rename can use a drive's last byte, and no more" {
+  // Each of these needs 10 bytes: for a longer name, or for a new directory of 6 and its name.
+  (from, to) = each(
+    ("/top/g", "/top/g0123456789"),
+    ("/top", "/more/top"),
+    ("/top/g", "/more/g"),
+    ("/top/g/f", "/top/g/f0123456789"),
+    ("/top/g/f", "/top/g/more/f"),
+  )
+
+  // Of 800 bytes, 100 are kept back, the header takes 64, the path 20 and the file's record 13.
+  var volume = new_volume(1, capacity: 800)
+  volume.declare("/top/g")
+  volume.write("/top/g/f", "x".repeat(603 - 9))
+  expect volume.rename(from, to) fails :no_room
+  volume.write("/top/g/f", "x".repeat(603 - 10))
+  volume.rename(from, to)
+}

@@ -3,9 +3,11 @@ import drives { Volume }
 import random { Rng }
 import ./helpers { mounted, new_volume, text_at }
 import ./model { Change, Model, is_within }
-import ./refusals { Drive, obstacles }
+import ./refusals { may_evict, obstacles }
+import ./space { Drive }
 
 const drive_count = 3
+const header_size = 48 + 16 * drive_count
 
 // On tight drives, changes are refused for lack of room, groups move, and logs are compacted.
 table Space | capacity: Size {
@@ -31,11 +33,12 @@ test "the rules hold through changes and failures" (seed: u64, space: Space) {
   var history = List<List<List<u8>>>()
   world.check_each_drive()
   for _ in 0..80 {
-    match rng.below(21) {
+    match rng.below(23) {
       0 => world.unplug(rng.below(drive_count))
       1 | 2 | 3 => world.remount()
       4 | 5 => world.replace(rng.below(drive_count))
       6 => world.replace_beside_loose_drive(rng.below(drive_count))
+      7 | 8 if space is :tight => world.nearly_fill(edit rng)
       else => world.change(random_change(edit rng, world.model))
     }
 
@@ -85,7 +88,7 @@ fn random_name(edit rng: Rng) -> Text { ["a", "ab", "c", "a-longer-name"][rng.be
 
 // A path that exists, with some names after it.
 fn random_path(edit rng: Rng, model: Model, extra_names: Int) -> Text {
-  var path = rng.choice(model.view(model.groups()).keys()) else "/a"
+  var path = rng.choice(model.paths(model.groups())) else "/a"
   if extra_names > 0 and rng.chance(0.15) { path = "" }
   for _ in 0..extra_names { path.add("/{random_name(edit rng)}") }
   path
@@ -107,12 +110,10 @@ fn World.change(edit self, change: Change) {
   before = @images()
   var changed = copy @model
   makes_sense = changed.apply(change)
-  reasons = if makes_sense { obstacles(@model, @seen, change) } else { [] }
+  reasons = if makes_sense { obstacles(@model, changed, @seen, change) } else { [] }
   apply(edit @volume, change) catch error {
     expect @images() == before
-    if makes_sense {
-      expect reasons.has(error) or (error is :no_room and @space is :tight)
-    }
+    if makes_sense { expect reasons.has(error) }
 
     if error is :not_found { expect not @model.has(change.path()) }
     return
@@ -120,6 +121,25 @@ fn World.change(edit self, change: Change) {
 
   expect makes_sense and reasons == []
   @model = changed
+  @check_no_needless_move(change)
+}
+
+fn World.check_no_needless_move(self, change: Change) {
+  for number in @volume.present_drives() {
+    for group in @seen[number].groups {
+      path = change.moved(group)
+      if not @model.has(path) or @volume.holders(path).has(number) { continue }
+      expect may_evict(@model, @seen[number], change, group)
+    }
+  }
+}
+
+// Leaves a drive with just a few bytes, so that the next changes only just fit, or only just don't.
+fn World.nearly_fill(edit self, edit rng: Rng) {
+  drive = @seen[rng.below(drive_count)]
+  group = rng.choice(drive.groups) else return
+  size = Size.of(drive.room(@model) - rng.between(12, 40)) else return
+  @change(:write("{group}/{random_name(edit rng)}", "f".repeat(size)))
 }
 
 fn World.unplug(edit self, number: Int) {
@@ -170,7 +190,12 @@ fn World.check_each_drive(edit self) {
     alone = Volume.mount([copy image])
     groups = served_by(alone)
     expect view_of(alone) == @model.view(groups)
-    @seen.push(Drive { is_present: not @shelf.has(number), groups })
+
+    // No byte is spent on anything else.
+    is_present = not @shelf.has(number)
+    drive = Drive { is_present, capacity: @space.capacity, header_size, groups }
+    expect alone.usage().drives[0].room == drive.room(@model)
+    @seen.push(drive)
   }
 
   short = @volume.short_groups()
