@@ -7,6 +7,7 @@ import ./refusals { may_evict, obstacles }
 import ./space { Drive }
 
 const drive_count = 3
+const all_drives: List<Int> = [0, 1, 2]
 const header_size = 48 + 16 * drive_count
 
 // On tight drives, changes are refused for lack of room, groups move, and logs are compacted.
@@ -15,15 +16,19 @@ table Space | capacity: Size {
   tight     | 700
 }
 
-// `shelf` has the images of the drives that are unplugged. `is_unsettled` says that a drive has
-// been replaced since the last repair. `seen` is what each drive had after the last step.
+// `shelf` has the images of the drives that are missing. `unsettled` has the drive's number for
+// each replacement since the last repair. `seen` is what each drive had after the last step.
 type World {
   space: Space,
   volume: Volume,
   model: Model = Model {},
   shelf: Map<Int, List<u8>> = Map(),
-  is_unsettled: Bool = false,
+  unsettled: List<Int> = [],
   seen: List<Drive> = [],
+
+  // The groups that were only on missing drives at the last mount, so that the volume can't name
+  // them.
+  unknown: List<Text> = [],
 }
 
 test "the rules hold through changes and failures" (seed: u64, space: Space) {
@@ -33,12 +38,14 @@ test "the rules hold through changes and failures" (seed: u64, space: Space) {
   var history = List<List<List<u8>>>()
   world.check_each_drive()
   for _ in 0..80 {
-    match rng.below(23) {
+    match rng.below(25) {
       0 => world.unplug(rng.below(drive_count))
       1 | 2 | 3 => world.remount()
       4 | 5 => world.replace(rng.below(drive_count))
       6 => world.replace_beside_loose_drive(rng.below(drive_count))
-      7 | 8 if space is :tight => world.nearly_fill(edit rng)
+      7 => world.mount(rng.sample(all_drives, rng.between(1, drive_count - 1)))
+      8 => world.mount(all_drives)
+      9 | 10 if space is :tight => world.nearly_fill(edit rng)
       else => world.change(random_change(edit rng, world.model))
     }
 
@@ -146,17 +153,31 @@ fn World.unplug(edit self, number: Int) {
   if not @shelf.has(number) { @shelf[number] = @volume.unplug(number) }
 }
 
-fn World.mount_all(edit self) {
-  @volume = Volume.mount(@images().reversed())
-  @shelf.clear()
-  expect @volume.set_aside == []
+// Drives that never met can each replace the same one, and then the later may count as out of date.
+fn World.mount(edit self, numbers: [Int]) {
+  images = @images()
+  @volume = Volume.mount(numbers.map(number => copy images[number]))
+  @shelf = Map.of(@volume.missing_drives(), number => (number, images[number]))
+  for image in @volume.set_aside {
+    expect image.reason is :out_of_date
+      and @unsettled.count(number => number == numbers[image.position]) > 1
+  }
+
+  present = @volume.present_drives()
+  expect present.size + @volume.set_aside.size == numbers.size
+  @unknown = @model.groups().filter(group => not @is_on_any(present, group))
+}
+
+fn World.is_on_any(self, numbers: [Int], group: Str) -> Bool {
+  numbers.any(number => @seen[number].groups.has(group))
 }
 
 fn World.remount(edit self) {
-  @mount_all()
+  @mount(all_drives.reversed())
+  if not @shelf.is_empty() { return }
   repair = @volume.repair()
-  expect repair.lost == [] and repair.may_omit_losses == @is_unsettled
-  @is_unsettled = false
+  expect repair.lost == [] and repair.may_omit_losses == not @unsettled.is_empty()
+  @unsettled.clear()
 }
 
 // Leaves every drive present with no repair, so that the changes which follow are made unsettled.
@@ -164,16 +185,20 @@ fn World.replace_beside_loose_drive(edit self, number: Int) {
   @unplug(number)
   @unplug((number + 1) % drive_count)
   @replace(number)
-  @mount_all()
+  @check_each_drive()
+  @mount(all_drives.reversed())
 }
 
 fn World.replace(edit self, number: Int) {
   if @shelf.swap_remove(number) is none { return }
-  @is_unsettled = @volume.replace(number, @space.capacity) is none
+  @unsettled.push(number)
+  if @volume.replace(number, @space.capacity) is not none { @unsettled.clear() }
   left = @images().flat_map(image => served_by(Volume.mount([copy image])))
   for group in @model.groups() {
     if not left.has(group) { expect @model.apply(:remove_tree(group)) }
   }
+
+  @unknown.retain(group => left.has(group))
 }
 
 fn World.images(self) -> List<List<u8>> {
@@ -199,17 +224,18 @@ fn World.check_each_drive(edit self) {
   }
 
   short = @volume.short_groups()
-  if @space is :ample and @shelf.is_empty() and not @is_unsettled { expect short == [] }
+  if @space is :ample and @shelf.is_empty() and @unsettled.is_empty() { expect short == [] }
   for path, node in @model.nodes {
     :group(copies) = node else continue
     found = @seen.count(drive => drive.groups.has(path))
     expect 1 <= found <= copies
-    expect found == copies or short.has(path)
+    present = @seen.count(drive => drive.is_present and drive.groups.has(path))
+    expect short.has(path) == (present < copies and not @unknown.has(path))
   }
 }
 
 fn World.check_survivors(self, survivors: [Int]) {
-  served = @model.groups().filter(group => survivors.any(number => @seen[number].groups.has(group)))
+  served = @model.groups().filter(group => @is_on_any(survivors, group))
   report = @volume.report(survivors)
   expect report.served == served
   if @shelf.is_empty() {
