@@ -1,5 +1,5 @@
 import drives { Repair, Volume }
-import ./helpers { control_room, mounted, names_in, text_at, with_damage }
+import ./helpers { control_room, mounted, names_in, new_volume, text_at, with_damage }
 
 test "a damaged copy is passed over, and repaired from a whole one" {
   var volume = with_damage(control_room(), 0, "a map")
@@ -68,4 +68,18 @@ test "a group is given up when the drive with its only, damaged copy is replaced
   var volume = with_damage(control_room(), 3, "spin")
   volume.unplug(3)
   expect volume.replace(3, 10_000)?.lost == ["/south/fans"]
+}
+
+test "a damaged copy doesn't keep room from a group that's nearer to being lost" {
+  var whole = new_volume(4, capacity: 3000)
+  for (group, copies) in [("/safer", 4), ("/weaker", 2), ("/bulk", 2)] {
+    whole.declare(group, copies)
+    whole.write("{group}/f", "in {group}".pad_end(1000))
+  }
+
+  var volume = with_damage(whole, 3, "in /safer")
+  expect volume.holders("/weaker") == [0, 1]
+  volume.unplug(0)
+  expect volume.replace(0, 500)?.short == ["/safer"]
+  expect volume.holders("/weaker") == [1, 3] and volume.holders("/safer") == [1, 2]
 }

@@ -28,6 +28,11 @@ pub fn mounted(volume: Volume, numbers: [Int]) -> Volume {
   Volume.mount(numbers.map(number => copy volume.image(number)))
 }
 
+// Flips a bit of a file's contents, and of any earlier copy of them in the drive's log.
+pub fn damage_file(edit image: [u8], contents: Str, at: Size) {
+  while image.find_bytes(contents) is some(start) { image[start + at] ^= 0x80 }
+}
+
 // Mounts a volume again, after flipping a bit of some text on one drive.
 pub fn with_damage(take volume: Volume, number: Int, text: Str) -> Volume {
   var images = volume.unmount()

@@ -9,8 +9,9 @@ pub fn obstacles(model: Model, after: Model, all_drives: [Drive], change: Change
   is_any_missing = present.size < all_drives.size
   var found = List<Error>()
   for group in groups_changed_inside(model, change) {
-    copies = present.count(drive => drive.groups.has(group))
+    copies = present.count(drive => drive.serves(group))
     if copies == 0 { found.push(:unavailable) }
+    if copies > 0 and present.any(drive => drive.damaged.has(group)) { found.push(:needs_repair) }
     if is_any_missing and 0 < copies < model.copies(group) { found.push(:drive_missing) }
   }
 
@@ -64,6 +65,7 @@ fn growing_group(after: Model, change: Change) -> Text? {
 fn carries(drive: Drive, path: Str) -> Bool { drive.groups.any(group => is_within(group, path)) }
 
 fn groups_changed_inside(model: Model, change: Change) -> List<Text> {
+  if change is :set_copies(group, _) { return [group] }
   paths: List<Text> = if change is :rename(from, to) { [from, to] } else { [change.path()] }
   paths.filter_map(path => model.group_above(path))
 }

@@ -1,7 +1,8 @@
 // Runs random changes and drive failures beside the model, and tests the rules after each one.
-import drives { Volume }
+import codec
+import drives { Repair, Volume }
 import random { Rng }
-import ./helpers { mounted, new_volume, text_at }
+import ./helpers { damage_file, mounted, new_volume, text_at }
 import ./model { Change, Model, is_within }
 import ./refusals { may_evict, obstacles }
 import ./space { Drive }
@@ -29,23 +30,30 @@ type World {
   // The groups that were only on missing drives at the last mount, so that the volume can't name
   // them.
   unknown: List<Text> = [],
+
+  // The drive and the group, for each copy that has been damaged and should still be there.
+  damaged: List<(Int, Text)> = [],
 }
 
 test "the rules hold through changes and failures" (seed: u64, space: Space) {
   set_time_limit(120s)
-  var rng = random.new(seed)
+  for run in 0..8 { run_world(random.stream(seed, run), space) }
+}
+
+fn run_world(take rng: Rng, space: Space) {
   var world = World { space, volume: new_volume(drive_count, space.capacity) }
   var history = List<List<List<u8>>>()
   world.check_each_drive()
   for _ in 0..80 {
-    match rng.below(25) {
+    match rng.below(27) {
       0 => world.unplug(rng.below(drive_count))
       1 | 2 | 3 => world.remount()
       4 | 5 => world.replace(rng.below(drive_count))
       6 => world.replace_beside_loose_drive(rng.below(drive_count))
       7 => world.mount(rng.sample(all_drives, rng.between(1, drive_count - 1)))
       8 => world.mount(all_drives)
-      9 | 10 if space is :tight => world.nearly_fill(edit rng)
+      9 | 10 => world.damage(edit rng)
+      11 | 12 if space is :tight => world.nearly_fill(edit rng)
       else => world.change(random_change(edit rng, world.model))
     }
 
@@ -76,7 +84,7 @@ fn check_mixed_ages(edit rng: Rng, history: [List<List<u8>>]) {
 fn random_change(edit rng: Rng, model: Model) -> Change {
   old_path = random_path(edit rng, model, extra_names: 0)
   new_path = random_path(edit rng, model, extra_names: rng.between(1, 2))
-  contents = "{rng.below(10)}".repeat(rng.below(200))
+  contents = random_text(edit rng, rng.below(200))
   copies = rng.between(1, drive_count)
   match rng.below(15) {
     0 | 1 => :declare("/{random_name(edit rng)}/{random_name(edit rng)}", min(copies, 2))
@@ -90,6 +98,8 @@ fn random_change(edit rng: Rng, model: Model) -> Change {
     else => :rename(old_path, new_path)
   }
 }
+
+fn random_text(edit rng: Rng, size: Size) -> Text { codec.hex(rng.bytes(size))[..size] }
 
 fn random_name(edit rng: Rng) -> Text { ["a", "ab", "c", "a-longer-name"][rng.below(4)] }
 
@@ -128,6 +138,8 @@ fn World.change(edit self, change: Change) {
 
   expect makes_sense and reasons == []
   @model = changed
+  @damaged = @damaged.map(((number, group)) => (number, change.moved(group)))
+  @damaged.retain(((_, group)) => @model.has(group))
   @check_no_needless_move(change)
 }
 
@@ -135,6 +147,7 @@ fn World.check_no_needless_move(self, change: Change) {
   for number in @volume.present_drives() {
     for group in @seen[number].groups {
       path = change.moved(group)
+      if @seen[number].damaged.has(group) { continue }
       if not @model.has(path) or @volume.holders(path).has(number) { continue }
       expect may_evict(@model, @seen[number], change, group)
     }
@@ -146,11 +159,28 @@ fn World.nearly_fill(edit self, edit rng: Rng) {
   drive = @seen[rng.below(drive_count)]
   group = rng.choice(drive.groups) else return
   size = Size.of(drive.room(@model) - rng.between(12, 40)) else return
-  @change(:write("{group}/{random_name(edit rng)}", "f".repeat(size)))
+  @change(:write("{group}/{random_name(edit rng)}", random_text(edit rng, size)))
 }
 
 fn World.unplug(edit self, number: Int) {
   if not @shelf.has(number) { @shelf[number] = @volume.unplug(number) }
+}
+
+// Damages a file while its drive is out, and mounts that drive beside those that are present.
+fn World.damage(edit self, edit rng: Rng) {
+  number = rng.below(drive_count)
+  group = rng.choice(@seen[number].groups.filter(path => @seen[number].serves(path))) else return
+
+  // Shorter contents could be mistaken for some other bytes of the image.
+  files = @model.nodes.filter_map((path, node) => {
+    if node is :file(text) and text.size >= 12 and is_within(path, group) { text } else { none }
+  })
+
+  contents: Text = rng.choice(files) else return
+  @unplug(number)
+  damage_file(edit @shelf[number], contents, at: rng.below(contents.size))
+  @damaged.push((number, group))
+  @mount(@volume.present_drives() + [number])
 }
 
 // Drives that never met can each replace the same one, and then the later may count as out of date.
@@ -165,11 +195,7 @@ fn World.mount(edit self, numbers: [Int]) {
 
   present = @volume.present_drives()
   expect present.size + @volume.set_aside.size == numbers.size
-  @unknown = @model.groups().filter(group => not @is_on_any(present, group))
-}
-
-fn World.is_on_any(self, numbers: [Int], group: Str) -> Bool {
-  numbers.any(number => @seen[number].groups.has(group))
+  @unknown = @model.groups().filter(group => not present.any(n => @seen[n].groups.has(group)))
 }
 
 fn World.remount(edit self) {
@@ -177,28 +203,54 @@ fn World.remount(edit self) {
   if not @shelf.is_empty() { return }
   repair = @volume.repair()
   expect repair.lost == [] and repair.may_omit_losses == not @unsettled.is_empty()
-  @unsettled.clear()
+  @check_repair(repair)
 }
+
+// It's called while `seen` is still from before the repair.
+fn World.check_repair(edit self, repair: Repair) {
+  before = copy @seen
+  @unsettled.clear()
+  @damaged.retain(((_, group)) => whole_copies(before, group) == 0)
+  @check_each_drive()
+  short = @model.groups().filter(group => whole_copies(@seen, group) < @model.copies(group))
+  expect repair.short == short
+
+  // No group stays short where it would fit, or would have but for a new copy of a safer one.
+  for group in short {
+    had = whole_copies(before, group)
+    for number, drive in @seen {
+      if had == 0 or drive.serves(group) { continue }
+      kept = drive.groups.filter(other => {
+        before[number].serves(other) or whole_copies(before, other) <= had
+      })
+
+      expect drive.room_with(@model, @model.paths(kept + [group])) < 0
+    }
+  }
+}
+
+fn whole_copies(seen: [Drive], group: Str) -> Int { seen.count(drive => drive.serves(group)) }
 
 // Leaves every drive present with no repair, so that the changes which follow are made unsettled.
 fn World.replace_beside_loose_drive(edit self, number: Int) {
   @unplug(number)
   @unplug((number + 1) % drive_count)
   @replace(number)
-  @check_each_drive()
   @mount(all_drives.reversed())
 }
 
 fn World.replace(edit self, number: Int) {
   if @shelf.swap_remove(number) is none { return }
   @unsettled.push(number)
-  if @volume.replace(number, @space.capacity) is not none { @unsettled.clear() }
-  left = @images().flat_map(image => served_by(Volume.mount([copy image])))
+  @seen[number] = Drive { ..@seen[number], groups: [], damaged: [] }
+  @damaged.retain(((holder, _)) => holder != number)
+  left = @seen.flat_map(drive => copy drive.groups)
   for group in @model.groups() {
     if not left.has(group) { expect @model.apply(:remove_tree(group)) }
   }
 
   @unknown.retain(group => left.has(group))
+  if @volume.replace(number, @space.capacity) is some(repair) { @check_repair(repair) }
 }
 
 fn World.images(self) -> List<List<u8>> {
@@ -213,36 +265,47 @@ fn World.check_each_drive(edit self) {
   for number, image in @images() {
     expect image.size <= @space.capacity
     alone = Volume.mount([copy image])
-    groups = served_by(alone)
-    expect view_of(alone) == @model.view(groups)
+    report = alone.report([number])
+    damaged = @damaged.filter(((holder, _)) => holder == number).map(((_, group)) => copy group)
+    expect report.lost == damaged.sorted()
+
+    // A damaged copy keeps its path, and shows nothing inside.
+    groups = report.served + damaged
+    shown =
+      @model.view(groups).filter((path, _) => not damaged.has(@model.group_above(path) else ""))
+    expect view_of(alone) == shown
 
     // No byte is spent on anything else.
     is_present = not @shelf.has(number)
-    drive = Drive { is_present, capacity: @space.capacity, header_size, groups }
+    drive = Drive { is_present, capacity: @space.capacity, header_size, groups, damaged }
     expect alone.usage().drives[0].room == drive.room(@model)
     @seen.push(drive)
   }
 
   short = @volume.short_groups()
-  if @space is :ample and @shelf.is_empty() and @unsettled.is_empty() { expect short == [] }
+  if @space is :ample and @shelf.is_empty() and @unsettled.is_empty() {
+    expect short == Set.of(@damaged.map(((_, group)) => group)).keys().sorted()
+  }
+
   for path, node in @model.nodes {
     :group(copies) = node else continue
     found = @seen.count(drive => drive.groups.has(path))
     expect 1 <= found <= copies
-    present = @seen.count(drive => drive.is_present and drive.groups.has(path))
+    present = @seen.count(drive => drive.is_present and drive.serves(path))
     expect short.has(path) == (present < copies and not @unknown.has(path))
   }
 }
 
 fn World.check_survivors(self, survivors: [Int]) {
-  served = @model.groups().filter(group => @is_on_any(survivors, group))
+  served = @model.groups().filter(group => survivors.any(number => @seen[number].serves(group)))
   report = @volume.report(survivors)
   expect report.served == served
   if @shelf.is_empty() {
     expect report.lost == @model.groups().filter(group => not served.has(group))
   }
 
-  @check_reads(@volume, @volume.present_drives().flat_map(number => copy @seen[number].groups))
+  present = @seen.filter(drive => drive.is_present)
+  @check_reads(@volume, @model.groups().filter(group => whole_copies(present, group) > 0))
   if not survivors.is_empty() { @check_reads(mounted(@volume, survivors), served) }
 }
 
@@ -263,7 +326,8 @@ fn served_by(volume: Volume) -> List<Text> { volume.report(volume.present_drives
 fn view_of(volume: Volume) -> Map<Text, Text> {
   var view = Map<Text, Text>(), pending: List<Text> = [""]
   while pending.pop() is some(folder) {
-    for entry in volume.list(if folder.is_empty() { "/" } else { folder }) {
+    entries = volume.list(if folder.is_empty() { "/" } else { folder }) catch :unavailable { [] }
+    for entry in entries {
       path = "{folder}/{entry.name}"
       view[path] = match entry.kind {
         :group => "a group"

@@ -1,8 +1,17 @@
 // Counts a drive's bytes from the model, by the layout that src/format.stet documents.
 import ./model { Model }
 
-// A drive as it was last seen, when it was mounted alone.
-pub data Drive { is_present: Bool, capacity: Size, header_size: Size, groups: List<Text> }
+// A drive as it was last seen, when it was mounted alone. It carries `groups`, and serves those of
+// them that aren't `damaged`.
+pub data Drive {
+  is_present: Bool,
+  capacity: Size,
+  header_size: Size,
+  groups: List<Text>,
+  damaged: List<Text>,
+}
+
+pub fn Drive.serves(self, group: Str) -> Bool { @groups.has(group) and not @damaged.has(group) }
 
 // The bytes that would be left if the drive had just these paths. It's negative if they don't fit.
 pub fn Drive.room_with(self, model: Model, paths: [Text]) -> Int {

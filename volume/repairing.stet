@@ -28,8 +28,13 @@ pub fn Volume.replace(edit self, number: Int, capacity: Size) -> Repair? fails E
 pub fn Volume.repair(edit self) -> Repair fails Error {
   @check_every_drive()
 
-  // If room runs out, it should have gone to the groups that were nearest to being lost.
+  // If room runs out, it should have gone to the groups that were nearest to being lost. So the
+  // damaged copies give up theirs before any group is restored.
   ids = @short_ids().sorted_by(id => @group(id).holders.size)
+  for id in ids {
+    if not @group(id).holders.is_empty() { @drop_damaged_copies(id) }
+  }
+
   var lost = List<Text>()
   for id in ids {
     if not @group(id).holders.is_empty() {
@@ -61,8 +66,11 @@ fn Volume.short_ids(self) -> List<Id> {
   @group_ids().filter(id => @group(id).holders.size < @group(id).copies)
 }
 
-fn Volume.restore_copies(edit self, id: Id) {
+fn Volume.drop_damaged_copies(edit self, id: Id) {
   @remove_from(@group(id).damaged.take(), @index.path_of(id))
+}
+
+fn Volume.restore_copies(edit self, id: Id) {
   while @group(id).holders.size < @group(id).copies {
     homes = @new_homes(id, 1, growth: 0) else break
     @add_copy(id, homes[0])
