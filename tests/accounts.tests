@@ -1,16 +1,25 @@
 // Loses, replaces and mounts drives at random, beside a ledger of what the user has been told.
-import drives { Repair, Volume }
+import drives { Error, Repair, Volume }
 import random { Rng }
-import ./helpers { new_volume }
+import ./helpers { damage_file, new_volume }
 
 type DriveCount = Int where 2 <= it <= 4
 
 // It's small, so that a few writes compact a drive's log.
 const capacity = 1500
 
+// It has room for the header, and for hardly anything else.
+const tiny_capacity = 170
+
+// Each large file starts with this, so that it can be found in an image.
+const marker = "a large file starts here"
+
 // The ledger is kept from the calls and their answers alone, and never looks inside an image.
 type World {
   volume: Volume,
+
+  // Whether files get damaged and drives fill up, which are reasons to refuse a change.
+  is_harsh: Bool,
 
   // The images of the drives that are missing.
   shelf: Map<Int, List<u8>> = Map(),
@@ -27,14 +36,24 @@ type World {
 
 test "no group goes missing until a repair has accounted for it" (seed: u64, count: DriveCount) {
   set_time_limit(120s)
-  var rng = random.new(seed), world = World { volume: new_volume(count, capacity) }
+  for run in 0..4 {
+    run_world(random.stream(seed, run), count, is_harsh: run > 0)
+  }
+}
+
+fn run_world(take rng: Rng, count: DriveCount, is_harsh: Bool) {
+  var world = World { volume: new_volume(count, capacity), is_harsh }
   for step in 0..80 {
-    match rng.below(12) {
+    match rng.below(if is_harsh { 24 } else { 12 }) {
       0 | 1 | 2 => world.unplug(rng.below(count))
-      3 | 4 => world.replace(rng.below(count))
+      3 | 4 => world.replace(rng.below(count), capacity)
       5 | 6 => world.remount(leave_out: [])
       7 => world.remount(leave_out: List.filled_by(count - 1, _ => rng.below(count)))
       8 => world.repair()
+      12 => world.replace(rng.below(count), tiny_capacity)
+      13 | 14 => world.damage(rng.below(count))
+      15 | 16 => world.remount(leave_out: [])
+      17..=21 => world.write_large_file(edit rng)
       else => world.change(edit rng, fresh_path: "/g{step}")
     }
 
@@ -97,10 +116,18 @@ fn World.remount(edit self, leave_out: [Int]) {
   @should_warn = not @unsettled.is_empty() or not @shelf.is_empty()
 }
 
-fn World.replace(edit self, number: Int) {
+// Damages every large file on a drive, and mounts it beside those that are present.
+fn World.damage(edit self, number: Int) {
+  missing = @volume.missing_drives().filter(other => other != number)
+  @unplug(number)
+  damage_file(edit @shelf[number], marker, at: 0)
+  @remount(leave_out: missing)
+}
+
+fn World.replace(edit self, number: Int, new_capacity: Size) {
   if @shelf.swap_remove(number) is none { return }
   @unsettled.push(number)
-  repair = @volume.replace(number, capacity)
+  repair = @volume.replace(number, new_capacity)
   expect (repair is not none) == @shelf.is_empty()
   if repair is some(account) { @take_account(account) }
 }
@@ -114,17 +141,38 @@ fn World.repair(edit self) {
 }
 
 fn World.take_account(edit self, repair: Repair) {
-  served = @volume.report(@volume.present_drives()).served
-  @owed.retain(group => served.has(group) or not (repair.may_omit_losses or repair.lost.has(group)))
+  // A group whose copies are all damaged is still there, and so is still owed.
+  kept = @named_groups()
+  expect not repair.lost.any(group => kept.has(group))
+  @owed.retain(group => kept.has(group) or not (repair.may_omit_losses or repair.lost.has(group)))
   check_nothing_vanished(@volume, @owed)
   expect repair.may_omit_losses == @should_warn
   @unsettled.clear()
   @should_warn = false
 }
 
-// With every drive present, none of these may be refused.
+fn World.named_groups(self) -> List<Text> {
+  report = @volume.report(@volume.present_drives())
+  report.served + report.lost
+}
+
+// It may move the group to another drive, or leave too little room for a repair.
+fn World.write_large_file(edit self, edit rng: Rng) {
+  group = rng.choice(@named_groups()) else return
+  @volume.write("{group}/large", marker.pad_end(rng.below(1100))) catch error {
+    @check_refusal(error)
+  }
+}
+
+// tests/rules.tests checks each refusal exactly.
+fn World.check_refusal(self, error: Error) {
+  expect (error is :drive_missing and not @shelf.is_empty())
+    or (error is :no_room | :needs_repair | :unavailable and @is_harsh)
+}
+
 fn World.change(edit self, edit rng: Rng, fresh_path: Str) {
-  group = rng.choice(@volume.report(@volume.present_drives()).served) else ""
+  groups = if @is_harsh { @named_groups() } else { @volume.report(@volume.present_drives()).served }
+  group = rng.choice(groups) else ""
   {
     match if group.is_empty() { 0 } else { rng.below(7) } {
       0 | 1 | 2 => {
@@ -143,6 +191,6 @@ fn World.change(edit self, edit rng: Rng, fresh_path: Str) {
       else => for n in 0..100 { @volume.write("{group}/steps", "{n}") }
     }
   } catch error {
-    expect error is :drive_missing and not @shelf.is_empty()
+    @check_refusal(error)
   }
 }
