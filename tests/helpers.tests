@@ -40,3 +40,23 @@ pub fn with_damage(take volume: Volume, number: Int, text: Str) -> Volume {
   images[number][at] ^= 1
   Volume.mount(images)
 }
+
+// Opens everything that a volume lists. A group that's unavailable shows nothing inside.
+pub fn view_of(volume: Volume) -> Map<Text, Text> {
+  var view = Map<Text, Text>(), pending: List<Text> = [""]
+  while pending.pop() is some(folder) {
+    entries = volume.list(if folder.is_empty() { "/" } else { folder }) catch :unavailable { [] }
+    for entry in entries {
+      path = "{folder}/{entry.name}"
+      view[path] = match entry.kind {
+        :group => "a group"
+        :folder => "a folder"
+        :file(_) => text_at(volume, path)
+      }
+
+      if entry.kind is not :file(_) { pending.push(path) }
+    }
+  }
+
+  view
+}

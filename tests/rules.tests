@@ -2,7 +2,7 @@
 import codec
 import drives { Repair, Volume }
 import random { Rng }
-import ./helpers { damage_file, mounted, new_volume, text_at }
+import ./helpers { damage_file, mounted, new_volume, text_at, view_of }
 import ./model { Change, Model, is_within }
 import ./refusals { may_evict, obstacles }
 import ./space { Drive }
@@ -321,23 +321,3 @@ fn World.check_reads(self, volume: Volume, served: [Text]) {
 }
 
 fn served_by(volume: Volume) -> List<Text> { volume.report(volume.present_drives()).served }
-
-// Opens everything that a volume lists.
-fn view_of(volume: Volume) -> Map<Text, Text> {
-  var view = Map<Text, Text>(), pending: List<Text> = [""]
-  while pending.pop() is some(folder) {
-    entries = volume.list(if folder.is_empty() { "/" } else { folder }) catch :unavailable { [] }
-    for entry in entries {
-      path = "{folder}/{entry.name}"
-      view[path] = match entry.kind {
-        :group => "a group"
-        :folder => "a folder"
-        :file(_) => text_at(volume, path)
-      }
-
-      if entry.kind is not :file(_) { pending.push(path) }
-    }
-  }
-
-  view
-}
