@@ -71,6 +71,10 @@ pub unique type Volume {
   // The images that `mount` was given and couldn't use.
   pub readonly set_aside: List<SetAside> = [],
 }
+  // A call that fails has changed nothing, on any drive or in memory.
+  claim every pub method {
+    if fails { identical(self, old self) }
+  }
 
 // `copies` is how many were asked for, and `holders` are the present drives that have a whole one.
 // A copy in which any file is `damaged` serves nothing, so that nobody works from part of a group.
