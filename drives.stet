@@ -78,7 +78,19 @@ pub unique type Volume {
 
 // `copies` is how many were asked for, and `holders` are the present drives that have a whole one.
 // A copy in which any file is `damaged` serves nothing, so that nobody works from part of a group.
-data Group { copies: u32, holders: List<Int>, damaged: List<Int> = [] }
+type Group { copies: u32, holders: List<Int>, damaged: List<Int> = [] }
+  // No drive counts for two of a group's copies, whether they're whole or damaged.
+  claim placement.are_different(@holders) and placement.are_different(@damaged)
+  claim every number in @holders { not @damaged.has(number) }
+
+// The present drives that have a copy, whole or damaged.
+fn Group.carriers(self) -> List<Int> { @holders + @damaged }
+
+// The drives are all different, and none has a copy of the group, even a damaged one.
+spec fn Group.are_new_homes(self, homes: [Int]) -> Bool {
+  placement.are_different(homes)
+    and every number in homes { not @holders.has(number) and not @damaged.has(number) }
+}
 
 // Makes an empty volume, with a drive for each capacity, in bytes. Give each volume its own `id`,
 // so that its drives can't be mistaken for another's.

@@ -92,7 +92,7 @@ spec fn all_have_room(offers: [Offer], drives: [Int], size: Int) -> Bool {
   every drive in drives { 0 <= drive < offers.size and has_room(offers[drive], size) }
 }
 
-spec fn are_different(drives: [Int]) -> Bool {
+pub spec fn are_different(drives: [Int]) -> Bool {
   every i in 0..drives.size {
     every j in 0..i { drives[i] != drives[j] }
   }

@@ -13,7 +13,7 @@ pub fn Volume.set_copies(edit self, path: Str, copies: Int) fails Error {
 
   before = @group(id).holders.sorted_by(number => @drive(number).group_count)
   added = @new_homes(id, max(count - before.size, 0), growth: 0) else fail :no_room
-  for number in added { @add_copy(id, number) }
+  @add_copies(id, added)
   for number in before[min(count, before.size)..] { @drop_copy(id, number) }
   for number in copy @group(id).holders { @drive(number).put(full, :group(count)) }
   @group(id).copies = count
@@ -31,22 +31,27 @@ fn Volume.move_copies(edit self, id: Id, cramped: [Int], growth: Int) fails Erro
   if cramped.is_empty() { return }
 
   homes = @new_homes(id, cramped.size, growth) else fail :no_room
-  for number in homes { @add_copy(id, number) }
+  @add_copies(id, homes)
   for number in cramped { @drop_copy(id, number) }
   @commit(cramped + homes)
 }
 
 // Chooses `count` drives that don't have a group, and have room for it and `growth` bytes more.
 fn Volume.new_homes(self, id: Id, count: Int, growth: Int) -> List<Int>? {
+  claim if result is some(homes) { homes.size == count and @group(id).are_new_homes(homes) }
+
   path = @index.path_of(id)
-  holders = @group(id).holders
-  @choose_drives(path, @drive(holders[0]).size_of(path) + growth, count, except: holders)
+  group = @group(id)
+  @choose_drives(path, @drive(group.holders[0]).size_of(path) + growth, count, group.carriers())
 }
 
-fn Volume.add_copy(edit self, id: Id, number: Int) {
+fn Volume.add_copies(edit self, id: Id, homes: [Int]) {
+  proved require if @group(id) returns group { group.are_new_homes(homes) }
+
   path = @index.path_of(id)
-  @copy_between(@group(id).holders[0], number, path, path)
-  @group(id).holders.push(number)
+  source = @group(id).holders[0]
+  for number in homes { @copy_between(source, number, path, path) }
+  @group(id).holders.extend(homes)
 }
 
 fn Volume.drop_copy(edit self, id: Id, number: Int) {
@@ -57,6 +62,14 @@ fn Volume.drop_copy(edit self, id: Id, number: Int) {
 
 // Chooses `count` drives that have room for a group of `size` bytes at `path`.
 fn Volume.choose_drives(self, path: Str, size: Int, count: Int, except: [Int]) -> List<Int>? {
+  // They're all different, all present, and none of those that were ruled out.
+  claim if result is some(chosen) { chosen.size == count and placement.are_different(chosen) }
+  claim if result is some(chosen) {
+    every number in chosen {
+      @drives.get(number) is some(some(_)) and not except.has(number)
+    }
+  }
+
   var offers = @drives.map(slot => {
     drive = slot else return Offer { is_open: false, room: 0, path_cost: 0, group_count: 0 }
     Offer {
@@ -67,7 +80,15 @@ fn Volume.choose_drives(self, path: Str, size: Int, count: Int, except: [Int]) -
     }
   })
 
-  for number in except { offers[number].is_open = false }
+  for at, number in except {
+    invariant offers.size == @drives.size
+    invariant every i, offer in offers {
+      if offer.is_open { @drives[i] is not none and not except[..at].has(i) }
+    }
+
+    offers[number].is_open = false
+  }
+
   placement.choose(offers, size, count)
 }
 

@@ -102,9 +102,17 @@ fn Volume.index_drive(edit self, number: Int) fails Error {
   for (path, copies) in @drive(number).groups() {
     id = @index_copy(number, path, copies)
     is_intact = @drive(number).is_intact(path)
-    edit group = @group(id)
-    if is_intact { group.holders.push(number) } else { group.damaged.push(number) }
+
+    // allow(slow-guard): it looks only at the group's few copies.
+    @group(id).add_mounted_copy(number, is_intact)
   }
+}
+
+fn Group.add_mounted_copy(edit self, number: Int, is_intact: Bool) {
+  // Each drive is indexed once, and its tree has only one node at a path.
+  require not @holders.has(number) and not @damaged.has(number)
+
+  if is_intact { @holders.push(number) } else { @damaged.push(number) }
 }
 
 // Returns the group that a drive's copy belongs to, which may be new to the index. Versions can't
@@ -117,7 +125,7 @@ fn Volume.index_copy(edit self, number: Int, path: Str, copies: u32) -> Id fails
       id
     }
     :group(id) => {
-      known = @group(id).holders + @group(id).damaged
+      known = @group(id).carriers()
       if known.size == copies or not @drive(known[0]).agrees_with(@drive(number), path) {
         fail :diverged
       }

@@ -73,7 +73,7 @@ fn Volume.drop_damaged_copies(edit self, id: Id) {
 fn Volume.restore_copies(edit self, id: Id) {
   while @group(id).holders.size < @group(id).copies {
     homes = @new_homes(id, 1, growth: 0) else break
-    @add_copy(id, homes[0])
+    @add_copies(id, homes)
 
     // The source is told too, so that an image of the new home from before this is out of date.
     @commit([@group(id).holders[0], homes[0]])
