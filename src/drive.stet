@@ -19,8 +19,8 @@ pub type Drive {
   pub readonly image: List<u8>,
 
   // The size that the image would have without the records that later ones have overridden.
-  pub readonly used: Int,
-  pub readonly group_count: Int = 0,
+  pub readonly used: Size,
+  pub readonly group_count: Size = 0,
   drive_count: u32,
   log_checksum: u32 = 0,
   nodes: Tree<Stored> = Tree.new(Stored { item: :ancestor }),
@@ -34,6 +34,9 @@ pub fn Drive.new(label: Label, drive_count: u32) -> Drive {
 
 // Reads an image, and returns the drive with the versions that it last knew of.
 pub fn open(take image: List<u8>) -> (Drive, List<Version>) fails Damaged {
+  // Not even if the log is forged, and has the right checksums.
+  claim never panics
+
   header = format.read_header(image)
   var drive = Drive(header.label, u32(header.versions.size))
   var at = drive.image.size
@@ -238,6 +241,7 @@ fn Drive.apply(edit self, record: Record, offset: Size) -> ignorable Id fails Da
         @nodes.value(taken) = Stored { item, offset }
         taken
       } else {
+        if @nodes.is_full() { fail Damaged {} }
         @nodes.add(parent, name, Stored { item, offset })
       }
 
@@ -283,14 +287,26 @@ table may_replace(before: Item, after: Item) -> Bool {
 
 fn Drive.size_of_node(self, id: Id) -> Int { format.stored_size(@nodes.name(id), @item(id)) }
 
-// Adds a node to the totals, or with a sign of -1 takes it away.
-fn Drive.count(edit self, id: Id, sign: Int) {
-  @used += sign * @size_of_node(id)
-  if @item(id) is :group(_) { @group_count += sign }
+// Adds a node to the totals, or with a sign of -1 takes it away. A sound tree's totals are in
+// range, but that isn't proved, and opening an image mustn't panic.
+fn Drive.count(edit self, id: Id, sign: Int) fails Damaged {
+  claim @nodes.id_limit() == (old self).nodes.id_limit()
+
+  @used = Size.of(@used + sign * @size_of_node(id)) else fail Damaged {}
+  if @item(id) is :group(_) {
+    @group_count = Size.of(@group_count + sign) else fail Damaged {}
+  }
 }
 
 fn Drive.drop(edit self, top: Id) {
-  for id in @nodes.subtree(top) { @count(id, -1) }
+  claim @nodes.id_limit() == (old self).nodes.id_limit()
+
+  for id in @nodes.subtree(top) {
+    invariant @nodes.id_limit() == (old self).nodes.id_limit()
+
+    @count(id, -1)
+  }
+
   @nodes.remove(top)
 }
 
@@ -302,6 +318,9 @@ fn Drive.is_needless(self, id: Id) -> Bool {
 fn Drive.prune(edit self, from: Id) {
   var id = from
   while @is_needless(id) {
+    invariant id == from or id < @nodes.id_limit()
+    invariant @nodes.id_limit() == (old self).nodes.id_limit()
+
     parent = @nodes.parent(id)
     @drop(id)
     id = parent

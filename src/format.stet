@@ -77,7 +77,9 @@ pub fn write_header(edit image: [u8], label: Label, versions: [Version], log_che
 
 pub fn read_header(image: [u8]) -> Header fails Damaged {
   claim never panics
-  claim if succeeds { result.label.number < result.versions.size }
+  claim if succeeds {
+    result.label.number < result.versions.size <= u32.max_value()
+  }
 
   var input = cursor.new(image)
   {
@@ -163,6 +165,8 @@ pub fn write_record(edit log: List<u8>, record: Record) {
 // Reads the record at the start of `log`. Returns it and its size, without a file's contents.
 pub fn read_record(log: [u8]) -> (Record, Size) fails Damaged {
   claim never panics
+  claim if succeeds { result.1 <= log.size }
+  claim if succeeds and result.0 is :put(_, _, :file(file)) { result.1 + file.size <= log.size }
 
   var input = cursor.new(log)
   {

@@ -11,6 +11,9 @@ pub type Id = u32
 
 pub const root: Id = 0
 
+// This many would use up every id.
+const max_nodes = 1 << 32
+
 // The root is nobody's child, so its id is free to end a chain of links.
 const no_link: Id = 0
 
@@ -29,12 +32,25 @@ data Slot { id: Id = no_link, hash: u32 = 0 }
 
 // The table is probed linearly. Its size is a power of two, and at least twice the number of nodes.
 pub type Tree<T: Owned> { nodes: List<Node<T>>, slots: List<Slot>, vacant: List<Id> = [] }
+  // Every id that it stores is a node's, so following one can't go out of range.
+  claim 1 <= @nodes.size <= max_nodes and @slots.size >= 1
+  claim every node in @nodes { node.links_below(@nodes.size) }
+  claim every slot in @slots { slot.id < @nodes.size }
+  claim every id in @vacant { id < @nodes.size }
+
+spec fn Node.links_below(self, size: Int) -> Bool {
+  @parent < size and @first_child < size and @next_sibling < size and @previous_sibling < size
+}
+
+// Each id below this is a node's, which may have been removed.
+pub spec fn Tree.id_limit(self) -> Int { @nodes.size }
 
 pub fn Tree.new(take root_value: T) -> Tree<T> {
   Tree { nodes: [Node { name: "", value: root_value }], slots: [Slot {}, Slot {}] }
 }
 
 pub fn Tree.has(self, id: Id) -> Bool { id < @nodes.size and @nodes[id].is_in_use }
+pub fn Tree.is_full(self) -> Bool { @nodes.size == max_nodes and @vacant.is_empty() }
 pub fn Tree.value(self, id: Id) -> edit T { @nodes[id].value }
 pub fn Tree.name(self, id: Id) -> Str { @nodes[id].name }
 pub fn Tree.parent(self, id: Id) -> Id { @nodes[id].parent }
@@ -87,13 +103,20 @@ pub fn Tree.path_of(self, id: Id) -> Text {
 // Whether `id` is `top` or is somewhere below it.
 pub fn Tree.is_within(self, id: Id, top: Id) -> Bool {
   var at = id
-  while at != top and at != root { at = @parent(at) }
+  while at != top and at != root {
+    invariant at == id or at < @id_limit()
+
+    at = @parent(at)
+  }
+
   at == top
 }
 
 pub fn Tree.each_child(self, parent: Id, visit: fn(Id)) {
   var id = @nodes[parent].first_child
   while id != no_link {
+    invariant id < @id_limit()
+
     visit(id)
     id = @nodes[id].next_sibling
   }
@@ -101,10 +124,21 @@ pub fn Tree.each_child(self, parent: Id, visit: fn(Id)) {
 
 // Returns `top` and all that's below it, with each parent before its children.
 pub fn Tree.subtree(self, top: Id) -> List<Id> {
+  claim every id in result { id < @id_limit() }
+
   var ids: List<Id> = [top], done = 0
   while done < ids.size {
+    invariant every id in ids { id == top or id < @id_limit() }
+    invariant ids.size > 0 and ids[0] == top and (done == 0 or top < @id_limit())
+
     parent = ids[done]
-    @each_child(parent, id => ids.push(id))
+    @each_child(parent, id => {
+      invariant every each_id in ids { each_id < @id_limit() }
+      invariant ids.size > done and ids[0] == top
+
+      ids.push(id)
+    })
+
     done += 1
   }
 
@@ -113,6 +147,8 @@ pub fn Tree.subtree(self, top: Id) -> List<Id> {
 
 // The parent mustn't have a child of this name yet.
 pub fn Tree.add(edit self, parent: Id, name: Str, take value: T) -> Id {
+  claim result < @id_limit() and @id_limit() >= (old self).id_limit()
+
   node = Node { name, value }
   id = @vacant.pop() else u32(@nodes.size)
   if id < @nodes.size { @nodes[id] = node } else { @nodes.push(node) }
@@ -123,6 +159,8 @@ pub fn Tree.add(edit self, parent: Id, name: Str, take value: T) -> Id {
 
 // The new parent mustn't be within the node, or have a child of this name.
 pub fn Tree.move(edit self, id: Id, parent: Id, name: Str) {
+  claim @id_limit() == (old self).id_limit()
+
   @unlink(id)
   @nodes[id].name = name
   @link(id, parent)
@@ -131,6 +169,7 @@ pub fn Tree.move(edit self, id: Id, parent: Id, name: Str) {
 // Removes a node and all that's below it.
 pub fn Tree.remove(edit self, top: Id) {
   require top != root
+  claim @id_limit() == (old self).id_limit()
 
   for id in reverse @subtree(top) {
     @unlink(id)
@@ -141,7 +180,11 @@ pub fn Tree.remove(edit self, top: Id) {
 
 fn hash_of(parent: Id, name: Str) -> u32 { u32.wrap(xxh.xxh64(name, parent)) }
 
-fn Tree.wrapped(self, position: Int) -> Int { position & (@slots.size - 1) }
+fn Tree.wrapped(self, position: Int) -> Int {
+  claim 0 <= result < @slots.size
+
+  position & (@slots.size - 1)
+}
 
 fn Tree.link(edit self, id: Id, parent: Id) {
   sibling = replace(edit @nodes[parent].first_child, id)
@@ -168,6 +211,8 @@ fn Tree.unlink(edit self, id: Id) {
 }
 
 fn Tree.add_slot(edit self, slot: Slot) {
+  proved require slot.id < @nodes.size
+
   var at = @wrapped(slot.hash)
   while @slots[at].id != no_link { at = @wrapped(at + 1) }
   @slots[at] = slot
@@ -175,11 +220,17 @@ fn Tree.add_slot(edit self, slot: Slot) {
 
 fn Tree.remove_slot(edit self, id: Id) {
   var gap = @wrapped(hash_of(@parent(id), @name(id)))
-  while @slots[gap].id != id { gap = @wrapped(gap + 1) }
+  while @slots[gap].id != id {
+    invariant 0 <= gap < @slots.size
+
+    gap = @wrapped(gap + 1)
+  }
 
   // A search stops at a gap, so any later slot whose search would cross this one moves into it.
   var at = @wrapped(gap + 1)
   while @slots[at].id != no_link {
+    invariant 0 <= gap < @slots.size and 0 <= at < @slots.size
+
     if @wrapped(at - Int(@slots[at].hash)) >= @wrapped(at - gap) {
       @slots[gap] = @slots[at]
       gap = at
