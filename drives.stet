@@ -75,6 +75,8 @@ pub unique type Volume {
   claim every pub method {
     if fails { identical(self, old self) }
   }
+  // Only a repair stops a volume from warning that it may omit losses.
+  claim every pub method except [repair, replace] { @knows_every_group == old @knows_every_group }
 
 // `copies` is how many were asked for, and `holders` are the present drives that have a whole one.
 // A copy in which any file is `damaged` serves nothing, so that nobody works from part of a group.
@@ -115,7 +117,9 @@ pub fn Volume.drive_count(self) -> Size { @drives.size }
 
 // The numbers of the drives that are plugged in.
 pub fn Volume.present_drives(self) -> List<Int> {
-  @drives.filter_map(drive => Int((try drive).label.number))
+  claim every number, slot in @drives { slot is none or result.has(number) }
+
+  List.filled_by(@drives.size, number => number).filter(number => @drives[number] is not none)
 }
 
 // The numbers of the drives that are unplugged, or weren't mounted.

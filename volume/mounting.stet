@@ -9,6 +9,11 @@ pub type SetAsideReason = unreadable | out_of_date
 // drive, and is listed in `set_aside`. Every file's checksum is tested here, and a damaged copy of
 // a group counts as missing too.
 pub fn Volume.mount(take images: List<List<u8>>) -> Volume fails Error {
+  // It warns unless every drive is there, and none is unsettled.
+  claim if succeeds and result.knows_every_group {
+    every slot in result.drives { slot is some(drive) and not drive.label.is_unsettled }
+  }
+
   var opened = List<Opened>(), set_aside = List<SetAside>()
   for position, image in take images {
     (drive, versions) = drives.open(image) catch _ {
@@ -99,6 +104,8 @@ fn Volume.plug_in(edit self, take image: Opened) fails Error {
 }
 
 fn Volume.index_drive(edit self, number: Int) fails Error {
+  claim identical(@drives, old @drives) and @knows_every_group == old @knows_every_group
+
   for (path, copies) in @drive(number).groups() {
     id = @index_copy(number, path, copies)
     is_intact = @drive(number).is_intact(path)

@@ -8,6 +8,11 @@ pub data Entry { name: Text, kind: Kind }
 pub fn Volume.read(self, path: Str) -> [u8] fails Error {
   from self
 
+  // A volume that may omit losses denies a file only if it has a whole copy of the file's group.
+  claim if fails :not_found and not @knows_every_group {
+    @place_of(path) is :group(id) | :in_group(id) and not @group(id).holders.is_empty()
+  }
+
   full = parse(path)
   match @place_of(full) {
     :nowhere => fail @unknown_path()

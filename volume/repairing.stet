@@ -9,6 +9,9 @@ pub data Repair { lost: List<Text>, short: List<Text>, may_omit_losses: Bool }
 // that went. Until then it returns none, and the replacement is unsettled: a volume that's mounted
 // before the next repair can't name what was lost, even with every drive present.
 pub fn Volume.replace(edit self, number: Int, capacity: Size) -> Repair? fails Error {
+  claim if succeeds and result is none { @knows_every_group == old @knows_every_group }
+  claim if succeeds and result is some(repair) { repair.may_omit_losses or old @knows_every_group }
+
   if not 0 <= number < @drives.size { fail :no_such_drive }
   if @drives[number] is not none { fail :drive_present }
   count = u32(@drives.size)
@@ -26,6 +29,8 @@ pub fn Volume.replace(edit self, number: Int, capacity: Size) -> Repair? fails E
 // Gives each group back the copies that it lacks, as far as there's room. One whose copies are all
 // damaged is left for its owner to remove. Its account settles every replacement.
 pub fn Volume.repair(edit self) -> Repair fails Error {
+  claim if succeeds { result.may_omit_losses == not old @knows_every_group }
+
   @check_every_drive()
 
   // If room runs out, it should have gone to the groups that were nearest to being lost. So the
@@ -59,6 +64,10 @@ pub fn Volume.short_groups(self) -> List<Text> {
 }
 
 fn Volume.unsettled_drives(self) -> List<Int> {
+  claim every number, slot in @drives {
+    if slot is some(drive) and drive.label.is_unsettled { result.has(number) }
+  }
+
   @present_drives().filter(number => @drive(number).label.is_unsettled)
 }
 

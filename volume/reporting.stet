@@ -7,6 +7,8 @@ pub data Report { served: List<Text>, lost: List<Text>, may_omit_losses: Bool }
 
 // Says what would be left if only these drives survived. They have to be present, in any order.
 pub fn Volume.report(self, survivors: [Int]) -> Report fails Error {
+  claim if succeeds { result.may_omit_losses == not @knows_every_group }
+
   var survives = List.filled(@drives.size, false)
   for number in survivors {
     @check_present(number)
