@@ -290,8 +290,6 @@ fn Drive.size_of_node(self, id: Id) -> Int { format.stored_size(@nodes.name(id),
 // Adds a node to the totals, or with a sign of -1 takes it away. A sound tree's totals are in
 // range, but that isn't proved, and opening an image mustn't panic.
 fn Drive.count(edit self, id: Id, sign: Int) fails Damaged {
-  claim @nodes.id_limit() == (old self).nodes.id_limit()
-
   @used = Size.of(@used + sign * @size_of_node(id)) else fail Damaged {}
   if @item(id) is :group(_) {
     @group_count = Size.of(@group_count + sign) else fail Damaged {}
@@ -299,14 +297,7 @@ fn Drive.count(edit self, id: Id, sign: Int) fails Damaged {
 }
 
 fn Drive.drop(edit self, top: Id) {
-  claim @nodes.id_limit() == (old self).nodes.id_limit()
-
-  for id in @nodes.subtree(top) {
-    invariant @nodes.id_limit() == (old self).nodes.id_limit()
-
-    @count(id, -1)
-  }
-
+  for id in @nodes.subtree(top) { @count(id, -1) }
   @nodes.remove(top)
 }
 
@@ -319,7 +310,6 @@ fn Drive.prune(edit self, from: Id) {
   var id = from
   while @is_needless(id) {
     invariant id == from or id < @nodes.id_limit()
-    invariant @nodes.id_limit() == (old self).nodes.id_limit()
 
     parent = @nodes.parent(id)
     @drop(id)

@@ -63,7 +63,6 @@ fn choose_one(offers: [Offer], size: Size) -> Int? {
   fewest = offers[best].group_count
   most = fewest + fewest / 4
   for drive, offer in offers {
-    invariant 0 <= best < offers.size and has_room(offers[best], size)
     invariant every other in offers[..drive] {
       if has_room(other, size) and other.group_count <= most {
         offers[best].path_cost <= other.path_cost

@@ -103,12 +103,7 @@ pub fn Tree.path_of(self, id: Id) -> Text {
 // Whether `id` is `top` or is somewhere below it.
 pub fn Tree.is_within(self, id: Id, top: Id) -> Bool {
   var at = id
-  while at != top and at != root {
-    invariant at == id or at < @id_limit()
-
-    at = @parent(at)
-  }
-
+  while at != top and at != root { at = @parent(at) }
   at == top
 }
 
@@ -128,17 +123,8 @@ pub fn Tree.subtree(self, top: Id) -> List<Id> {
 
   var ids: List<Id> = [top], done = 0
   while done < ids.size {
-    invariant every id in ids { id == top or id < @id_limit() }
-    invariant ids.size > 0 and ids[0] == top and (done == 0 or top < @id_limit())
-
     parent = ids[done]
-    @each_child(parent, id => {
-      invariant every each_id in ids { each_id < @id_limit() }
-      invariant ids.size > done and ids[0] == top
-
-      ids.push(id)
-    })
-
+    @each_child(parent, id => ids.push(id))
     done += 1
   }
 
@@ -220,17 +206,11 @@ fn Tree.add_slot(edit self, slot: Slot) {
 
 fn Tree.remove_slot(edit self, id: Id) {
   var gap = @wrapped(hash_of(@parent(id), @name(id)))
-  while @slots[gap].id != id {
-    invariant 0 <= gap < @slots.size
-
-    gap = @wrapped(gap + 1)
-  }
+  while @slots[gap].id != id { gap = @wrapped(gap + 1) }
 
   // A search stops at a gap, so any later slot whose search would cross this one moves into it.
   var at = @wrapped(gap + 1)
   while @slots[at].id != no_link {
-    invariant 0 <= gap < @slots.size and 0 <= at < @slots.size
-
     if @wrapped(at - Int(@slots[at].hash)) >= @wrapped(at - gap) {
       @slots[gap] = @slots[at]
       gap = at

@@ -81,7 +81,6 @@ fn Volume.choose_drives(self, path: Str, size: Int, count: Int, except: [Int]) -
   })
 
   for at, number in except {
-    invariant offers.size == @drives.size
     invariant every i, offer in offers {
       if offer.is_open { @drives[i] is not none and not except[..at].has(i) }
     }
