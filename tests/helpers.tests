@@ -41,12 +41,11 @@ pub fn with_damage(take volume: Volume, number: Int, text: Str) -> Volume {
   Volume.mount(images)
 }
 
-// Opens everything that a volume lists. A group that's unavailable shows nothing inside.
+// Opens everything that a volume lists. A group with no whole copy shows nothing inside.
 pub fn view_of(volume: Volume) -> Map<Text, Text> {
   var view = Map<Text, Text>(), pending: List<Text> = [""]
   while pending.pop() is some(folder) {
-    entries = volume.list(if folder.is_empty() { "/" } else { folder }) catch :unavailable { [] }
-    for entry in entries {
+    for entry in volume.list(if folder.is_empty() { "/" } else { folder }) {
       path = "{folder}/{entry.name}"
       view[path] = match entry.kind {
         :group => "a group"
@@ -54,6 +53,7 @@ pub fn view_of(volume: Volume) -> Map<Text, Text> {
         :file(_) => text_at(volume, path)
       }
 
+      if entry.kind is :group and volume.holders(path).is_empty() { continue }
       if entry.kind is not :file(_) { pending.push(path) }
     }
   }

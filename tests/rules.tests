@@ -131,7 +131,6 @@ fn World.change(edit self, change: Change) {
   apply(edit @volume, change) catch error {
     expect @images() == before
     if makes_sense { expect reasons.has(error) }
-
     if error is :not_found { expect not @model.has(change.path()) }
     return
   }
