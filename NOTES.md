@@ -38,8 +38,9 @@
 - One damaged file makes that copy of its group serve nothing. If another copy is whole, it's read
   instead, and the group can't be changed until `repair`. If none is, the group is unavailable until
   it's removed.
-- A repair first drops each damaged copy of a group that has a whole one. It then gives room to the
-  groups that have the fewest whole copies, so a damaged copy's room may go to another group.
+- A repair first drops each damaged copy of a group that has a whole one. It then restores one group
+  at a time, starting with those that have the fewest whole copies. So a damaged copy's room may go
+  to another group.
 - Damage to a drive's header or to its log's records makes the whole drive count as missing.
 - A volume remembers the groups of a drive that's unplugged while it runs. One that was mounted
   without the drive can't name them, so it doesn't list them, and its reports say `may_omit_losses`.

@@ -83,20 +83,41 @@ this was written, a write took about 0.8 µs, a read 0.4 µs in order or 1.3 µs
 tenth of the volume 0.6 µs, and a mount under a second. Duplicated directories took 66 KB of 287 MB.
 
 ## What's proved, and what's tested
-**Proved:**
-- The function that chooses drives returns as many as were asked for, all different, and each one
-  offered to it with room for the group and its path. It refuses only when too few are.
+The rules are numbered as in NOTES.md.
+
+**Proved,** for calls that return or fail without a panic:
+- **A call that fails has changed nothing** (rule 6), on any drive or in memory. That covers every
+  public method, including one that's added later.
+- **A volume never counts one drive for two copies of a group** (rule 2), whole or damaged. The
+  drives that it picks for new copies are all different, all present, and not among those that it
+  has down as having one. That its list matches what's really on the drives is only tested.
+- **A volume that may omit losses keeps saying so** (part of rules 8 and 9). A mount starts it
+  warning if a drive is missing or is marked unsettled. Every report then warns until a repair has,
+  and `read` says "not found" only within a group that the volume has a whole copy of. That the mark
+  is set and saved, that a report or a repair names the right groups, and what the other calls say of
+  an unknown path are only tested.
+- The function that chooses drives returns as many as were asked for, each one offered to it with
+  room for the group and its path. It refuses only when too few are. The sizes that the volume gives
+  it are only tested.
 - Its step that picks one drive never takes one with over a quarter more groups than another that has
   room, or one where the path costs more than on a drive that has room and is no busier.
-- No bytes can make the readers of a header or a record panic.
 
-The volume's offers to that function, what it does with the answer, and replaying a log are only
-tested.
+**Proved not to panic:** reading an image's header and replaying its log, whatever its bytes, even if
+they're forged with the right checksums. That assumes enough memory. A drive's totals can't overflow
+only because they're checked at each record. That the replay ends and builds the right tree is only
+tested, and so is the rest of a mount, which checks the files and compares the drives.
 
-**Tested:** all nine rules in NOTES.md. Random changes, failures and replacements run beside a plain
-model, on roomy drives and on tight ones. After each step every drive is mounted alone and compared
-with the model, and so are the report and the files of a random set of survivors. Other random runs
-lose, replace and mount drives beside a ledger of the groups that no repair has accounted for.
-Damaged, old and foreign images have tests of their own, as do images in the earlier format.
+**Tested:** all nine rules, and that a change isn't refused without need.
+- Random changes, failures, damaged files, partial mounts and replacements run beside a plain model,
+  on roomy drives and on tight ones. The model counts bytes, and says whether each change has to be
+  made or refused, and whether a repair left a group short that it had room for. After each step
+  every drive is mounted alone and compared with the model, and so are the report and the files of a
+  random set of survivors.
+- Other random runs lose, damage, fill, replace and mount drives beside a ledger of the groups that
+  no repair has accounted for.
+- Randomly forged logs are mounted, and those that are accepted are read, repaired and emptied.
+- Damaged, old and foreign images have tests of their own, as do images in the earlier format.
 
-**Checked at run time:** every checksum at each mount, and that each record keeps a drive's tree sound.
+**Checked at run time:** every checksum at each mount, and that each record keeps a drive's tree sound
+and its totals in range. An image that fails is set aside, or for a file's checksum, that copy is
+damaged. A mount also checks that it doesn't count a drive twice for one group, and panics if so.
