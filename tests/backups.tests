@@ -1,6 +1,7 @@
 // An old image can be mounted without the other drives, and changed there. It's still old.
 import drives { SetAside, Volume }
-import ./helpers { control_room, names_in, text_at }
+import random { Rng }
+import ./helpers { control_room, names_in, new_volume, text_at, view_of }
 
 // Mounts an image of drive 2 alone, and adds a note to its group.
 fn with_notes(take backup: List<u8>, count: Int) -> List<u8> {
@@ -34,4 +35,86 @@ test "an old image that was changed doesn't take the place of the drive itself" 
   again = Volume.mount([with_notes(backup, 3)] + volume.unmount())
   expect text_at(again, "/north/plant/valves/steps") == "open"
   expect again.set_aside == [SetAside { position: 0, reason: :out_of_date }]
+}
+
+const all_drives: List<Int> = [0, 1, 2, 3]
+
+test "changes made apart never make up for one that an image missed" (seed: u64) {
+  set_time_limit(120s)
+  for run in 0..8 { check_backups(random.stream(seed, run)) }
+}
+
+fn check_backups(take rng: Rng) {
+  // The drives are small, so that groups move.
+  var volume = new_volume(all_drives.size, capacity: 1200)
+  volume.declare("/diary")
+  change_at_random(edit rng, edit volume, rng.below(30))
+  backups = images_of(volume, all_drives)
+  change_at_random(edit rng, edit volume, rng.below(8))
+
+  // Drive 0 changes last, so it knows how far the others have got.
+  volume.write("/diary/f", "") catch :no_room { return }
+  if volume.holders("/diary") != [0] { return }
+
+  restored = rng.sample(all_drives[1..], rng.between(1, 3))
+  changed = changed_apart(edit rng, restored.map(number => copy backups[number]))
+  old = restored.filter(number => backups[number] != volume.image(number))
+
+  // With the restored images in their drives' places, the old ones are left out, and no others.
+  others = images_of(volume, all_drives.filter(number => not restored.has(number)))
+  mixed = mount_shuffled(edit rng, others + images_of(changed, restored))
+  check_nothing_went_back(mixed, volume)
+  expect mixed.missing_drives() == old.sorted()
+
+  // Given both, a mount takes the drive itself, and not its old image.
+  both = mount_shuffled(edit rng, images_of(volume, all_drives) + images_of(changed, old))
+  expect images_of(both, old) == images_of(volume, old)
+}
+
+fn mount_shuffled(edit rng: Rng, take images: List<List<u8>>) -> Volume {
+  rng.shuffle(edit images)
+  Volume.mount(images)
+}
+
+// The harm: apart from the notes, all that's shown is current, and all that isn't is unavailable.
+fn check_nothing_went_back(mixed: Volume, current: Volume) {
+  shown = view_of(mixed).filter((path, _) => not path.ends_with("/note"))
+  wanted = view_of(current)
+  expect shown.all((path, contents) => wanted.get(path) == contents)
+  for path, _ in wanted {
+    if not shown.has(path) { expect mixed.read(path) fails :unavailable }
+  }
+}
+
+fn change_at_random(edit rng: Rng, edit volume: Volume, count: Int) {
+  for _ in 0..count {
+    fresh = "/area{rng.below(3)}/group{rng.below(1000)}"
+    groups = volume.report(all_drives).served.filter(path => path != "/diary")
+    group = rng.choice(groups) else ""
+    {
+      match if group.is_empty() { 0 } else { rng.below(9) } {
+        0 | 1 => volume.declare(fresh, copies: rng.between(1, 2))
+        2 => volume.rename(group, fresh)
+        3 => volume.rename(group.cut_last('/').0, "/area{rng.below(1000)}")
+        4 => volume.remove_tree(group)
+        5 => volume.set_copies(group, rng.between(1, 3))
+        else => volume.write("{group}/f{rng.below(3)}", "{rng.below(1000)}".repeat(rng.below(150)))
+      }
+    } catch error {
+      expect error is :no_room | :already_exists
+    }
+  }
+}
+
+// Writes notes over a few mounts. They're small, so that none moves its group.
+fn changed_apart(edit rng: Rng, take images: List<List<u8>>) -> Volume {
+  var volume = Volume.mount(images)
+  for _ in 0..rng.below(30) {
+    if rng.chance(0.1) { volume = Volume.mount(volume.unmount()) }
+    if volume.usage().drives.any(drive => drive.room < 20) { break }
+    group = rng.choice(volume.report(volume.present_drives()).served) else break
+    volume.write("{group}/note", "x") catch :drive_missing {}
+  }
+
+  volume
 }
