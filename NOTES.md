@@ -56,6 +56,8 @@
   as out of date when they meet.
 - An old image is recognized only beside a drive that has changed since. Mounted alone, it serves
   what it had then.
+- An image that missed a change made with every drive present stays old, even if it's then changed
+  *apart*, which means while some drive is missing. What it was given there goes aside with it.
 - Mounting fails if two copies of a group differ, or drives disagree about where a group is, as can
   happen when two copies of one image were each changed. Either side can still be mounted by itself.
 - An eighth of each drive is kept for its log, and can't be filled.

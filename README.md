@@ -72,8 +72,9 @@ unavailable. That repair says `may_omit_losses` too, so check the groups against
   groups than the emptiest. A copy of a directory costs 6 bytes and its name. A group that outgrows a
   drive moves, whole, to another.
 - **Nothing is shared between drives.** Mounting rebuilds the index of groups in memory. Each header
-  says how far every drive had got, which shows up an image that missed a change. A replacement's
-  header also says whether it still awaits a repair.
+  says how far every drive had got, so a drive that has changed since shows up an old image. Changes
+  made while a drive is missing are counted separately, and don't make up for one that was made with
+  every drive. A replacement's header also says whether it still awaits a repair.
 
 The drives are bytes in memory, so a drive fails between two calls and never during one. Saving the
 images is up to you.
@@ -115,6 +116,7 @@ tested, and so is the rest of a mount, which checks the files and compares the d
   random set of survivors.
 - Other random runs lose, damage, fill, replace and mount drives beside a ledger of the groups that
   no repair has accounted for.
+- Old images are changed apart from the other drives, at random, and then mounted with them.
 - Randomly forged logs are mounted, and those that are accepted are read, repaired and emptied.
 - Damaged, old and foreign images have tests of their own, as do images in the earlier format.
 

@@ -186,7 +186,8 @@ fn Volume.index_path(edit self, path: Str) -> Id {
 
 // Ends a change, on all the drives that it touched.
 fn Volume.commit(edit self, touched: [Int]) {
-  for number in touched { @versions[number].changes += 1 }
+  is_apart = not @has_every_drive()
+  for number in touched { @versions[number] = @versions[number].after_change(is_apart) }
   for number in touched {
     edit drive = @drives[number] else panic("a missing drive was changed")
     drive.commit(@versions)

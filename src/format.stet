@@ -9,7 +9,7 @@
 //     u64  volume id
 //     u64  capacity
 //     u32  this drive's number
-//     u32  number of drives, and then for each, u64 generation and u64 changes
+//     u32  number of drives, and then for each, u32 generation, u32 changes apart and u64 changes
 //
 // A record starts with a tag and a u32 node id. A name is a varint size and UTF-8.
 //
@@ -37,10 +37,30 @@ pub data Damaged {}
 // made, and no repair has given an account since.
 pub data Label { volume: u64, number: u32, capacity: Size, is_unsettled: Bool = false }
 
-// How far a drive has got. A drive that replaces another starts the next generation.
-pub data Version { generation: Size = 0, changes: Size = 0 }
+// How far a drive has got. A drive that replaces another starts the next generation. `changes` were
+// made with every drive present, and `changes_apart` since then, without some drive. Those rank
+// last, so that an old image doesn't catch up by being changed where no drive knows that it's old.
+pub data Version { generation: u32 = 0, changes: Size = 0, changes_apart: u32 = 0 }
 
 pub Version is Ordered
+
+pub fn Version.after_change(self, is_apart: Bool) -> Version {
+  claim result > self
+
+  // Whatever was ahead by a change that wasn't made apart stays ahead.
+  claim every ahead: Version {
+    if is_apart and @changes_apart < u32.max_value() and ahead > self and ahead.changes > @changes {
+      ahead > result
+    }
+  }
+
+  // A count that's full carries into the next, since a version mustn't repeat or go back.
+  if is_apart and @changes_apart < u32.max_value() {
+    Version { ..self, changes_apart: @changes_apart + 1 }
+  } else {
+    Version { generation: @generation, changes: @changes + 1 }
+  }
+}
 
 pub data Header { label: Label, versions: List<Version>, log_checksum: u32 }
 
@@ -68,7 +88,8 @@ pub fn write_header(edit image: [u8], label: Label, versions: [Version], log_che
   image.store_le32(44, u32(versions.size))
   for number, version in versions {
     at = versions_at + version_size * number
-    image.store_le64(at, u64(version.generation))
+    image.store_le32(at, version.generation)
+    image.store_le32(at + 4, version.changes_apart)
     image.store_le64(at + 8, u64(version.changes))
   }
 
@@ -93,10 +114,7 @@ pub fn read_header(image: [u8]) -> Header fails Damaged {
     capacity = read_size(edit input)
     number = input.le32()
     var versions = List<Version>()
-    for _ in 0..input.le32() {
-      generation = read_count(edit input)
-      versions.push(Version { generation, changes: read_count(edit input) })
-    }
+    for _ in 0..input.le32() { versions.push(read_version(edit input)) }
 
     checked = image.slice(checked_from, input.position()) else fail Damaged {}
     if crc.crc32c(0, checked) != checksum or input.remaining() != log_size { fail Damaged {} }
@@ -109,11 +127,14 @@ pub fn read_header(image: [u8]) -> Header fails Damaged {
 
 fn read_size(edit input: Cursor) -> Size { Size.of(input.le64()) else fail Damaged {} }
 
-// No drive lives to count this high, and a forged count mustn't overflow at the next change.
-fn read_count(edit input: Cursor) -> Size {
-  count = read_size(edit input)
-  if count > 1 << 55 { fail Damaged {} }
-  count
+fn read_version(edit input: Cursor) -> Version {
+  generation = input.le32()
+  changes_apart = input.le32()
+  changes = read_size(edit input)
+
+  // No drive lives to count this high, and a forged count mustn't overflow at the next change.
+  if generation > 1 << 31 or changes > 1 << 55 { fail Damaged {} }
+  Version { generation, changes, changes_apart }
 }
 
 // The bytes that an item takes in the log, with a file's contents.

@@ -1,5 +1,9 @@
 const label = Label { volume: 7, number: 1, capacity: 1000 }
-const versions: List<Version> = [Version { changes: 3 }, Version { generation: 1, changes: 9 }]
+
+const versions: List<Version> = [
+  Version { changes: 3 },
+  Version { generation: 1, changes: 9, changes_apart: 2 },
+]
 
 fn image_with_a_log() -> List<u8> {
   var image = List.filled(header_size(2) + 5, u8(0))
@@ -17,6 +21,15 @@ test "a header says whether its drive is unsettled" {
   write_header(edit image, unsettled, versions, 99)
   expect image[16..24] == [5, 0, 0, 0, 0, 0, 0, 0x80]
   expect read_header(image) == Header { label: unsettled, versions, log_checksum: 99 }
+}
+
+test "a version has the documented layout" {
+  expect image_with_a_log()[64..80] == [1, 0, 0, 0, 2, 0, 0, 0, 9, 0, 0, 0, 0, 0, 0, 0]
+}
+
+test "a drive can still be changed apart when that count is full" {
+  full = Version { generation: 1, changes: 9, changes_apart: u32.max_value() }
+  expect full.after_change(is_apart: true) == Version { generation: 1, changes: 10 }
 }
 
 test "a change to any bit of a header is noticed" {
@@ -76,7 +89,7 @@ test "a header that contradicts itself is refused, even with the right checksum"
 
 test "a count that couldn't be increased is refused" {
   var image = image_with_a_log()
-  forged = each(Version { generation: 1 << 56 }, Version { changes: 1 << 56 })
+  forged = each(Version { generation: u32.max_value() }, Version { changes: 1 << 56 })
   write_header(edit image, label, [forged, Version {}], 99)
   expect read_header(image) fails Damaged {}
 }

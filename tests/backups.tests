@@ -37,6 +37,16 @@ test "an old image that was changed doesn't take the place of the drive itself" 
   expect again.set_aside == [SetAside { position: 0, reason: :out_of_date }]
 }
 
+test "an image that missed a change made apart is old too" {
+  var volume = control_room()
+  volume.unplug(0)
+  backup = copy volume.image(2)
+  volume.write("/north/plant/pumps/steps", "new")
+  volume.write("/south/fans/steps", "newer")
+  again = Volume.mount([backup, copy volume.image(3)])
+  expect again.set_aside == [SetAside { position: 0, reason: :out_of_date }]
+}
+
 const all_drives: List<Int> = [0, 1, 2, 3]
 
 test "changes made apart never make up for one that an image missed" (seed: u64) {
