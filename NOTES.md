@@ -7,9 +7,29 @@
 - **Should an image from before headers had the unsettled flag always warn?** It doesn't record
   whether a repair followed a replacement. It warns if some drive hasn't changed since it missed one,
   and otherwise counts as settled, since the only other choice is to warn of every old replacement.
-- **Do rules 8 and 9 cover going back to an old image?** They're taken not to. If a group was declared
-  on one drive, and no other has changed since, an earlier image of that drive mounts as current, and
-  the group is "not found". To notice, every declaration would have to write to other drives too.
+- **Do rules 3, 8 and 9 cover going back to an old image?** They're taken not to, in two cases. In
+  each it mounts as current, with no warning: its files are the old ones, and newer groups on that
+  drive are "not found".
+  - No other drive has changed since the image was saved. To notice, every change would have to write
+    to other drives too.
+  - All that it missed was done while some drive was missing, and it has since been changed as many
+    times elsewhere. To notice, each header would have to grow, to say when it last met each drive.
+- **Should a drive that's one save behind be brought up to date?** It isn't. If a crash comes between
+  saving two images of one change, the drive that wasn't saved is set aside, with all of its groups.
+  They can be read by mounting it alone, but replacing it gives up those that have no other copy.
+  Catching up would need the other drives to keep the last change.
+- **Should a group be rebuilt from damaged copies?** It isn't. If each copy has a different damaged
+  file, none of the group can be read, though a good copy of every file exists. A repair could take
+  each file from a copy where it's whole.
+- **Should one damaged record cost a whole drive?** It does, since a log has one checksum. A checksum
+  for each group's records could keep the other groups, but needs a new format.
+- **When a repair runs out of room, does a third copy come before another group's second?** It can. Of
+  two groups with one copy left, either may be fully restored while the other stays at one. Giving each
+  its second copy first would spread the risk, but leave the more important group short too.
+- **Should other groups move to make room?** They don't. One full drive can stop the renaming of a
+  directory that it carries, though the others are empty.
+- **Should `list` warn that it may be incomplete?** It doesn't. Above the groups, a volume that was
+  mounted without some drive lists what it has, and only a report says that there may be more.
 
 ## Rules that must always hold
 1. Any one drive, mounted alone, opens every file of every group that it holds, by its full path.
@@ -54,6 +74,8 @@
   in, so their earlier images are out of date.
 - If two drives, mounted apart, each replace the same third one, either replacement may be set aside
   as out of date when they meet.
+- A mount believes any image that says another drive was replaced, even one that it sets aside. So if
+  a replaced drive is made the start of a new volume, mounting it with the first sets both sides aside.
 - An old image is recognized only beside a drive that has changed since. Mounted alone, it serves
   what it had then.
 - An image that missed a change made with every drive present stays old, even if it's then changed
