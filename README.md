@@ -39,7 +39,8 @@ demo/main.stet goes on to lose two drives and replace them. Build and run it wit
 
 ## Calls
 A path starts with a slash, and has no name that's empty, `.` or `..`. Drives are numbered from 0. A
-call fails with a case of `drives.Error`, and has then changed nothing.
+call fails with a case of `drives.Error`, and has then changed nothing. But `mount` takes the images
+that it's given, so keep them in a variable if you'd need them after it fails.
 
 | Call | What it does |
 |-|-|
@@ -77,7 +78,8 @@ unavailable. That repair says `may_omit_losses` too, so check the groups against
   every drive. A replacement's header also says whether it still awaits a repair.
 
 The drives are bytes in memory, so a drive fails between two calls and never during one. Saving the
-images is up to you.
+images is up to you. Save them all together, since one that's left a change behind may be set aside,
+with all of its groups. An old image isn't always noticed, and NOTES.md says when.
 
 bench/main.stet puts a million files of 200 bytes in 100,000 groups on 8 drives. On the machine where
 this was written, a write took about 0.8 µs, a read 0.4 µs in order or 1.3 µs at random, renaming a
@@ -88,15 +90,18 @@ The rules are numbered as in NOTES.md.
 
 **Proved,** for calls that return or fail without a panic:
 - **A call that fails has changed nothing** (rule 6), on any drive or in memory. That covers every
-  public method, including one that's added later.
+  public method of a mounted volume, including one that's added later.
 - **A volume never counts one drive for two copies of a group** (rule 2), whole or damaged. The
   drives that it picks for new copies are all different, all present, and not among those that it
   has down as having one. That its list matches what's really on the drives is only tested.
 - **A volume that may omit losses keeps saying so** (part of rules 8 and 9). A mount starts it
   warning if a drive is missing or is marked unsettled. Every report then warns until a repair has,
   and `read` says "not found" only within a group that the volume has a whole copy of. That the mark
-  is set and saved, that a report or a repair names the right groups, and what the other calls say of
-  an unknown path are only tested.
+  is set and saved, which group a path is in, that a report or a repair names the right groups, and
+  what the other calls say of an unknown path are only tested.
+- **A change always moves a drive's version forward.** One made while a drive is missing never catches
+  up with a change made with every drive, short of some four billion of them in a row. That the volume
+  tells the two kinds apart, saves its versions and sets old images aside is only tested.
 - The function that chooses drives returns as many as were asked for, each one offered to it with
   room for the group and its path. It refuses only when too few are. The sizes that the volume gives
   it are only tested.
@@ -108,7 +113,8 @@ they're forged with the right checksums. That assumes enough memory. A drive's t
 only because they're checked at each record. That the replay ends and builds the right tree is only
 tested, and so is the rest of a mount, which checks the files and compares the drives.
 
-**Tested:** all nine rules, and that a change isn't refused without need.
+**Tested:** all nine rules, apart from the cases in NOTES.md's open questions, and that a change isn't
+refused without need.
 - Random changes, failures, damaged files, partial mounts and replacements run beside a plain model,
   on roomy drives and on tight ones. The model counts bytes, and says whether each change has to be
   made or refused, and whether a repair left a group short that it had room for. After each step
