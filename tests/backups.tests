@@ -1,17 +1,13 @@
 // An old image can be mounted without the other drives, and changed there. It's still old.
 import drives { SetAside, Volume }
 import random { Rng }
-import ./helpers { control_room, names_in, new_volume, text_at, view_of }
+import ./helpers { control_room, images_of, names_in, new_volume, text_at, view_of }
 
 // Mounts an image of drive 2 alone, and adds a note to its group.
 fn with_notes(take backup: List<u8>, count: Int) -> List<u8> {
   var alone = Volume.mount([backup])
   for n in 0..count { alone.write("/north/plant/pumps/note", "{n}") }
   alone.unplug(2)
-}
-
-fn images_of(volume: Volume, numbers: [Int]) -> List<List<u8>> {
-  numbers.map(number => copy volume.image(number))
 }
 
 test "an image that missed a rename can't bring the old path back by being changed" {

@@ -23,9 +23,13 @@ pub fn names_in(volume: Volume, path: Str) -> List<Text> {
   volume.list(path).map(entry => entry.name)
 }
 
+pub fn images_of(volume: Volume, numbers: [Int]) -> List<List<u8>> {
+  numbers.map(number => copy volume.image(number))
+}
+
 // Mounts copies of some of a volume's drives.
 pub fn mounted(volume: Volume, numbers: [Int]) -> Volume {
-  Volume.mount(numbers.map(number => copy volume.image(number)))
+  Volume.mount(images_of(volume, numbers))
 }
 
 // Flips a bit of a file's contents, and of any earlier copy of them in the drive's log.

@@ -1,0 +1,51 @@
+// A procedure is corrected, and an image from before that is mounted with the other drives.
+import drives { SetAside, Volume }
+import ./helpers { images_of, mounted, new_volume }
+
+// /a, /b and /c are on drives 0, 1 and 2.
+fn old_procedures() -> Volume {
+  var volume = new_volume(3)
+  for group in ["/a", "/b", "/c"] {
+    volume.declare(group)
+    volume.write("{group}/steps", "old")
+  }
+
+  volume
+}
+
+fn correct_c_and_b(edit volume: Volume) {
+  volume.write("/c/steps", "new")
+  volume.write("/b/steps", "new")
+}
+
+// Writes notes in /c, and returns the image of its drive.
+fn with_notes(take volume: Volume, count: Int) -> List<u8> {
+  for n in 1..=count { volume.write("/c/note", "note {n}") }
+  volume.unplug(2)
+}
+
+fn expect_c_out_of_date(take image: List<u8>, take others: List<List<u8>>) {
+  volume = Volume.mount([image] + others)
+  expect volume.set_aside == [SetAside { position: 0, reason: :out_of_date }]
+  expect volume.read("/c/steps") fails :unavailable
+}
+
+test "changes made after an unplug don't make up for one made with every drive" {
+  var volume = old_procedures()
+  var second = mounted(volume, [0, 1, 2])
+  correct_c_and_b(edit volume)
+  second.unplug(0)
+  expect_c_out_of_date(with_notes(second, 20), images_of(volume, [0, 1]))
+}
+
+test "a change to an unsettled volume is still one made with every drive" {
+  var volume = old_procedures()
+  volume.unplug(0)
+  loose = volume.unplug(1)
+  expect volume.replace(0, 10_000) is none
+  volume = Volume.mount(volume.unmount() + [loose])
+
+  second = mounted(volume, [1, 2])
+  correct_c_and_b(edit volume)
+  expect_c_out_of_date(with_notes(second, 20), images_of(volume, [0, 1]))
+}
