@@ -1,6 +1,6 @@
 // A procedure is corrected, and an image from before that is mounted with the other drives.
 import drives { SetAside, Volume }
-import ./helpers { images_of, mounted, new_volume }
+import ./helpers { images_of, mounted, new_volume, text_at }
 
 // /a, /b and /c are on drives 0, 1 and 2.
 fn old_procedures() -> Volume {
@@ -48,4 +48,32 @@ test "a change to an unsettled volume is still one made with every drive" {
   second = mounted(volume, [1, 2])
   correct_c_and_b(edit volume)
   expect_c_out_of_date(with_notes(second, 20), images_of(volume, [0, 1]))
+}
+
+test "a change doesn't outdate the drives that it left alone, even if it's made alone" {
+  var volume = old_procedures()
+  saved = images_of(volume, [0, 1])
+  volume.write("/c/steps", "new")
+  again = Volume.mount(saved + images_of(volume, [2]))
+  expect again.set_aside == [] and text_at(again, "/c/steps") == "new"
+
+  noted = Volume.mount([with_notes(mounted(volume, [2]), 20)] + images_of(volume, [0, 1]))
+  expect noted.set_aside == [] and text_at(noted, "/c/note") == "note 20"
+}
+
+// These were saved before a header counted the changes made alone, so don't make them again.
+// They're drives 0, 1 and 2 with no room left, and 2 before it was changed apart and then alone.
+const old_full = embed "old_images/full/"
+
+test "old images of full drives mount, and can be changed" {
+  images = old_full.map(((_, image)) => copy image)
+  var volume = Volume.mount(images)
+  expect volume.set_aside == [SetAside { position: 3, reason: :out_of_date }]
+  expect volume.usage().drives.map(drive => drive.room) == [0, 0, 0]
+  expect text_at(volume, "/c/steps") == "/c, changed alone".pad_end(226, '.')
+
+  volume.write("/c/steps", "x".repeat(226))
+  again = Volume.mount(images_of(volume, [2]) + images[..3])
+  expect again.set_aside == [SetAside { position: 3, reason: :out_of_date }]
+  expect text_at(again, "/c/steps") == "x".repeat(226)
 }
