@@ -30,6 +30,27 @@ fn expect_c_out_of_date(take image: List<u8>, take others: List<List<u8>>) {
   expect volume.read("/c/steps") fails :unavailable
 }
 
+test "an image that lacks a correction is out of date, though no other drive has changed" {
+  var volume = old_procedures()
+  saved = copy volume.image(2)
+  volume.write("/c/steps", "new")
+  expect_c_out_of_date(saved, images_of(volume, [0, 1]))
+  expect text_at(Volume.mount(images_of(volume, [0, 1]) + [saved]), "/a/steps") == "old"
+  expect text_at(Volume.mount([saved]), "/c/steps") == "old"
+}
+
+test "an image that lacks a newer group is out of date, though no other drive has changed" {
+  var volume = old_procedures()
+  saved = copy volume.image(0)
+  volume.declare("/d")
+  volume.write("/d/steps", "new")
+  expect volume.holders("/d") == [0]
+
+  again = Volume.mount([saved] + images_of(volume, [1, 2]))
+  expect again.set_aside == [SetAside { position: 0, reason: :out_of_date }]
+  expect again.read("/d/steps") fails :unavailable
+}
+
 test "changes made after an unplug don't make up for one made with every drive" {
   var volume = old_procedures()
   var second = mounted(volume, [0, 1, 2])
