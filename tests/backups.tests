@@ -1,7 +1,9 @@
 // An old image can be mounted without the other drives, and changed there. It's still old.
 import drives { SetAside, Volume }
 import random { Rng }
-import ./helpers { control_room, images_of, names_in, new_volume, text_at, view_of }
+import ./helpers {
+  check_nothing_went_back, control_room, images_of, mount_shuffled, names_in, new_volume, text_at,
+}
 
 // Mounts an image of drive 2 alone, and adds a note to its group.
 fn with_notes(take backup: List<u8>, count: Int) -> List<u8> {
@@ -75,21 +77,6 @@ fn check_backups(take rng: Rng) {
   // Given both, a mount takes the drive itself, and not its old image.
   both = mount_shuffled(edit rng, images_of(volume, all_drives) + images_of(changed, old))
   expect images_of(both, old) == images_of(volume, old)
-}
-
-fn mount_shuffled(edit rng: Rng, take images: List<List<u8>>) -> Volume {
-  rng.shuffle(edit images)
-  Volume.mount(images)
-}
-
-// The harm: apart from the notes, all that's shown is current, and all that isn't is unavailable.
-fn check_nothing_went_back(mixed: Volume, current: Volume) {
-  shown = view_of(mixed).filter((path, _) => not path.ends_with("/note"))
-  wanted = view_of(current)
-  expect shown.all((path, contents) => wanted.get(path) == contents)
-  for path, _ in wanted {
-    if not shown.has(path) { expect mixed.read(path) fails :unavailable }
-  }
 }
 
 fn change_at_random(edit rng: Rng, edit volume: Volume, count: Int) {

@@ -1,4 +1,5 @@
 import drives { Volume }
+import random { Rng }
 
 pub fn new_volume(drive_count: Size, capacity: Size = 10_000) -> Volume {
   Volume.format(7, List.filled(drive_count, capacity))
@@ -63,4 +64,19 @@ pub fn view_of(volume: Volume) -> Map<Text, Text> {
   }
 
   view
+}
+
+pub fn mount_shuffled(edit rng: Rng, take images: List<List<u8>>) -> Volume {
+  rng.shuffle(edit images)
+  Volume.mount(images)
+}
+
+// The harm: apart from the notes, all that's shown is current, and all that isn't is unavailable.
+pub fn check_nothing_went_back(mixed: Volume, current: Volume) {
+  shown = view_of(mixed).filter((path, _) => not path.ends_with("/note"))
+  wanted = view_of(current)
+  expect shown.all((path, contents) => wanted.get(path) == contents)
+  for path, _ in wanted {
+    if not shown.has(path) { expect mixed.read(path) fails :unavailable }
+  }
 }

@@ -1,0 +1,137 @@
+// Saves images at random moments in a volume's life, and puts one back beside the current drives.
+// What an image has missed is worked out from the calls and their answers, and never from a header.
+import drives { SetAside, Volume }
+import random { Rng }
+import ./helpers { check_nothing_went_back, mount_shuffled, new_volume }
+import ./model { is_within }
+
+type DriveCount = Int where 2 <= it <= 5
+
+// It's small, so that groups move and logs are compacted.
+const capacity = 1200
+
+// `missed` has the other drives that were present, for each change to this one since it was saved.
+type Backup { number: Int, image: List<u8>, missed: List<List<Int>> = [] }
+
+// `shelf` has the images of the drives that are missing.
+type World { volume: Volume, shelf: Map<Int, List<u8>> = Map(), backups: List<Backup> = [] }
+
+test "an image is out of date beside the drives that saw a change that it lacks" (
+  seed: u64,
+  count: DriveCount,
+) {
+  set_time_limit(120s)
+  for run in 0..4 { run_world(random.stream(seed, run), count) }
+}
+
+fn run_world(take rng: Rng, count: DriveCount) {
+  var world = World { volume: new_volume(count, capacity) }
+  for step in 0..80 {
+    number = rng.below(count)
+    world.backups.push(Backup { number, image: world.image(number) })
+    match rng.below(20) {
+      0 | 1 => world.unplug(number)
+      2 | 3 => world.mount(rng.sample(world.all_drives(), rng.between(1, count)))
+      4 | 5 | 6 => world.mount(world.all_drives())
+      7 => world.replace(number, loose: rng.below(count))
+      else => world.change(edit rng, name: "n{step}")
+    }
+
+    for backup in world.backups.last_items(6) { world.check(edit rng, backup) }
+  }
+}
+
+fn World.check(self, edit rng: Rng, backup: Backup) {
+  others = @all_drives().filter(number => number != backup.number)
+  if backup.missed.is_empty() {
+    expect mount_shuffled(edit rng, @images(others) + [backup.image]).set_aside == []
+    return
+  }
+
+  // The drives that were there for any one of the changes are enough, and more do no harm.
+  company = rng.choice(backup.missed) else panic("it missed a change")
+  if not company.is_empty() {
+    beside = others.filter(number => company.has(number) or rng.chance(0.2))
+    mixed = Volume.mount([backup.image] + @images(beside))
+    check_nothing_went_back(mixed, Volume.mount(@images(@all_drives())))
+    expect mixed.set_aside == [SetAside { position: 0, reason: :out_of_date }]
+  }
+
+  // Given both, a mount takes the drive itself.
+  both = mount_shuffled(edit rng, [backup.image] + @images(@all_drives()))
+  expect both.set_aside.size == 1 and both.image(backup.number) == @image(backup.number)
+}
+
+fn World.all_drives(self) -> List<Int> { List.filled_by(@volume.drive_count(), number => number) }
+
+fn World.image(self, number: Int) -> List<u8> {
+  if @shelf.has(number) { copy @shelf[number] } else { copy @volume.image(number) }
+}
+
+fn World.images(self, numbers: [Int]) -> List<List<u8>> { numbers.map(number => @image(number)) }
+
+fn World.unplug(edit self, number: Int) {
+  if not @shelf.has(number) { @shelf[number] = @volume.unplug(number) }
+}
+
+fn World.mount(edit self, numbers: [Int]) {
+  images = @images(@all_drives())
+  @volume = Volume.mount(@images(numbers))
+  expect @volume.set_aside == []
+  @shelf = Map.of(@volume.missing_drives(), number => (number, images[number]))
+}
+
+fn World.note_change(edit self, changed: [Int]) {
+  for edit backup in @backups {
+    if changed.has(backup.number) {
+      backup.missed.push(@volume.present_drives().filter(number => number != backup.number))
+    }
+  }
+}
+
+// A replacement changes every drive that's present. If another is loose, it's left unsettled.
+fn World.replace(edit self, number: Int, loose: Int) {
+  @mount(@all_drives())
+  @unplug(number)
+  @unplug(loose)
+  _ = @shelf.swap_remove(number)
+  _ = @volume.replace(number, capacity)
+  @note_change(@volume.present_drives())
+}
+
+fn World.groups(self) -> List<Text> { @volume.report(@volume.present_drives()).served }
+
+// The drives that have a group at a path, or below it.
+fn World.carriers(self, path: Str) -> List<Int> {
+  @groups().filter(group => is_within(group, path)).flat_map(group => @volume.holders(group))
+}
+
+// A change is to the drives that have its groups, before it or after.
+fn World.change(edit self, edit rng: Rng, name: Str) {
+  fresh = "/area{rng.below(3)}/{name}"
+  group = rng.choice(@groups()) else ""
+  kind = if group.is_empty() { 0 } else { rng.below(12) }
+  (from, to): (Text, Text) = match kind {
+    0 | 1 => (fresh, fresh)
+    2 => (group, fresh)
+    3 => (group.cut_last('/').0, "/{name}")
+    else => (group, group)
+  }
+
+  before = @carriers(from)
+  {
+    match kind {
+      0 | 1 => @volume.declare(to, copies: if rng.chance(0.3) { 2 } else { 1 })
+      2 | 3 => @volume.rename(from, to)
+      4 => @volume.remove_tree(group)
+      5 => @volume.set_copies(group, rng.between(1, 2))
+      6 => @volume.make_folder("{group}/{name}")
+      else => @volume.write("{group}/f{rng.below(3)}", name.repeat(rng.below(150)))
+    }
+  } catch error {
+    expect error is :no_room | :drive_missing
+    return
+  }
+
+  @note_change(before + @carriers(to))
+}
