@@ -7,13 +7,8 @@
 - **Should an image from before headers had the unsettled flag always warn?** It doesn't record
   whether a repair followed a replacement. It warns if some drive hasn't changed since it missed one,
   and otherwise counts as settled, since the only other choice is to warn of every old replacement.
-- **Do rules 3, 8 and 9 cover going back to an old image?** They're taken not to, in two cases. In
-  each it mounts as current, with no warning: its files are the old ones, and newer groups on that
-  drive are "not found".
-  - No other drive has changed since the image was saved. To notice, every change would have to write
-    to other drives too.
-  - All that it missed was done while some drive was missing, and it has since been changed as many
-    times elsewhere. To notice, each header would have to grow, to say when it last met each drive.
+- **Do rules 3, 8 and 9 cover going back to an old image?** They're taken not to, if all that it missed
+  was done while some drive was missing, and it has since been changed as many times elsewhere.
 - **Should a drive that's one save behind be brought up to date?** It isn't. If a crash comes between
   saving two images of one change, the drive that wasn't saved is set aside, with all of its groups.
   They can be read by mounting it alone, but replacing it gives up those that have no other copy.
@@ -76,8 +71,11 @@
   as out of date when they meet.
 - A mount believes any image that says another drive was replaced, even one that it sets aside. So if
   a replaced drive is made the start of a new volume, mounting it with the first sets both sides aside.
-- An old image is recognized only beside a drive that has changed since. Mounted alone, it serves
-  what it had then.
+- An image that lacks a change to its drive is out of date whenever it's mounted with all the other
+  drives that were present at that change, if there were any, as they now are. Mounted alone, it
+  serves what it had then.
+- A change to just one drive is also noted in the header of its *witness*, the first other drive
+  that's present. So the witness's bytes change, but its earlier images aren't out of date.
 - An image that missed a change made with every drive present stays old, even if it's then changed
   *apart*, which means while some drive is missing. What it was given there goes aside with it.
 - Mounting fails if two copies of a group differ, or drives disagree about where a group is, as can

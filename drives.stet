@@ -61,6 +61,9 @@ pub unique type Volume {
   // How far each drive has got. A drive saves this list whenever it changes.
   versions: List<Version>,
 
+  // The first two drives that are present, so that a change needn't search for one to tell.
+  witnesses: List<Int> = [],
+
   // The groups, and the directories above them, which have no value. It's kept only in memory.
   index: Tree<Group?> = Tree.new(none),
 
@@ -109,6 +112,7 @@ pub fn Volume.format(id: u64, capacities: [Size]) -> Volume fails Error {
     versions: List.filled(count, Version {}),
   }
 
+  volume.choose_witnesses()
   volume.commit(volume.present_drives())
   volume
 }
@@ -192,4 +196,13 @@ fn Volume.commit(edit self, touched: [Int]) {
     edit drive = @drives[number] else panic("a missing drive was changed")
     drive.commit(@versions)
   }
+
+  // Some other drive has to know of the change, or an image that lacks it would pass for current.
+  // Drives that change together tell each other. Telling them all would make every write slow.
+  if touched is [number] and @witnesses.first_where(other => other != number) is some(witness) {
+    @drive(witness).witness(number, @versions[number])
+  }
 }
+
+// It has to be called whenever a drive comes or goes.
+fn Volume.choose_witnesses(edit self) { @witnesses = @present_drives().first_items(2) }

@@ -175,6 +175,12 @@ pub fn Drive.commit(edit self, versions: [Version]) {
   format.write_header(edit @image, @label, versions, @log_checksum)
 }
 
+// Records how far another drive has got. That's no change to this one, whose version stays.
+pub fn Drive.witness(edit self, number: Int, version: Version) {
+  format.write_version(edit @image, number, version)
+  format.finish_header(edit @image, @label, @drive_count, @log_checksum)
+}
+
 fn Drive.compacted(self) -> Drive {
   var fresh = Drive(@label, @drive_count)
   fresh.image.reserve(@used)

@@ -77,7 +77,23 @@ pub fn header_size(drive_count: u32) -> Size { versions_at + version_size * Int(
 pub fn write_header(edit image: [u8], label: Label, versions: [Version], log_checksum: u32) {
   require versions.size <= u32.max_value(), header_size(u32(versions.size)) <= image.size
 
-  size = header_size(u32(versions.size))
+  for number, version in versions { write_version(edit image, number, version) }
+  finish_header(edit image, label, u32(versions.size), log_checksum)
+}
+
+// The header isn't valid again until it has been finished.
+pub fn write_version(edit image: [u8], number: Int, version: Version) {
+  at = versions_at + version_size * number
+  image.store_le32(at, version.generation)
+  image.store_le32(at + 4, version.changes_apart)
+  image.store_le64(at + 8, u64(version.changes))
+}
+
+// Writes all of a header but its versions.
+pub fn finish_header(edit image: [u8], label: Label, drive_count: u32, log_checksum: u32) {
+  require header_size(drive_count) <= image.size
+
+  size = header_size(drive_count)
   flag: u64 = if label.is_unsettled { unsettled_bit } else { 0 }
   image[..magic.size].copy_from(magic)
   image.store_le32(12, log_checksum)
@@ -85,14 +101,7 @@ pub fn write_header(edit image: [u8], label: Label, versions: [Version], log_che
   image.store_le64(24, label.volume)
   image.store_le64(32, u64(label.capacity))
   image.store_le32(40, label.number)
-  image.store_le32(44, u32(versions.size))
-  for number, version in versions {
-    at = versions_at + version_size * number
-    image.store_le32(at, version.generation)
-    image.store_le32(at + 4, version.changes_apart)
-    image.store_le64(at + 8, u64(version.changes))
-  }
-
+  image.store_le32(44, drive_count)
   image.store_le32(magic.size, crc.crc32c(0, image[checked_from..size]))
 }
 

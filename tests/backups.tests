@@ -1,6 +1,7 @@
 // An old image can be mounted without the other drives, and changed there. It's still old.
 import drives { SetAside, Volume }
 import random { Rng }
+import /src/format { Label, Version }
 import ./helpers {
   check_nothing_went_back, control_room, images_of, mount_shuffled, names_in, new_volume, text_at,
 }
@@ -66,7 +67,7 @@ fn check_backups(take rng: Rng) {
 
   restored = rng.sample(all_drives[1..], rng.between(1, 3))
   changed = changed_apart(edit rng, restored.map(number => copy backups[number]))
-  old = restored.filter(number => backups[number] != volume.image(number))
+  old = restored.filter(number => own_part(backups[number]) != own_part(volume.image(number)))
 
   // With the restored images in their drives' places, the old ones are left out, and no others.
   others = images_of(volume, all_drives.filter(number => not restored.has(number)))
@@ -77,6 +78,13 @@ fn check_backups(take rng: Rng) {
   // Given both, a mount takes the drive itself, and not its old image.
   both = mount_shuffled(edit rng, images_of(volume, all_drives) + images_of(changed, old))
   expect images_of(both, old) == images_of(volume, old)
+}
+
+// An image without what it says of the other drives, which it may learn without being changed.
+fn own_part(image: [u8]) -> (Label, Version, List<u8>) {
+  header = format.read_header(image)
+  log = image[format.header_size(u32(all_drives.size))..]
+  (header.label, header.versions[header.label.number], log)
 }
 
 fn change_at_random(edit rng: Rng, edit volume: Volume, count: Int) {

@@ -142,7 +142,11 @@ test "old images with nothing to settle mount as they did" {
   whole = Volume.mount(old_whole.map(((_, image)) => copy image))
   expect text_at(whole, "/a/steps") == "steps of /a"
   expect whole.read("/z") fails :not_found
-  expect whole.unmount() == three_groups().unmount()
+
+  // They're what it writes today, but that drive 0's header now hears of the others' changes.
+  (images, today) = (whole.unmount(), three_groups().unmount())
+  expect images == old_whole.map(((_, image)) => copy image) and images[1..] == today[1..]
+  expect images[0][12..64] == today[0][12..64] and images[0][96..] == today[0][96..]
   expect_settled(Volume.mount(old_settled.map(((_, image)) => copy image)), ["/c"])
 }
 
@@ -155,4 +159,11 @@ test "old images warn of a replacement that one of them missed, even after it ha
   expect_warning(volume, ["/b", "/c"])
   expect volume.repair() == warning
   expect_settled(remounted(volume), ["/b", "/c"])
+}
+
+test "an old image that missed a replacement still warns once it has witnessed a change to it" {
+  var volume = Volume.mount(old_unsettled.map(((_, image)) => copy image))
+  volume.declare("/d")
+  expect volume.holders("/d") == [0]
+  expect_warning(remounted(volume), ["/b", "/c", "/d"])
 }

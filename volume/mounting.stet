@@ -30,6 +30,7 @@ pub fn Volume.mount(take images: List<List<u8>>) -> Volume fails Error {
   for image in take opened { volume.plug_in(image) }
   if volume.present_drives().is_empty() { fail :no_drives }
 
+  volume.choose_witnesses()
   volume.set_aside.sort_by(image => image.position)
   volume.knows_every_group = volume.has_every_drive() and volume.unsettled_drives().is_empty()
   for number in volume.present_drives() { volume.index_drive(number) }
@@ -62,6 +63,7 @@ pub fn Volume.unplug(edit self, number: Int) -> ignorable List<u8> fails Error {
   }
 
   drive = @drives[number].take() else panic("the drive was present")
+  @choose_witnesses()
   drive.into_image()
 }
 
@@ -97,7 +99,7 @@ fn Volume.plug_in(edit self, take image: Opened) fails Error {
   @drives[number] = take image.drive
 
   // In images from before headers had the flag, a drive that missed a replacement is the only sign
-  // that it's unsettled. The drive catches up at its next change, which saves the flag instead.
+  // that it's unsettled. Whatever next writes its header may end that sign, but saves the flag.
   for other, version in image.versions {
     if version.generation < @versions[other].generation { @drive(number).set_unsettled(true) }
   }
