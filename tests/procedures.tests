@@ -51,6 +51,20 @@ test "an image that lacks a newer group is out of date, though no other drive ha
   expect again.read("/d/steps") fails :unavailable
 }
 
+test "changes made alone don't make up for one made while only another drive was missing" {
+  var volume = old_procedures()
+  alone = mounted(volume, [2])
+  loose = volume.unplug(0)
+  correct_c_and_b(edit volume)
+
+  noted = with_notes(alone, each(1, 20))
+  expect_c_out_of_date(noted, [loose] + images_of(volume, [1]))
+
+  both = Volume.mount([noted, loose] + volume.unmount())
+  expect both.set_aside == [SetAside { position: 0, reason: :out_of_date }]
+  expect text_at(both, "/c/steps") == "new"
+}
+
 test "changes made after an unplug don't make up for one made with every drive" {
   var volume = old_procedures()
   var second = mounted(volume, [0, 1, 2])
