@@ -3,7 +3,8 @@ import drives { SetAside, Volume }
 import random { Rng }
 import /src/format { Label, Version }
 import ./helpers {
-  check_nothing_went_back, control_room, images_of, mount_shuffled, names_in, new_volume, text_at,
+  changed_apart, check_nothing_went_back, control_room, images_of, mount_shuffled, names_in,
+  new_volume, text_at,
 }
 
 // Mounts an image of drive 2 alone, and adds a note to its group.
@@ -105,17 +106,4 @@ fn change_at_random(edit rng: Rng, edit volume: Volume, count: Int) {
       expect error is :no_room | :already_exists
     }
   }
-}
-
-// Writes notes over a few mounts. They're small, so that none moves its group.
-fn changed_apart(edit rng: Rng, take images: List<List<u8>>) -> Volume {
-  var volume = Volume.mount(images)
-  for _ in 0..rng.below(30) {
-    if rng.chance(0.1) { volume = Volume.mount(volume.unmount()) }
-    if volume.usage().drives.any(drive => drive.room < 20) { break }
-    group = rng.choice(volume.report(volume.present_drives()).served) else break
-    volume.write("{group}/note", "x") catch :drive_missing {}
-  }
-
-  volume
 }

@@ -80,3 +80,16 @@ pub fn check_nothing_went_back(mixed: Volume, current: Volume) {
     if not shown.has(path) { expect mixed.read(path) fails :unavailable }
   }
 }
+
+// Writes notes over a few mounts. They're small, so that none moves its group.
+pub fn changed_apart(edit rng: Rng, take images: List<List<u8>>) -> Volume {
+  var volume = Volume.mount(images)
+  for _ in 0..rng.below(30) {
+    if rng.chance(0.1) { volume = Volume.mount(volume.unmount()) }
+    if volume.usage().drives.any(drive => drive.room < 20) { break }
+    group = rng.choice(volume.report(volume.present_drives()).served) else break
+    volume.write("{group}/note", "x") catch :drive_missing {}
+  }
+
+  volume
+}

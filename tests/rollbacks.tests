@@ -2,7 +2,7 @@
 // What an image has missed is worked out from the calls and their answers, and never from a header.
 import drives { SetAside, Volume }
 import random { Rng }
-import ./helpers { check_nothing_went_back, mount_shuffled, new_volume }
+import ./helpers { changed_apart, check_nothing_went_back, mount_shuffled, new_volume }
 import ./model { is_within }
 
 type DriveCount = Int where 2 <= it <= 5
@@ -48,17 +48,20 @@ fn World.check(self, edit rng: Rng, backup: Backup) {
     return
   }
 
-  // The drives that were there for any one of the changes are enough, and more do no harm.
+  // The drives that were there for any one of the changes are enough, and more do no harm. That
+  // holds whatever the image has been given since, on its own.
   company = rng.choice(backup.missed) else panic("it missed a change")
+  var image = copy backup.image
   if not company.is_empty() {
+    image = changed_apart(edit rng, [image]).image(backup.number)
     beside = others.filter(number => company.has(number) or rng.chance(0.2))
-    mixed = Volume.mount([backup.image] + @images(beside))
+    mixed = Volume.mount([image] + @images(beside))
     check_nothing_went_back(mixed, Volume.mount(@images(@all_drives())))
     expect mixed.set_aside == [SetAside { position: 0, reason: :out_of_date }]
   }
 
   // Given both, a mount takes the drive itself.
-  both = mount_shuffled(edit rng, [backup.image] + @images(@all_drives()))
+  both = mount_shuffled(edit rng, [image] + @images(@all_drives()))
   expect both.set_aside.size == 1 and both.image(backup.number) == @image(backup.number)
 }
 
