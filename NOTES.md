@@ -7,8 +7,6 @@
 - **Should an image from before headers had the unsettled flag always warn?** It doesn't record
   whether a repair followed a replacement. It warns if some drive hasn't changed since it missed one,
   and otherwise counts as settled, since the only other choice is to warn of every old replacement.
-- **Do rules 3, 8 and 9 cover going back to an old image?** They're taken not to, if all that it missed
-  was done while some drive was missing, and it has since been changed as many times elsewhere.
 - **Should a drive that's one save behind be brought up to date?** It isn't. If a crash comes between
   saving two images of one change, the drive that wasn't saved is set aside, with all of its groups.
   They can be read by mounting it alone, but replacing it gives up those that have no other copy.
@@ -39,6 +37,8 @@
    warned me that it may omit losses.
 9. A report that says it omits no losses names every group, as served or as lost, apart from those
    that I removed or that a repair has accounted for.
+10. If I put one drive back to an earlier image, beside the current drives that were there for all
+    that it missed, I get each file as it was last written or am told that it's unavailable.
 
 ## Other rules that a user would notice
 - A group is a declared folder with all that's under it. Groups don't nest, and every file is in one.
@@ -72,8 +72,8 @@
 - A mount believes any image that says another drive was replaced, even one that it sets aside. So if
   a replaced drive is made the start of a new volume, mounting it with the first sets both sides aside.
 - An image that lacks a change to its drive is out of date whenever it's mounted with all the other
-  drives that were present at that change, if there were any, as they now are. Mounted alone, it
-  serves what it had then.
+  drives that were present at that change, if there were any, as they now are. It stays so, however
+  often it's then changed as the only drive present. Mounted alone, it serves what it had then.
 - A change to just one drive is also noted in the header of its *witness*, the first other drive
   that's present. So the witness's bytes change, but its earlier images aren't out of date.
 - An image that missed a change made with every drive present stays old, even if it's then changed

@@ -17,7 +17,7 @@ part volume/repairing
 part volume/reporting
 
 import ./src/drive as drives { Drive }
-import ./src/format { Item, Label, Version }
+import ./src/format { Company, Item, Label, Version }
 import ./src/path as paths
 import ./src/placement { Offer }
 import ./src/tree { Id, Tree }
@@ -190,8 +190,8 @@ fn Volume.index_path(edit self, path: Str) -> Id {
 
 // Ends a change, on all the drives that it touched.
 fn Volume.commit(edit self, touched: [Int]) {
-  is_apart = not @has_every_drive()
-  for number in touched { @versions[number] = @versions[number].after_change(is_apart) }
+  company = @company()
+  for number in touched { @versions[number] = @versions[number].after_change(company) }
   for number in touched {
     edit drive = @drives[number] else panic("a missing drive was changed")
     drive.commit(@versions)
@@ -202,6 +202,10 @@ fn Volume.commit(edit self, touched: [Int]) {
   if touched is [number] and @witnesses.first_where(other => other != number) is some(witness) {
     @drive(witness).witness(number, @versions[number])
   }
+}
+
+fn Volume.company(self) -> Company {
+  if @has_every_drive() { :together } else if @witnesses.size > 1 { :apart } else { :alone }
 }
 
 // It has to be called whenever a drive comes or goes.

@@ -9,7 +9,8 @@
 //     u64  volume id
 //     u64  capacity
 //     u32  this drive's number
-//     u32  number of drives, and then for each, u32 generation, u32 changes apart and u64 changes
+//     u32  number of drives, and then for each,
+//          u32 generation, u32 changes apart, u40 changes and u24 changes alone
 //
 // A record starts with a tag and a u32 node id. A name is a varint size and UTF-8.
 //
@@ -37,28 +38,59 @@ pub data Damaged {}
 // made, and no repair has given an account since.
 pub data Label { volume: u64, number: u32, capacity: Size, is_unsettled: Bool = false }
 
+// Which drives were present for a change: all of them, some, or only the one that was changed.
+pub type Company = together | apart | alone
+
 // How far a drive has got. A drive that replaces another starts the next generation. `changes` were
-// made with every drive present, and `changes_apart` since then, without some drive. Those rank
-// last, so that an old image doesn't catch up by being changed where no drive knows that it's old.
-pub data Version { generation: u32 = 0, changes: Size = 0, changes_apart: u32 = 0 }
+// made together, `changes_apart` since the last of those, and `changes_alone` since the last of
+// either. They rank in that order, so that an old image doesn't catch up by being changed where no
+// drive knows that it's old.
+pub data Version {
+  generation: u32 = 0,
+  changes: ChangeCount = 0,
+  changes_apart: u32 = 0,
+  changes_alone: AloneCount = 0,
+}
+
+// These two share a u64, since the header of a full drive has no room to grow.
+const change_bits = 40
+const max_changes = (1 << change_bits) - 1
+const max_changes_alone = (1 << (64 - change_bits)) - 1
+pub type ChangeCount = Int where 0 <= it <= max_changes
+pub type AloneCount = Int where 0 <= it <= max_changes_alone
 
 pub Version is Ordered
 
-pub fn Version.after_change(self, is_apart: Bool) -> Version {
-  claim result > self
+pub fn Version.after_change(self, company: Company) -> Version {
+  claim if company is :alone and @changes_alone == max_changes_alone {
+    result == self
+  } else {
+    result > self
+  }
 
-  // Whatever was ahead by a change that wasn't made apart stays ahead.
+  // Whatever was ahead by a change that was made together stays ahead.
   claim every ahead: Version {
-    if is_apart and @changes_apart < u32.max_value() and ahead > self and ahead.changes > @changes {
-      ahead > result
+    if company is not :together and @changes_apart < u32.max_value() {
+      if ahead > self and ahead.changes > @changes { ahead > result }
     }
   }
 
-  // A count that's full carries into the next, since a version mustn't repeat or go back.
-  if is_apart and @changes_apart < u32.max_value() {
-    Version { ..self, changes_apart: @changes_apart + 1 }
-  } else {
+  // A change that isn't made alone reaches a version that none made alone can catch up with.
+  claim if company is not :alone { result.changes_alone == 0 }
+  claim every ahead: Version {
+    if company is :alone and ahead > self and ahead.changes_alone == 0 { ahead > result }
+  }
+
+  // The count of changes made alone stops when it's full, since a carry would catch up. The others
+  // carry, so that each change that another drive sees has a version of its own.
+  if company is :alone {
+    Version { ..self, changes_alone: min(@changes_alone + 1, max_changes_alone) }
+  } else if company is :apart and @changes_apart < u32.max_value() {
+    Version { ..self, changes_apart: @changes_apart + 1, changes_alone: 0 }
+  } else if @changes < max_changes {
     Version { generation: @generation, changes: @changes + 1 }
+  } else {
+    Version { generation: @generation + 1 }
   }
 }
 
@@ -84,9 +116,9 @@ pub fn write_header(edit image: [u8], label: Label, versions: [Version], log_che
 // The header isn't valid again until it has been finished.
 pub fn write_version(edit image: [u8], number: Int, version: Version) {
   at = versions_at + version_size * number
-  image.store_le32(at, version.generation)
-  image.store_le32(at + 4, version.changes_apart)
-  image.store_le64(at + 8, u64(version.changes))
+  edit slot = image[at..at + version_size]
+  slot.store_le64(0, u64(version.generation) | (u64(version.changes_apart) << 32))
+  slot.store_le64(8, u64(version.changes) | (u64(version.changes_alone) << change_bits))
 }
 
 // Writes all of a header but its versions.
@@ -139,11 +171,13 @@ fn read_size(edit input: Cursor) -> Size { Size.of(input.le64()) else fail Damag
 fn read_version(edit input: Cursor) -> Version {
   generation = input.le32()
   changes_apart = input.le32()
-  changes = read_size(edit input)
+  counts = input.le64()
+  changes = Int(counts & max_changes)
+  changes_alone = Int(counts >> change_bits)
 
   // No drive lives to count this high, and a forged count mustn't overflow at the next change.
-  if generation > 1 << 31 or changes > 1 << 55 { fail Damaged {} }
-  Version { generation, changes, changes_apart }
+  if generation > 1 << 31 { fail Damaged {} }
+  Version { generation, changes, changes_apart, changes_alone }
 }
 
 // The bytes that an item takes in the log, with a file's contents.

@@ -2,7 +2,7 @@ const label = Label { volume: 7, number: 1, capacity: 1000 }
 
 const versions: List<Version> = [
   Version { changes: 3 },
-  Version { generation: 1, changes: 9, changes_apart: 2 },
+  Version { generation: 1, changes: 9, changes_apart: 2, changes_alone: 4 },
 ]
 
 fn image_with_a_log() -> List<u8> {
@@ -24,12 +24,31 @@ test "a header says whether its drive is unsettled" {
 }
 
 test "a version has the documented layout" {
-  expect image_with_a_log()[64..80] == [1, 0, 0, 0, 2, 0, 0, 0, 9, 0, 0, 0, 0, 0, 0, 0]
+  expect image_with_a_log()[64..80] == [1, 0, 0, 0, 2, 0, 0, 0, 9, 0, 0, 0, 0, 4, 0, 0]
 }
 
 test "a drive can still be changed apart when that count is full" {
   full = Version { generation: 1, changes: 9, changes_apart: u32.max_value() }
-  expect full.after_change(is_apart: true) == Version { generation: 1, changes: 10 }
+  expect full.after_change(:apart) == Version { generation: 1, changes: 10 }
+}
+
+test "a drive can still be changed with every drive when that count is full" {
+  expect Version { changes: max_changes }.after_change(:together) == Version { generation: 1 }
+}
+
+test "a drive can still be changed alone when that count is full, and doesn't catch up" {
+  full = Version { changes: 9, changes_alone: max_changes_alone }
+  expect full.after_change(:alone) < Version { changes: 9 }.after_change(:apart)
+}
+
+test "a version reads back" (version: Version) {
+  var image = image_with_a_log()
+  write_header(edit image, label, [version, Version {}], 99)
+  if version.generation > 1 << 31 {
+    expect read_header(image) fails Damaged {}
+  } else {
+    expect read_header(image).versions == [version, Version {}]
+  }
 }
 
 test "a change to any bit of a header is noticed" {
@@ -89,7 +108,7 @@ test "a header that contradicts itself is refused, even with the right checksum"
 
 test "a count that couldn't be increased is refused" {
   var image = image_with_a_log()
-  forged = each(Version { generation: u32.max_value() }, Version { changes: 1 << 56 })
+  forged = Version { generation: u32.max_value() }
   write_header(edit image, label, [forged, Version {}], 99)
   expect read_header(image) fails Damaged {}
 }

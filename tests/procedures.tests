@@ -53,7 +53,11 @@ test "an image that lacks a newer group is out of date, though no other drive ha
 
 test "changes made alone don't make up for one made while only another drive was missing" {
   var volume = old_procedures()
-  alone = mounted(volume, [2])
+  var alone = mounted(volume, if each(false, true) { [0, 1, 2] } else { [2] })
+  for number in alone.present_drives() {
+    if number != 2 { alone.unplug(number) }
+  }
+
   loose = volume.unplug(0)
   correct_c_and_b(edit volume)
 
