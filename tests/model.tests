@@ -56,6 +56,14 @@ pub fn Model.group_above(self, path: Str) -> Text? {
 
 pub fn Model.has(self, path: Str) -> Bool { @nodes.any((other, _) => is_within(other, path)) }
 
+// Whether each of a group's files is whole on one of these drives. `damaged` has the drive and the
+// path of each damaged file.
+pub fn Model.has_each_file_whole(self, group: Str, numbers: [Int], damaged: [(Int, Text)]) -> Bool {
+  @nodes.all((path, _) => {
+    not is_within(path, group) or numbers.any(number => not damaged.has((number, path)))
+  })
+}
+
 fn Model.can_hold_file(self, path: Str) -> Bool {
   @group_above(path) is not none
     and not parents(path).any(parent => @nodes.get(parent) is some(:file(_)))

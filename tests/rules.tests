@@ -5,7 +5,7 @@ import random { Rng }
 import ./helpers { damage_file, mounted, new_volume, text_at, view_of }
 import ./model { Change, Model, is_within }
 import ./refusals { may_evict, obstacles }
-import ./space { Drive }
+import ./space { Drive, carriers }
 
 const drive_count = 3
 const all_drives: List<Int> = [0, 1, 2]
@@ -31,7 +31,7 @@ type World {
   // them.
   unknown: List<Text> = [],
 
-  // The drive and the group, for each copy that has been damaged and should still be there.
+  // The drive and the path of each file that has been damaged, and should still be so.
   damaged: List<(Int, Text)> = [],
 }
 
@@ -137,8 +137,8 @@ fn World.change(edit self, change: Change) {
 
   expect makes_sense and reasons == []
   @model = changed
-  @damaged = @damaged.map(((number, group)) => (number, change.moved(group)))
-  @damaged.retain(((_, group)) => @model.has(group))
+  @damaged = @damaged.map(((number, path)) => (number, change.moved(path)))
+  @damaged.retain(((_, path)) => @model.has(path))
   @check_no_needless_move(change)
 }
 
@@ -168,17 +168,18 @@ fn World.unplug(edit self, number: Int) {
 // Damages a file while its drive is out, and mounts that drive beside those that are present.
 fn World.damage(edit self, edit rng: Rng) {
   number = rng.below(drive_count)
-  group = rng.choice(@seen[number].groups.filter(path => @seen[number].serves(path))) else return
+  group = rng.choice(@seen[number].groups) else return
 
   // Shorter contents could be mistaken for some other bytes of the image.
   files = @model.nodes.filter_map((path, node) => {
-    if node is :file(text) and text.size >= 12 and is_within(path, group) { text } else { none }
+    :file(text) = node else return none
+    if text.size >= 12 and is_within(path, group) { (copy path, copy text) } else { none }
   })
 
-  contents: Text = rng.choice(files) else return
+  (path, contents) = rng.choice(files) else return
   @unplug(number)
   damage_file(edit @shelf[number], contents, at: rng.below(contents.size))
-  @damaged.push((number, group))
+  @damaged.push((number, path))
   @mount(@volume.present_drives() + [number])
 }
 
@@ -209,16 +210,20 @@ fn World.remount(edit self) {
 fn World.check_repair(edit self, repair: Repair) {
   before = copy @seen
   @unsettled.clear()
-  @damaged.retain(((_, group)) => whole_copies(before, group) == 0)
+  beyond_repair = @model.groups().filter(group => {
+    not @model.has_each_file_whole(group, carriers(before, group), @damaged)
+  })
+
+  @damaged.retain(((_, path)) => beyond_repair.any(group => is_within(path, group)))
   @check_each_drive()
   short = @model.groups().filter(group => whole_copies(@seen, group) < @model.copies(group))
   expect repair.short == short
 
   // No group stays short where it would fit, or would have but for a new copy of a safer one.
   for group in short {
-    had = whole_copies(before, group)
+    had = max(whole_copies(before, group), 1)
     for number, drive in @seen {
-      if had == 0 or drive.serves(group) { continue }
+      if beyond_repair.has(group) or drive.serves(group) { continue }
       kept = drive.groups.filter(other => {
         before[number].serves(other) or whole_copies(before, other) <= had
       })
@@ -258,6 +263,13 @@ fn World.images(self) -> List<List<u8>> {
   })
 }
 
+// The groups that have a damaged file on any of these drives, sorted.
+fn World.damaged_groups(self, numbers: [Int]) -> List<Text> {
+  @model.groups().filter(group => {
+    @damaged.any(((number, path)) => numbers.has(number) and is_within(path, group))
+  })
+}
+
 // Each drive, even an unplugged one, shows whole and current groups, their paths, and nothing else.
 fn World.check_each_drive(edit self) {
   @seen.clear()
@@ -265,8 +277,8 @@ fn World.check_each_drive(edit self) {
     expect image.size <= @space.capacity
     alone = Volume.mount([copy image])
     report = alone.report([number])
-    damaged = @damaged.filter(((holder, _)) => holder == number).map(((_, group)) => copy group)
-    expect report.lost == damaged.sorted()
+    damaged = @damaged_groups([number])
+    expect report.lost == damaged
 
     // A damaged copy keeps its path, and shows nothing inside.
     groups = report.served + damaged
@@ -283,7 +295,7 @@ fn World.check_each_drive(edit self) {
 
   short = @volume.short_groups()
   if @space is :ample and @shelf.is_empty() and @unsettled.is_empty() {
-    expect short == Set.of(@damaged.map(((_, group)) => group)).keys().sorted()
+    expect short == @damaged_groups(all_drives)
   }
 
   for path, node in @model.nodes {

@@ -13,6 +13,13 @@ pub data Drive {
 
 pub fn Drive.serves(self, group: Str) -> Bool { @groups.has(group) and not @damaged.has(group) }
 
+// The numbers of the drives that have a copy of a group, whole or damaged.
+pub fn carriers(all_drives: [Drive], group: Str) -> List<Int> {
+  List
+    .filled_by(all_drives.size, number => number)
+    .filter(number => all_drives[number].groups.has(group))
+}
+
 // The bytes that would be left if the drive had just these paths. It's negative if they don't fit.
 pub fn Drive.room_with(self, model: Model, paths: [Text]) -> Int {
   @capacity - @capacity / 8 - @header_size - size_of(model, paths)
