@@ -11,9 +11,6 @@
   saving two images of one change, the drive that wasn't saved is set aside, with all of its groups.
   They can be read by mounting it alone, but replacing it gives up those that have no other copy.
   Catching up would need the other drives to keep the last change.
-- **Should a group be rebuilt from damaged copies?** It isn't. If each copy has a different damaged
-  file, none of the group can be read, though a good copy of every file exists. A repair could take
-  each file from a copy where it's whole.
 - **Should one damaged record cost a whole drive?** It does, since a log has one checksum. A checksum
   for each group's records could keep the other groups, but needs a new format.
 - **When a repair runs out of room, does a third copy come before another group's second?** It can. Of
@@ -39,6 +36,7 @@
    that I removed or that a repair has accounted for.
 10. If I put one drive back to an earlier image, beside the current drives that were there for all
     that it missed, I get each file as it was last written or am told that it's unavailable.
+11. A rebuilt group has every one of its files, exactly as it was last written.
 
 ## Other rules that a user would notice
 - A group is a declared folder with all that's under it. Groups don't nest, and every file is in one.
@@ -51,8 +49,10 @@
 - A rename never replaces what's at its target. A file or folder may move to another group, but not
   out of all groups, and a group can't move into one.
 - One damaged file makes that copy of its group serve nothing. If another copy is whole, it's read
-  instead, and the group can't be changed until `repair`. If none is, the group is unavailable until
-  it's removed.
+  instead, and the group can't be changed until `repair`. If none is, the group is unavailable.
+- A repair rebuilds a group that has no whole copy, if each of its files is whole in some copy. That
+  needs no free room, and the group then regains its other copies like any with one whole copy. If some
+  file is damaged in every copy, the group is left as it is, and serves nothing until it's removed.
 - A repair first drops each damaged copy of a group that has a whole one. It then restores one group
   at a time, starting with those that have the fewest whole copies. So a damaged copy's room may go
   to another group.

@@ -101,9 +101,12 @@ pub fn Drive.ancestors_size(self) -> Int {
 
 // Whether each file at a path or below it matches its checksum.
 pub fn Drive.is_intact(self, full_path: Str) -> Bool {
-  @nodes.subtree(@id_of(full_path)).all(id => {
-    @item(id) is not :file(_) or @item(id) == file_item(@contents(id))
-  })
+  not @nodes.subtree(@id_of(full_path)).any(id => @is_damaged(id))
+}
+
+// The paths of the files below a path that don't match their checksums.
+pub fn Drive.damaged_files(self, full_path: Str) -> List<Text> {
+  @nodes.subtree(@id_of(full_path)).filter(id => @is_damaged(id)).map(id => @nodes.path_of(id))
 }
 
 // Whether two drives have the same names, sizes and checksums at a path and below it.
@@ -156,7 +159,8 @@ pub fn Drive.move(edit self, from: Str, to: Str) {
 // Removes a path with all that's below it, and the ancestors that only it needed.
 pub fn Drive.remove(edit self, full_path: Str) { _ = @record(:remove(@id_of(full_path))) }
 
-// Copies a path of another drive, with all that's below it, to a path that's free here.
+// Copies a path of another drive, with all that's below it, to a path that's free here. A file may
+// also replace a file.
 pub fn Drive.copy_from(edit self, source: Drive, from: Str, to: Str) {
   (folder, name) = path.split_last(to)
   top = source.id_of(from)
@@ -212,6 +216,10 @@ fn Drive.contents(self, id: Id) -> [u8] {
   stored = @nodes.value(id)
   size = if stored.item is :file(file) { file.size } else { 0 }
   @image[stored.offset..stored.offset + size]
+}
+
+fn Drive.is_damaged(self, id: Id) -> Bool {
+  @item(id) is :file(_) and @item(id) != file_item(@contents(id))
 }
 
 fn Drive.make_directories(edit self, full_path: Str) -> Id {

@@ -27,12 +27,17 @@ pub fn Volume.replace(edit self, number: Int, capacity: Size) -> Repair? fails E
   if @has_every_drive() { @repair() } else { none }
 }
 
-// Gives each group back the copies that it lacks, as far as there's room. One whose copies are all
-// damaged is left for its owner to remove. Its account settles every replacement.
+// Gives each group back the copies that it lacks, as far as there's room. One with no whole copy is
+// first rebuilt from its damaged ones, unless some file is damaged in them all. Then it's left for
+// its owner to remove. The repair's account settles every replacement.
 pub fn Volume.repair(edit self) -> Repair fails Error {
   claim if succeeds { result.may_omit_losses == not old @knows_every_group }
 
   @check_every_drive()
+
+  for id in @short_ids() {
+    if @group(id).holders.is_empty() { @rebuild(id) }
+  }
 
   // If room runs out, it should have gone to the groups that were nearest to being lost. So the
   // damaged copies give up theirs before any group is restored.
@@ -74,6 +79,22 @@ fn Volume.unsettled_drives(self) -> List<Int> {
 
 fn Volume.short_ids(self) -> List<Id> {
   @group_ids().filter(id => @group(id).holders.size < @group(id).copies)
+}
+
+// Makes the first damaged copy whole, if each file that's damaged there is whole in another. The
+// mount made sure that the copies list the same files, so this needs no more room.
+fn Volume.rebuild(edit self, id: Id) {
+  target = @group(id).damaged.first() else return
+  others = copy @group(id).damaged[1..]
+  var sources = List<(Text, Int)>()
+  for file in @drive(target).damaged_files(@index.path_of(id)) {
+    source = others.first_where(number => @drive(number).is_intact(file)) else return
+    sources.push((file, source))
+  }
+
+  for (file, source) in sources { @copy_between(source, target, file, file) }
+  @commit([target])
+  @group(id) = Group { copies: @group(id).copies, holders: [target], damaged: others }
 }
 
 fn Volume.drop_damaged_copies(edit self, id: Id) {
