@@ -76,6 +76,35 @@ test "the last room goes to the group that's nearest to being lost" {
   expect volume.holders(weaker).size == 2 and volume.holders(safer).size == 2
 }
 
+// /a and /b each have a large file, and only drive 0 survives.
+fn around_drive_0(copies_of_a: Int, copies_of_b: Int) -> Volume {
+  var volume = new_volume(3)
+  for (group, copies) in [("/a", copies_of_a), ("/b", copies_of_b)] {
+    volume.declare(group, copies)
+    volume.write("{group}/f", "x".repeat(1000))
+    expect volume.holders(group).has(0)
+  }
+
+  for number in [1, 2] { volume.unplug(number) }
+  volume
+}
+
+test "each group gets its second copy before any gets its third" {
+  var volume = around_drive_0(3, 3)
+  expect volume.replace(1, 1500) is none
+  expect volume.replace(2, 1500)?.short == ["/a", "/b"]
+  expect volume.holders("/a").size == 2 and volume.holders("/b").size == 2
+}
+
+test "among equals, the last room goes to the group that should have the most copies" {
+  (copies_of_a, copies_of_b) = each((3, 2), (2, 3))
+  var volume = around_drive_0(copies_of_a, copies_of_b)
+  expect volume.replace(1, 1500) is none
+  expect volume.replace(2, 500)?.short == ["/a", "/b"]
+  expect volume.holders("/a").size == copies_of_a - 1
+  expect volume.holders("/b").size == copies_of_b - 1
+}
+
 test "the source of a restored copy knows that its new home has changed" {
   var volume = new_volume(3)
   volume.declare("/a", copies: 2)
