@@ -5,7 +5,8 @@ import random { Rng }
 import ./helpers { damage_file, mounted, new_volume, text_at, view_of }
 import ./model { Change, Model, is_within }
 import ./refusals { may_evict, obstacles }
-import ./space { Drive, carriers }
+import ./sharing { check_room_was_shared }
+import ./space { Drive, carriers, whole_copies }
 
 const drive_count = 3
 const all_drives: List<Int> = [0, 1, 2]
@@ -218,22 +219,8 @@ fn World.check_repair(edit self, repair: Repair) {
   @check_each_drive()
   short = @model.groups().filter(group => whole_copies(@seen, group) < @model.copies(group))
   expect repair.short == short
-
-  // No group stays short where it would fit, or would have but for a new copy of a safer one.
-  for group in short {
-    had = max(whole_copies(before, group), 1)
-    for number, drive in @seen {
-      if beyond_repair.has(group) or drive.serves(group) { continue }
-      kept = drive.groups.filter(other => {
-        before[number].serves(other) or whole_copies(before, other) <= had
-      })
-
-      expect drive.room_with(@model, @model.paths(kept + [group])) < 0
-    }
-  }
+  check_room_was_shared(@model, before, @seen)
 }
-
-fn whole_copies(seen: [Drive], group: Str) -> Int { seen.count(drive => drive.serves(group)) }
 
 // Leaves every drive present with no repair, so that the changes which follow are made unsettled.
 fn World.replace_beside_loose_drive(edit self, number: Int) {

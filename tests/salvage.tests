@@ -3,6 +3,7 @@ import drives { Repair, Volume }
 import random { Rng }
 import ./helpers { damage_file, images_of, mounted, new_volume, view_of }
 import ./model { Model }
+import ./sharing { check_room_was_shared }
 import ./space { Drive, carriers }
 
 type DriveCount = Int where 2 <= it <= 5
@@ -32,7 +33,9 @@ fn run_world(take rng: Rng, count: DriveCount) {
   }
 
   account = repair else world.volume.repair()
-  world.check_files(before, account)
+  after = world.drives(before.map(drive => drive.capacity))
+  world.check_files(before, after, account)
+  check_room_was_shared(world.model, before, after)
 }
 
 fn World.add_group(edit self, edit rng: Rng, group: Str) {
@@ -80,8 +83,7 @@ fn World.drives(self, capacities: [Size]) -> List<Drive> {
 }
 
 // A group is served, with every file as it was written, if each was whole on some drive.
-fn World.check_files(self, before: [Drive], repair: Repair) {
-  after = @drives(before.map(drive => drive.capacity))
+fn World.check_files(self, before: [Drive], after: [Drive], repair: Repair) {
   expect repair.lost == @model.groups().filter(group => carriers(before, group).is_empty())
   for group in @model.groups() {
     had = carriers(before, group)

@@ -20,6 +20,10 @@ pub fn carriers(all_drives: [Drive], group: Str) -> List<Int> {
     .filter(number => all_drives[number].groups.has(group))
 }
 
+pub fn whole_copies(all_drives: [Drive], group: Str) -> Int {
+  all_drives.count(drive => drive.serves(group))
+}
+
 // The bytes that would be left if the drive had just these paths. It's negative if they don't fit.
 pub fn Drive.room_with(self, model: Model, paths: [Text]) -> Int {
   @capacity - @capacity / 8 - @header_size - size_of(model, paths)
