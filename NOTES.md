@@ -13,9 +13,6 @@
   Catching up would need the other drives to keep the last change.
 - **Should one damaged record cost a whole drive?** It does, since a log has one checksum. A checksum
   for each group's records could keep the other groups, but needs a new format.
-- **When a repair runs out of room, does a third copy come before another group's second?** It can. Of
-  two groups with one copy left, either may be fully restored while the other stays at one. Giving each
-  its second copy first would spread the risk, but leave the more important group short too.
 - **Should other groups move to make room?** They don't. One full drive can stop the renaming of a
   directory that it carries, though the others are empty.
 - **Should `list` warn that it may be incomplete?** It doesn't. Above the groups, a volume that was
@@ -37,6 +34,7 @@
 10. If I put one drive back to an earlier image, beside the current drives that were there for all
     that it missed, I get each file as it was last written or am told that it's unavailable.
 11. A rebuilt group has every one of its files, exactly as it was last written.
+12. A repair never gives a group another copy while a group with fewer could have had that room.
 
 ## Other rules that a user would notice
 - A group is a declared folder with all that's under it. Groups don't nest, and every file is in one.
@@ -53,9 +51,10 @@
 - A repair rebuilds a group that has no whole copy, if each of its files is whole in some copy. That
   needs no free room, and the group then regains its other copies like any with one whole copy. If some
   file is damaged in every copy, the group is left as it is, and serves nothing until it's removed.
-- A repair first drops each damaged copy of a group that has a whole one. It then restores one group
-  at a time, starting with those that have the fewest whole copies. So a damaged copy's room may go
-  to another group.
+- A repair first drops each damaged copy of a group that has a whole one. So a damaged copy's room
+  may go to another group.
+- Each copy that a repair adds goes to a group with the fewest whole copies, among the short groups
+  that a drive has room for. Among equals, it goes to one that should have the most copies.
 - Damage to a drive's header or to its log's records makes the whole drive count as missing.
 - A volume remembers the groups of a drive that's unplugged while it runs. One that was mounted
   without the drive can't name them, so it doesn't list them, and its reports say `may_omit_losses`.

@@ -35,26 +35,20 @@ pub fn Volume.repair(edit self) -> Repair fails Error {
 
   @check_every_drive()
 
+  // The damaged copies give up their room before any group is restored, in case it runs out.
+  var lost = List<Text>(), restorable = List<Id>()
   for id in @short_ids() {
     if @group(id).holders.is_empty() { @rebuild(id) }
-  }
-
-  // If room runs out, it should have gone to the groups that were nearest to being lost. So the
-  // damaged copies give up theirs before any group is restored.
-  ids = @short_ids().sorted_by(id => @group(id).holders.size)
-  for id in ids {
-    if not @group(id).holders.is_empty() { @drop_damaged_copies(id) }
-  }
-
-  var lost = List<Text>()
-  for id in ids {
     if not @group(id).holders.is_empty() {
-      @restore_copies(id)
+      @drop_damaged_copies(id)
+      restorable.push(id)
     } else if @group(id).damaged.is_empty() {
       lost.push(@index.path_of(id))
       @unindex(id)
     }
   }
+
+  @restore_copies(restorable)
 
   unsettled = @unsettled_drives()
   for number in unsettled { @drive(number).set_unsettled(false) }
@@ -101,12 +95,26 @@ fn Volume.drop_damaged_copies(edit self, id: Id) {
   @remove_from(@group(id).damaged.take(), @index.path_of(id))
 }
 
-fn Volume.restore_copies(edit self, id: Id) {
-  while @group(id).holders.size < @group(id).copies {
-    homes = @new_homes(id, 1, growth: 0) else break
-    @add_copies(id, homes)
+// Gives each group its second copy, then each its third, and so on. In each round, those that
+// should have the most copies go first. Room only shrinks, so a group that finds none needn't try
+// again.
+fn Volume.restore_copies(edit self, ids: [Id]) {
+  var waiting = ids.sorted_by(id => -Int(@group(id).copies)), count = 1
+  while not waiting.is_empty() {
+    for id in waiting {
+      if @group(id).holders.size == count { @restore_copy(id) }
+    }
 
-    // The source is told too, so that an image of the new home from before this is out of date.
-    @commit([@group(id).holders[0], homes[0]])
+    waiting.retain(id => count < @group(id).holders.size < @group(id).copies)
+    count += 1
   }
+}
+
+// Gives a group one more copy, if some drive has room.
+fn Volume.restore_copy(edit self, id: Id) {
+  homes = @new_homes(id, 1, growth: 0) else return
+  @add_copies(id, homes)
+
+  // The source is told too, so that an image of the new home from before this is out of date.
+  @commit([@group(id).holders[0], homes[0]])
 }
