@@ -1,22 +1,10 @@
 # Notes
 
 ## Open questions about the spec
-- **Does rule 8 cover a lost group's path that I use again?** It's taken not to. An unsettled volume
-  allows every change and can't name what it lost, so a group can be declared at or above a lost
-  one's path, or renamed to there. What that group lacks is then "not found". Reports still warn.
-- **Should an image from before headers had the unsettled flag always warn?** It doesn't record
-  whether a repair followed a replacement. It warns if some drive hasn't changed since it missed one,
-  and otherwise counts as settled, since the only other choice is to warn of every old replacement.
-- **Should a drive that's one save behind be brought up to date?** It isn't. If a crash comes between
-  saving two images of one change, the drive that wasn't saved is set aside, with all of its groups.
-  They can be read by mounting it alone, but replacing it gives up those that have no other copy.
-  Catching up would need the other drives to keep the last change.
-- **Should one damaged record cost a whole drive?** It does, since a log has one checksum. A checksum
-  for each group's records could keep the other groups, but needs a new format.
-- **Should other groups move to make room?** They don't. One full drive can stop the renaming of a
-  directory that it carries, though the others are empty.
-- **Should `list` warn that it may be incomplete?** It doesn't. Above the groups, a volume that was
-  mounted without some drive lists what it has, and only a report says that there may be more.
+- **Does rule 10 hold if some drive that saw a change is left out, or has been replaced?** It's taken
+  not to. It asks for all the drives that were present at one of the changes that the image missed.
+  For any one of them to be enough, each write would have to reach every drive, which on a large
+  volume would take far more than twice as long.
 
 ## Rules that must always hold
 1. Any one drive, mounted alone, opens every file of every group that it holds, by its full path.
@@ -28,7 +16,7 @@
 6. A change that's refused changes nothing on any drive.
 7. A drive spends no space on a directory that none of its groups needs.
 8. No group that I didn't remove becomes "not found" until a repair has named it as lost, or has
-   warned me that it may omit losses.
+   warned me that it may omit losses, unless I use its path again for another group.
 9. A report that says it omits no losses names every group, as served or as lost, apart from those
    that I removed or that a repair has accounted for.
 10. If I put one drive back to an earlier image, beside the current drives that were there for all
@@ -55,15 +43,22 @@
   may go to another group.
 - Each copy that a repair adds goes to a group with the fewest whole copies, among the short groups
   that a drive has room for. Among equals, it goes to one that should have the most copies.
-- Damage to a drive's header or to its log's records makes the whole drive count as missing.
+- Damage to a drive's header or to its log's records, even to just one, makes the whole drive count as
+  missing.
 - A volume remembers the groups of a drive that's unplugged while it runs. One that was mounted
   without the drive can't name them, so it doesn't list them, and its reports say `may_omit_losses`.
+  `list` itself gives no warning.
 - A replacement is unsettled until a repair has given its account, whether that repair was asked for
   or came with replacing the last missing drive. It gives up the groups that have no copy left, which
   are then "not found".
 - A volume that's mounted while a replacement is unsettled, even with every drive, says
   `may_omit_losses` in each report, and "unavailable" of a path outside its groups. That lasts through
   any changes and mounts. The next repair says `may_omit_losses` too, and settles it for later mounts.
+- An unsettled volume allows every change, and can't name what it lost. So a group can be declared at,
+  above or inside a lost one's path, or renamed to there. What the new group lacks is then "not found".
+  Reports still warn.
+- An image from before headers had the unsettled flag warns if some drive hasn't changed since it
+  missed a replacement, and otherwise counts as settled.
 - A repair that settles a replacement changes the new drive, and any that was missing when it was put
   in, so their earlier images are out of date.
 - If two drives, mounted apart, each replace the same third one, either replacement may be set aside
@@ -73,6 +68,10 @@
 - An image that lacks a change to its drive is out of date whenever it's mounted with all the other
   drives that were present at that change, if there were any, as they now are. It stays so, however
   often it's then changed as the only drive present. Mounted alone, it serves what it had then.
+- An old image that goes unnoticed is taken for its drive, so rules 3, 8 and 9 don't cover what it
+  lacks. README.md says when that can happen.
+- A drive that's one save behind isn't brought up to date. It's set aside with all of its groups. They
+  can be read by mounting it alone, but replacing it gives up those that have no other copy.
 - A change to just one drive is also noted in the header of its *witness*, the first other drive
   that's present. So the witness's bytes change, but its earlier images aren't out of date.
 - An image that missed a change made with every drive present stays old, even if it's then changed
@@ -81,7 +80,8 @@
   happen when two copies of one image were each changed. Either side can still be mounted by itself.
 - An eighth of each drive is kept for its log, and can't be filled.
 - Only the group that's being changed is moved to make room. Renaming a group or a directory above
-  one moves none. A rename needs room for the new path before the old one is freed.
+  one moves none. A rename needs room for the new path before the old one is freed. So one full drive
+  can stop the renaming of a directory that it carries, though the others are empty.
 - What's renamed into another group needs room for its contents only on the drives that lack them.
   But if that group has to move, its new drive needs room for all of it, beside all that's there.
 - Drives are balanced by their number of groups, and not by bytes or capacity. Groups aren't spread

@@ -57,7 +57,7 @@ that it's given, so keep them in a variable if you'd need them after it fails.
 | `unplug(number)`, `missing_drives()`, `present_drives()` | Simulate a failure, and say which drives are left. |
 | `image(number)`, `unmount()` | Return the bytes of one drive, or of all that are present. |
 | `Volume.mount(images)` | Mounts any of the drives. One that's unreadable or out of date is listed in `set_aside`. |
-| `replace(number, capacity)`, `repair()` | Put a blank drive in a missing one's place, and restore the copies. |
+| `replace(number, capacity)`, `repair()` | Put a blank drive in a missing one's place, rebuild damaged groups, and restore the copies. |
 
 While a drive is missing, you can change only the inside of groups whose copies are all present.
 
@@ -66,6 +66,40 @@ then mount before any repair, the volume can't name what that drive had, even wi
 present. Until you call `repair`, its reports say `may_omit_losses`, and a path outside its groups is
 unavailable. That repair says `may_omit_losses` too, so check the groups against a backup.
 
+**`list` may be incomplete, and doesn't say so.** Above the groups, a volume that was mounted without
+some drive, or while a replacement was unsettled, lists only what its drives have. A report's
+`may_omit_losses` tells you whether there may be more.
+
+## Saving the images
+The drives are bytes in memory, so a drive fails between two calls and never during one. Saving the
+images is up to you. Never save them over the last ones: after a crash between two saves, a drive that's
+left a change behind is set aside, with all of its groups. Save them as a set:
+
+1. With no change in between, write the image of every present drive to a new folder. That includes
+   those that you didn't change, since their headers record the others' changes. Copy in the last
+   image of any missing drive that you mean to mount again.
+2. Sync those files and the folder.
+3. Switch to the new set in one atomic step, such as renaming a file that names the folder over the
+   one that named the last, and sync that too. Only then delete the earlier set.
+
+After a crash, mount just the set that's named. You lose the changes since it was saved, and no drive.
+
+## Old images
+An image that lacks a change to its drive is set aside as out of date when it's mounted with all the
+other drives that were present at that change, as they now are. It stays so, however often it's then
+changed as the only drive present.
+
+An old image can still go unnoticed. It then serves its old files with no warning, and may say that
+newer groups are "not found". That can happen if:
+- **It's mounted without a drive that saw the change.** As few as one other drive is told, so that may
+  be the one that's missing, has been replaced, or has itself been put back to an earlier image.
+- **No other drive was present** for any change that it lacks.
+- **It has since been changed beside another drive,** as in a second volume made of saved images, or by
+  a `replace`. Enough of those changes catch up, and can then set the real drive aside. But those made
+  while a drive is missing never make up for one that was made with every drive.
+- **An earlier version of this package made the changes,** either those that it lacks or its own. That
+  told no other drive, and counted changes made alone with the others made while a drive was missing.
+
 ## How it works
 - **A drive** is a header and a checksummed log of changes to its own tree (src/format.stet). The
   log is rewritten when it fills, or is about half waste.
@@ -73,17 +107,16 @@ unavailable. That repair says `may_omit_losses` too, so check the groups against
   groups than the emptiest. A copy of a directory costs 6 bytes and its name. A group that outgrows a
   drive moves, whole, to another.
 - **Nothing is shared between drives.** Mounting rebuilds the index of groups in memory. Each header
-  says how far every drive had got, so a drive that has changed since shows up an old image. Changes
-  made while a drive is missing are counted separately, and don't make up for one that was made with
-  every drive. A replacement's header also says whether it still awaits a repair.
-
-The drives are bytes in memory, so a drive fails between two calls and never during one. Saving the
-images is up to you. Save them all together, since one that's left a change behind may be set aside,
-with all of its groups. An old image isn't always noticed, and NOTES.md says when.
+  says how far every drive had got, and a change to just one drive is noted in one other's header too,
+  which shows up an old image. Changes made with every drive, with some and with only one are counted
+  separately, and rank in that order. A replacement's header also says whether it still awaits a repair.
+- **A repair** rebuilds each group that has no whole copy, if each of its files is whole in some copy.
+  It then gives groups their second copies before any gets a third, and so on, as far as there's room.
 
 bench/main.stet puts a million files of 200 bytes in 100,000 groups on 8 drives. On the machine where
-this was written, a write took about 0.8 µs, a read 0.4 µs in order or 1.3 µs at random, renaming a
-tenth of the volume 0.6 µs, and a mount under a second. Duplicated directories took 66 KB of 287 MB.
+this was written, a write took about 0.9 µs, a read 0.5 µs in order or 1.4 µs at random, renaming a
+tenth of the volume 0.6 µs, and a mount about a second. Duplicated directories took 66 KB of 287 MB.
+A header lists every drive, so on 1,000 drives a write took about 3.3 µs.
 
 ## What's proved, and what's tested
 The rules are numbered as in NOTES.md.
@@ -99,9 +132,11 @@ The rules are numbered as in NOTES.md.
   and `read` says "not found" only within a group that the volume has a whole copy of. That the mark
   is set and saved, which group a path is in, that a report or a repair names the right groups, and
   what the other calls say of an unknown path are only tested.
-- **A change always moves a drive's version forward.** One made while a drive is missing never catches
-  up with a change made with every drive, short of some four billion of them in a row. That the volume
-  tells the two kinds apart, saves its versions and sets old images aside is only tested.
+- **A change moves a drive's version forward,** except that it stands still after some 16 million in a
+  row made as the only drive present. However many those are, they never catch up with a change made
+  beside another drive. Changes made while a drive is missing never catch up with one made with every
+  drive, short of some four billion of them in a row. That the volume tells the three kinds apart,
+  saves its versions, tells another drive and sets old images aside is only tested.
 - The function that chooses drives returns as many as were asked for, each one offered to it with
   room for the group and its path. It refuses only when too few are. The sizes that the volume gives
   it are only tested.
@@ -113,8 +148,8 @@ they're forged with the right checksums. That assumes enough memory. A drive's t
 only because they're checked at each record. That the replay ends and builds the right tree is only
 tested, and so is the rest of a mount, which checks the files and compares the drives.
 
-**Tested:** all nine rules, apart from the cases in NOTES.md's open questions, and that a change isn't
-refused without need.
+**Tested:** all twelve rules, apart from old images that go unnoticed, and that a change isn't refused
+without need. How a repair rebuilds groups and shares out room (rules 11 and 12) is only tested.
 - Random changes, failures, damaged files, partial mounts and replacements run beside a plain model,
   on roomy drives and on tight ones. The model counts bytes, and says whether each change has to be
   made or refused, and whether a repair left a group short that it had room for. After each step
@@ -123,8 +158,12 @@ refused without need.
 - Other random runs lose, damage, fill, replace and mount drives beside a ledger of the groups that
   no repair has accounted for.
 - Old images are changed apart from the other drives, at random, and then mounted with them.
+- Images are saved at random moments on two to five drives, changed alone, and put back beside the
+  drives that saw what they missed. One that missed nothing has to mount.
+- Random files are damaged on crowded drives, and some drives replaced with smaller ones. The repair
+  has to save each group whose files are all whole somewhere, and give room to those that need it most.
 - Randomly forged logs are mounted, and those that are accepted are read, repaired and emptied.
-- Damaged, old and foreign images have tests of their own, as do images in the earlier format.
+- Damaged, old and foreign images have tests of their own, as do images in the earlier formats.
 
 **Checked at run time:** every checksum at each mount, and that each record keeps a drive's tree sound
 and its totals in range. An image that fails is set aside, or for a file's checksum, that copy is
