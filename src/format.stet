@@ -69,9 +69,10 @@ pub fn Version.after_change(self, company: Company) -> Version {
   }
 
   // Whatever was ahead by a change that was made together stays ahead.
+  claim if company is :together { result.is_well_ahead_of(self) }
   claim every ahead: Version {
     if company is not :together and @changes_apart < u32.max_value() {
-      if ahead > self and ahead.changes > @changes { ahead > result }
+      if ahead.is_well_ahead_of(self) { ahead > result }
     }
   }
 
@@ -92,6 +93,10 @@ pub fn Version.after_change(self, company: Company) -> Version {
   } else {
     Version { generation: @generation + 1 }
   }
+}
+
+spec fn Version.is_well_ahead_of(self, other: Version) -> Bool {
+  self > other and (@generation > other.generation or @changes > other.changes)
 }
 
 pub data Header { label: Label, versions: List<Version>, log_checksum: u32 }
