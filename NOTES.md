@@ -1,10 +1,10 @@
 # Notes
 
 ## Open questions about the spec
-- **Does rule 10 hold if some drive that saw a change is left out, or has been replaced?** It's taken
-  not to. It asks for all the drives that were present at one of the changes that the image missed.
-  For any one of them to be enough, each write would have to reach every drive, which on a large
-  volume would take far more than twice as long.
+- **Is an old image still old once it has retired every other drive?** It's taken to be the start of a
+  new volume, as if it had replaced them. It's then a whole volume, so its changes count as made with
+  every drive, and can catch up. A mount can't tell it from a true last survivor, whose changes have
+  to outrank those of its own old images.
 
 ## Rules that must always hold
 1. Any one drive, mounted alone, opens every file of every group that it holds, by its full path.
@@ -23,13 +23,17 @@
     that it missed, I get each file as it was last written or am told that it's unavailable.
 11. A rebuilt group has every one of its files, exactly as it was last written.
 12. A repair never gives a group another copy while a group with fewer could have had that room.
+13. Adding a drive, evening out or retiring a present drive changes no file, and costs no group a whole
+    copy unless it's left on every drive.
+14. A group that's lost with a retired drive is never "not found" until a repair has named it or warned
+    me, unless I use its path again.
 
 ## Other rules that a user would notice
 - A group is a declared folder with all that's under it. Groups don't nest, and every file is in one.
 - A volume that was mounted without some drive says "unavailable" of any path outside the groups that
   it has, even one that never existed. It says "not found" only when it's sure.
 - While a drive is missing, a volume may change only inside a group whose copies are all there. Any
-  other change is refused until that drive is mounted again or replaced.
+  other change is refused until that drive is mounted again, replaced or retired.
 - A directory above the groups exists only while a group is under it, and can't be removed by itself.
   A folder inside a group stays until it's removed.
 - A rename never replaces what's at its target. A file or folder may move to another group, but not
@@ -49,8 +53,8 @@
   without the drive can't name them, so it doesn't list them, and its reports say `may_omit_losses`.
   `list` itself gives no warning.
 - A replacement is unsettled until a repair has given its account, whether that repair was asked for
-  or came with replacing the last missing drive. It gives up the groups that have no copy left, which
-  are then "not found".
+  or came with replacing or retiring the last missing drive. It gives up the groups that have no copy
+  left, which are then "not found".
 - A volume that's mounted while a replacement is unsettled, even with every drive, says
   `may_omit_losses` in each report, and "unavailable" of a path outside its groups. That lasts through
   any changes and mounts. The next repair says `may_omit_losses` too, and settles it for later mounts.
@@ -60,14 +64,19 @@
 - An image from before headers had the unsettled flag warns if some drive hasn't changed since it
   missed a replacement, and otherwise counts as settled.
 - A repair that settles a replacement changes the new drive, and any that was missing when it was put
-  in, so their earlier images are out of date.
+  in, so their earlier images are out of date. Once a drive has been retired while it was missing or
+  unsettled, that repair may change every drive.
 - If two drives, mounted apart, each replace the same third one, either replacement may be set aside
-  as out of date when they meet.
-- A mount believes any image that says another drive was replaced, even one that it sets aside. So if
-  a replaced drive is made the start of a new volume, mounting it with the first sets both sides aside.
+  as out of date when they meet. If one of them retires it instead, it stays retired.
+- A mount believes any image that says another drive was added, replaced or retired, even one that it
+  sets aside. So if a replaced or retired drive is made the start of a new volume, mounting it with the
+  first sets both sides aside.
 - An image that lacks a change to its drive is out of date whenever it's mounted with all the other
   drives that were present at that change, if there were any, as they now are. It stays so, however
-  often it's then changed as the only drive present. Mounted alone, it serves what it had then.
+  often it's then changed as the only drive present, while another is missing. Mounted alone, it serves
+  what it had then.
+- Rule 10 needs all the drives that were present at one of the changes that the image missed. It doesn't
+  hold if one of those is left out, or has been replaced, since a write doesn't reach every drive.
 - An old image that goes unnoticed is taken for its drive, so rules 3, 8 and 9 don't cover what it
   lacks. README.md says when that can happen.
 - A drive that's one save behind isn't brought up to date. It's set aside with all of its groups. They
@@ -78,11 +87,33 @@
   *apart*, which means while some drive is missing. What it was given there goes aside with it.
 - Mounting fails if two copies of a group differ, or drives disagree about where a group is, as can
   happen when two copies of one image were each changed. Either side can still be mounted by itself.
-- An eighth of each drive is kept for its log, and can't be filled.
+- An eighth of each drive is kept for its log, and can't be filled. Only the header may grow into it, by
+  16 bytes for each drive that's added. A drive's `room` is then negative until that much is freed, and
+  it takes just the changes that need no more room.
 - Only the group that's being changed is moved to make room. Renaming a group or a directory above
   one moves none. A rename needs room for the new path before the old one is freed. So one full drive
   can stop the renaming of a directory that it carries, though the others are empty.
 - What's renamed into another group needs room for its contents only on the drives that lack them.
   But if that group has to move, its new drive needs room for all of it, beside all that's there.
-- Drives are balanced by their number of groups, and not by bytes or capacity. Groups aren't spread
-  out again after a removal or a replacement.
+- Drives are balanced by their number of groups, and not by bytes or capacity. Groups are spread out
+  again only by `even_out`.
+- Adding a drive needs every drive, and moves nothing. Its number is one above the highest that the
+  volume has ever had. It's refused for lack of room only if some drive can't hold the longer header.
+- A retired drive is neither present nor missing, and its number is "no such drive". The others are the
+  drives *in service*, which `drive_count` counts. Some other drive has to be present to record a
+  retirement, or it's refused as `no_drives`.
+- Retiring a present drive needs every drive, and no damaged copy of any of its groups. Its copies move
+  largest first, and by path among equals, each placed as a new copy is. A group that's on every other
+  drive just loses its copy. If any other finds no room, the call is refused, though another packing
+  might have fitted. It repairs and settles nothing.
+- Retiring a missing drive is a replacement with no new drive, and the rules above hold for it.
+- Adding or retiring changes every present drive. Beside any of them, their earlier images and the
+  retired drive's are out of date. Images with the same id are of different volumes only if they were
+  formatted with different numbers of drives.
+- A group that should have more copies than there are drives in service stays short, and can be changed.
+  `declare` and `set_copies` refuse such a number, even one that the group already has.
+- Evening out needs every drive, and leaves a group that has a damaged copy where it is. It ends when no
+  other copy could move to a drive that lacks it, has room for it, and holds at least two fewer groups.
+  Where neither room nor damage is in the way, it moves as few copies as it can.
+- Evening out takes a drive's smallest groups first, whatever their directories cost. It changes only
+  the drives that give or take a copy. A moved group's other drives are told, as a witness is.
