@@ -15,6 +15,7 @@ part volume/reading
 part volume/renaming
 part volume/repairing
 part volume/reporting
+part volume/resizing
 
 import ./src/drive as drives { Drive }
 import ./src/format { Company, Item, Label, Version }

@@ -175,7 +175,10 @@ pub fn Drive.set_unsettled(edit self, is_unsettled: Bool) { @label.is_unsettled 
 pub fn Drive.commit(edit self, versions: [Version]) {
   require @room() >= 0
 
-  if @image.size > min(@label.capacity, 2 * @used + tolerated_waste) { self = @compacted() }
+  if @image.size > min(@label.capacity, 2 * @used + tolerated_waste) {
+    self = @compacted(@drive_count)
+  }
+
   format.write_header(edit @image, @label, versions, @log_checksum)
 }
 
@@ -185,9 +188,21 @@ pub fn Drive.witness(edit self, number: Int, version: Version) {
   format.finish_header(edit @image, @label, @drive_count, @log_checksum)
 }
 
-fn Drive.compacted(self) -> Drive {
-  var fresh = Drive(@label, @drive_count)
-  fresh.image.reserve(@used)
+// Whether there's room for a header that lists this many drives.
+pub fn Drive.can_list(self, drive_count: u32) -> Bool {
+  @used_with(drive_count) <= usable_size(@label.capacity)
+}
+
+// The log starts where the header ends, so it has to be rewritten.
+pub fn Drive.grow_header(edit self, drive_count: u32) { self = @compacted(drive_count) }
+
+fn Drive.used_with(self, drive_count: u32) -> Int {
+  @used - format.header_size(@drive_count) + format.header_size(drive_count)
+}
+
+fn Drive.compacted(self, drive_count: u32) -> Drive {
+  var fresh = Drive(@label, drive_count)
+  fresh.image.reserve(@used_with(drive_count))
   fresh.copy_children(self, root, root)
   fresh
 }

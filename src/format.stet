@@ -10,7 +10,8 @@
 //     u64  capacity
 //     u32  this drive's number
 //     u32  number of drives, and then for each,
-//          u32 generation, u32 changes apart, u40 changes and u24 changes alone
+//          u32 generation, with the top bit set if the drive was added after the formatting
+//          u32 changes apart, u40 changes and u24 changes alone
 //
 // A record starts with a tag and a u32 node id. A name is a varint size and UTF-8.
 //
@@ -30,6 +31,7 @@ const checked_from = 12
 const versions_at = 48
 const version_size = 16
 const unsettled_bit: u64 = 1 << 63
+const added_bit: u32 = 1 << 31
 
 // The bytes aren't a drive, or have been changed or cut short.
 pub data Damaged {}
@@ -44,13 +46,17 @@ pub type Company = together | apart | alone
 // How far a drive has got. A drive that replaces another starts the next generation. `changes` were
 // made together, `changes_apart` since the last of those, and `changes_alone` since the last of
 // either. They rank in that order, so that an old image doesn't catch up by being changed where no
-// drive knows that it's old.
+// drive knows that it's old. `is_added` is the same in all the versions of one drive number.
 pub data Version {
-  generation: u32 = 0,
+  generation: Generation = 0,
   changes: ChangeCount = 0,
   changes_apart: u32 = 0,
   changes_alone: AloneCount = 0,
+  is_added: Bool = false,
 }
+
+const max_generation = (1 << 30) - 1
+pub type Generation = Int where 0 <= it <= max_generation
 
 // These two share a u64, since the header of a full drive has no room to grow.
 const change_bits = 40
@@ -89,11 +95,18 @@ pub fn Version.after_change(self, company: Company) -> Version {
   } else if company is :apart and @changes_apart < u32.max_value() {
     Version { ..self, changes_apart: @changes_apart + 1, changes_alone: 0 }
   } else if @changes < max_changes {
-    Version { generation: @generation, changes: @changes + 1 }
+    Version { ..self, changes: @changes + 1, changes_apart: 0, changes_alone: 0 }
   } else {
-    Version { generation: @generation + 1 }
+    @next_generation()
   }
 }
+
+pub fn Version.next_generation(self) -> Version {
+  Version { generation: @generation + 1, is_added: @is_added }
+}
+
+// How many of the drives came after the volume was formatted.
+pub fn added_count(versions: [Version]) -> Size { versions.count(version => version.is_added) }
 
 spec fn Version.is_well_ahead_of(self, other: Version) -> Bool {
   self > other and (@generation > other.generation or @changes > other.changes)
@@ -122,7 +135,8 @@ pub fn write_header(edit image: [u8], label: Label, versions: [Version], log_che
 pub fn write_version(edit image: [u8], number: Int, version: Version) {
   at = versions_at + version_size * number
   edit slot = image[at..at + version_size]
-  slot.store_le64(0, u64(version.generation) | (u64(version.changes_apart) << 32))
+  flags: u32 = if version.is_added { added_bit } else { 0 }
+  slot.store_le64(0, u64(version.generation) | u64(flags) | (u64(version.changes_apart) << 32))
   slot.store_le64(8, u64(version.changes) | (u64(version.changes_alone) << change_bits))
 }
 
@@ -174,15 +188,17 @@ pub fn read_header(image: [u8]) -> Header fails Damaged {
 fn read_size(edit input: Cursor) -> Size { Size.of(input.le64()) else fail Damaged {} }
 
 fn read_version(edit input: Cursor) -> Version {
-  generation = input.le32()
+  generation_and_flags = input.le32()
+  generation = generation_and_flags & ~added_bit
+  is_added = (generation_and_flags & added_bit) != 0
   changes_apart = input.le32()
   counts = input.le64()
   changes = Int(counts & max_changes)
   changes_alone = Int(counts >> change_bits)
 
   // No drive lives to count this high, and a forged count mustn't overflow at the next change.
-  if generation > 1 << 31 { fail Damaged {} }
-  Version { generation, changes, changes_apart, changes_alone }
+  if generation > 1 << 29 { fail Damaged {} }
+  Version { generation, changes, changes_apart, changes_alone, is_added }
 }
 
 // The bytes that an item takes in the log, with a file's contents.

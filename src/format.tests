@@ -27,6 +27,12 @@ test "a version has the documented layout" {
   expect image_with_a_log()[64..80] == [1, 0, 0, 0, 2, 0, 0, 0, 9, 0, 0, 0, 0, 4, 0, 0]
 }
 
+test "a version's flags have the documented layout" {
+  var image = image_with_a_log()
+  write_version(edit image, 1, Version { generation: 1, is_added: true })
+  expect image[64..68] == [1, 0, 0, 0x80]
+}
+
 test "a drive can still be changed apart when that count is full" {
   full = Version { generation: 1, changes: 9, changes_apart: u32.max_value() }
   expect full.after_change(:apart) == Version { generation: 1, changes: 10 }
@@ -44,7 +50,7 @@ test "a drive can still be changed alone when that count is full, and doesn't ca
 test "a version reads back" (version: Version) {
   var image = image_with_a_log()
   write_header(edit image, label, [version, Version {}], 99)
-  if version.generation > 1 << 31 {
+  if version.generation > 1 << 29 {
     expect read_header(image) fails Damaged {}
   } else {
     expect read_header(image).versions == [version, Version {}]
@@ -108,7 +114,7 @@ test "a header that contradicts itself is refused, even with the right checksum"
 
 test "a count that couldn't be increased is refused" {
   var image = image_with_a_log()
-  forged = Version { generation: u32.max_value() }
+  forged = Version { generation: max_generation }
   write_header(edit image, label, [forged, Version {}], 99)
   expect read_header(image) fails Damaged {}
 }

@@ -18,6 +18,17 @@ pub fn control_room() -> Volume {
   volume
 }
 
+// /a, /b and /c are on drives 0, 1 and 2, and /v is on 0 and 1.
+pub fn four_procedures() -> Volume {
+  var volume = new_volume(3)
+  for (group, copies) in [("/a", 1), ("/b", 1), ("/c", 1), ("/v", 2)] {
+    volume.declare(group, copies)
+    volume.write("{group}/steps", "old")
+  }
+
+  volume
+}
+
 pub fn text_at(volume: Volume, path: Str) -> Text { volume.read(path).utf8_lossy() }
 
 pub fn names_in(volume: Volume, path: Str) -> List<Text> {

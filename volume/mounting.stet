@@ -73,14 +73,25 @@ fn Volume.group_ids(self) -> List<Id> {
 
 type Opened { position: Int, drive: Drive, versions: List<Version> }
 
+// The volume's id, and the number of drives that it was formatted with.
+fn Opened.origin(self) -> (u64, Int) {
+  (@drive.label.volume, @versions.size - format.added_count(@versions))
+}
+
 // The furthest that any of the images knows each drive to have got.
 fn latest_versions(opened: [Opened]) -> List<Version> fails Error {
   first = opened.first() else fail :no_drives
   var latest = copy first.versions
   for image in opened {
-    is_same_volume = image.drive.label.volume == first.drive.label.volume
-    if not is_same_volume or image.versions.size != latest.size { fail :mixed_volumes }
+    if image.origin() != first.origin() { fail :mixed_volumes }
+    if image.versions.size > latest.size { latest = image.versions }
+  }
+
+  for image in opened {
     for number, version in image.versions {
+      // An image that missed an addition is old whatever it has done since, so its own version
+      // mustn't outdate the real drive. What it knows of the others still counts.
+      if image.versions.size < latest.size and number == image.drive.label.number { continue }
       if version > latest[number] { latest[number] = version }
     }
   }
@@ -90,7 +101,7 @@ fn latest_versions(opened: [Opened]) -> List<Version> fails Error {
 
 fn Volume.plug_in(edit self, take image: Opened) fails Error {
   number = image.drive.label.number
-  if image.versions[number] < @versions[number] {
+  if image.versions.size < @versions.size or image.versions[number] < @versions[number] {
     @set_aside.push(SetAside { position: image.position, reason: :out_of_date })
     return
   }

@@ -1,0 +1,80 @@
+import drives { SetAside, Volume }
+import ./helpers { four_procedures, images_of, mounted, new_volume, text_at, view_of, with_damage }
+
+const first_is_old = [SetAside { position: 0, reason: :out_of_date }]
+
+test "an added drive starts blank, and counts as missing when it isn't mounted" {
+  var volume = four_procedures()
+  expect volume.add_drive(10_000) == 3 and volume.present_drives() == [0, 1, 2, 3]
+  expect volume.usage().drives.map(drive => drive.groups) == [2, 2, 1, 0]
+  expect view_of(mounted(volume, [0, 1, 2, 3])) == view_of(four_procedures())
+  volume.declare("/d")
+  expect volume.holders("/d") == [3]
+
+  without = mounted(volume, [0, 1, 2])
+  expect without.missing_drives() == [3] and without.report([0, 1, 2]).may_omit_losses
+  expect without.list("/d") fails :unavailable
+}
+
+test "an image from before a drive was added is out of date beside any current one" {
+  var volume = four_procedures()
+  saved = copy volume.image(0)
+  _ = volume.add_drive(10_000)
+  again = Volume.mount([saved] + images_of(volume, [1, 2, 3]))
+  expect again.set_aside == first_is_old and again.read("/a/steps") fails :unavailable
+  expect Volume.mount([saved, copy volume.image(each(0..4))]).set_aside == first_is_old
+  expect text_at(Volume.mount([saved]), "/a/steps") == "old"
+}
+
+test "an image from before a drive was added can't catch up, though it was the only drive" {
+  var volume = new_volume(1)
+  volume.declare("/a")
+  var second = mounted(volume, [0])
+  _ = volume.add_drive(10_000)
+  for n in 0..20 { second.write("/a/note", "{n}") }
+
+  again = Volume.mount(second.unmount() + volume.unmount())
+  expect again.set_aside == first_is_old and again.present_drives() == [0, 1]
+}
+
+test "an image with a drive whose addition was abandoned doesn't bring old files back" {
+  var volume = four_procedures(), abandoned = four_procedures()
+  _ = abandoned.add_drive(10_000)
+  for _ in 0..2 { volume.write("/v/steps", "new") }
+  expect Volume.mount(images_of(abandoned, [0]) + images_of(volume, [1, 2])) fails :no_drives
+}
+
+test "a volume that has grown isn't taken for one that was formatted with as many drives" {
+  var volume = new_volume(3)
+  _ = volume.add_drive(10_000)
+  if each(false, true) {
+    volume.unplug(3)
+    _ = volume.replace(3, 10_000)
+  }
+
+  expect Volume.mount([copy volume.image(0), copy new_volume(4).image(1)]) fails :mixed_volumes
+  expect Volume.mount([copy new_volume(3).image(1), copy volume.image(0)]).set_aside == first_is_old
+}
+
+test "a group can have a copy on an added drive too" {
+  var volume = four_procedures()
+  _ = volume.add_drive(10_000)
+  volume.set_copies("/v", 4)
+  expect text_at(mounted(volume, [each(0..4)]), "/v/steps") == "old"
+}
+
+test "a damaged copy is still damaged after a drive is added" {
+  var volume = with_damage(four_procedures(), 2, "old")
+  _ = volume.add_drive(10_000)
+  expect mounted(volume, [0, 1, 2, 3]).short_groups() == ["/c"]
+}
+
+test "an addition says why it's refused" {
+  var volume = four_procedures()
+
+  // The header takes 112 bytes, and an eighth is kept back.
+  expect volume.add_drive(126) fails :drive_too_small
+  expect volume.add_drive(127) == 3
+  volume.unplug(2)
+  expect volume.add_drive(10_000) fails :drive_missing
+}
