@@ -48,7 +48,10 @@ pub fn open(take image: List<u8>) -> (Drive, List<Version>) fails Damaged {
     if record is :put(_, _, :file(file)) { at += file.size }
   }
 
-  if drive.log_checksum != header.log_checksum or drive.room() < 0 { fail Damaged {} }
+  if drive.log_checksum != header.log_checksum or drive.is_overfull(header.versions) {
+    fail Damaged {}
+  }
+
   if drive.nodes.subtree(root).any(id => drive.is_needless(id)) { fail Damaged {} }
   drive.image = image
   (drive, header.versions)
@@ -60,7 +63,16 @@ pub fn Drive.into_image(take self) -> List<u8> { take @image }
 // change.
 pub fn usable_size(capacity: Size) -> Int { capacity - capacity / 8 }
 
+// It's negative if the header has grown into the part that's kept back.
 pub fn Drive.room(self) -> Int { usable_size(@label.capacity) - @used }
+
+// A change that needs no more room always fits.
+pub fn Drive.can_grow_by(self, growth: Int) -> Bool { growth <= 0 or growth <= @room() }
+
+// Only the header's entries for added drives may take from the part that's kept back.
+fn Drive.is_overfull(self, versions: [Version]) -> Bool {
+  @room() < 0 and -@room() > format.version_size * format.added_count(versions)
+}
 
 pub fn file_item(contents: [u8]) -> Item {
   :file(File { size: contents.size, checksum: crc.crc32c(0, contents) })
@@ -173,7 +185,7 @@ pub fn Drive.set_unsettled(edit self, is_unsettled: Bool) { @label.is_unsettled 
 
 // Ends a change, after which the image is valid again, and within the drive's capacity.
 pub fn Drive.commit(edit self, versions: [Version]) {
-  require @room() >= 0
+  require @used <= @label.capacity, not @is_overfull(versions)
 
   if @image.size > min(@label.capacity, 2 * @used + tolerated_waste) {
     self = @compacted(@drive_count)
@@ -188,10 +200,8 @@ pub fn Drive.witness(edit self, number: Int, version: Version) {
   format.finish_header(edit @image, @label, @drive_count, @log_checksum)
 }
 
-// Whether there's room for a header that lists this many drives.
-pub fn Drive.can_list(self, drive_count: u32) -> Bool {
-  @used_with(drive_count) <= usable_size(@label.capacity)
-}
+// Whether there's room for a header that lists this many drives, even in the part that's kept back.
+pub fn Drive.can_list(self, drive_count: u32) -> Bool { @used_with(drive_count) <= @label.capacity }
 
 // The log starts where the header ends, so it has to be rewritten.
 pub fn Drive.grow_header(edit self, drive_count: u32) { self = @compacted(drive_count) }

@@ -29,7 +29,7 @@ import leb128
 const magic = "LDGDRV01"
 const checked_from = 12
 const versions_at = 48
-const version_size = 16
+pub const version_size = 16
 const unsettled_bit: u64 = 1 << 63
 const added_bit: u32 = 1 << 31
 

@@ -78,3 +78,56 @@ test "an addition says why it's refused" {
   volume.unplug(2)
   expect volume.add_drive(10_000) fails :drive_missing
 }
+
+// /g is on both drives, and its file leaves neither any room.
+fn two_full_drives(capacity: Size) -> Volume {
+  var volume = new_volume(2, capacity)
+  volume.declare("/g", copies: 2)
+  room = volume.usage().drives[0].room
+  volume.write("/g/f", "x".repeat(room - if room > 140 { 13 } else { 12 }))
+  expect rooms(volume) == [0, 0]
+  volume
+}
+
+fn rooms(volume: Volume) -> List<Int> { volume.usage().drives.map(drive => drive.room) }
+
+test "full drives don't stop an addition" {
+  var volume = two_full_drives(10_000)
+  contents = text_at(volume, "/g/f")
+  expect volume.add_drive(10_000) == 2 and volume.holders("/g") == [0, 1]
+  expect text_at(mounted(volume, [each(0, 1)]), "/g/f") == contents
+
+  volume = mounted(volume, [0, 1, 2])
+  volume.write("/g/f", "y".repeat(contents.size))
+  volume.declare("/h")
+  expect volume.holders("/g") == [0, 1] and volume.holders("/h") == [2]
+}
+
+test "a drive whose header has outgrown its room takes just the changes that need no more" {
+  var volume = two_full_drives(10_000)
+  size = volume.read("/g/f").size
+  _ = volume.add_drive(10_000)
+  expect rooms(volume)[..2] == [-16, -16]
+  expect volume.write("/g/f", "y".repeat(size + 1)) fails :no_room
+  expect volume.rename("/g", "/gg") fails :no_room
+
+  volume.rename("/g/f", "/g/e")
+  volume.rename("/g", "/h")
+  volume.set_copies("/h", 2)
+  volume.write("/h/e", "y".repeat(size - 1))
+  expect volume.holders("/h") == [0, 1] and rooms(mounted(volume, [0, 1])) == [-15, -15]
+  volume.remove("/h/e")
+  volume.write("/h/f", "room again")
+}
+
+test "an addition is refused only when the eighth that's kept back is used up" {
+  // 32 bytes are kept back, which is just enough for two more drives.
+  var volume = two_full_drives(256)
+  for number in [2, 3] { expect volume.add_drive(10_000) == number }
+  before = images_of(volume, [0, 1, 2, 3])
+  expect volume.add_drive(10_000) fails :no_room
+  expect images_of(volume, [0, 1, 2, 3]) == before and before[0].size == 256
+
+  volume.rename("/g", "/h")
+  expect mounted(volume, [0, 1, 2, 3]).holders("/h") == [0, 1]
+}

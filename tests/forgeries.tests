@@ -27,14 +27,16 @@ test "a forged log is refused, or mounts as a volume that works" (seed: u64) {
 
 test "a log that holds more than its drive may is refused" {
   // An eighth of the drive is kept back, the header takes 80, the group 11 and the file's
-  // record 13.
-  for size in [421, 422] {
+  // record 13. If the second drive was added, its entry in the header may be in that eighth.
+  is_added = each(false, true)
+  most = if is_added { 421 + 16 } else { 421 }
+  for size in [most, most + 1] {
     var log = List<u8>()
     format.write_record(edit log, :put(0, "g", :group(1)))
     format.write_record(edit log, :put(1, "f", :file(File { size, checksum: 0 })))
     log.grow_by(size, 0)
-    volume = Volume.mount([sealed(0, log), sealed(1, [])])
-    expect volume.missing_drives() == if size == 421 { [] } else { [0] }
+    volume = Volume.mount([sealed(0, log, is_added), sealed(1, [], is_added)])
+    expect volume.missing_drives() == if size == most { [] } else { [0] }
   }
 }
 
@@ -72,7 +74,7 @@ fn random_record(edit rng: Rng) -> Record {
 }
 
 // Returns an image of one of two drives, with the checksums that a mount expects of this log.
-fn sealed(number: Int, log: [u8]) -> List<u8> {
+fn sealed(number: Int, log: [u8], is_added: Bool = false) -> List<u8> {
   var checksum: u32 = 0, at = 0
   while at < log.size {
     (record, size) = format.read_record(log[at..]) catch _ { break }
@@ -83,7 +85,7 @@ fn sealed(number: Int, log: [u8]) -> List<u8> {
   var image = List.filled(format.header_size(2), u8(0))
   image.extend(log)
   label = Label { volume: 7, number: u32(number), capacity }
-  format.write_header(edit image, label, [Version {}, Version {}], checksum)
+  format.write_header(edit image, label, [Version {}, Version { is_added }], checksum)
   image
 }
 

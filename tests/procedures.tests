@@ -116,3 +116,10 @@ test "old images of full drives mount, and can be changed" {
   expect again.set_aside == [SetAside { position: 3, reason: :out_of_date }]
   expect text_at(again, "/c/steps") == "x".repeat(226)
 }
+
+test "a drive can be added to old images of full drives" {
+  var volume = Volume.mount(old_full.map(((_, image)) => copy image))
+  contents = text_at(volume, "/c/steps")
+  expect volume.add_drive(10_000) == 3
+  expect text_at(mounted(volume, [2]), "/c/steps") == contents
+}

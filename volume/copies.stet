@@ -23,7 +23,11 @@ pub fn Volume.set_copies(edit self, path: Str, copies: Int) fails Error {
 // Makes sure that each copy of a group can grow by `growth` bytes. One that can't is moved, whole,
 // to another drive. So this has to be the last check of a change.
 fn Volume.make_room(edit self, id: Id, growth: Int) fails Error {
-  @move_copies(id, @group(id).holders.filter(number => @drive(number).room() < growth), growth)
+  @move_copies(
+    id,
+    @group(id).holders.filter(number => not @drive(number).can_grow_by(growth)),
+    growth,
+  )
 }
 
 // Moves a group off the `cramped` drives, to others where it can grow by `growth` bytes.
@@ -74,7 +78,7 @@ fn Volume.choose_drives(self, path: Str, size: Int, count: Int, except: [Int]) -
     drive = slot else return Offer { is_open: false, room: 0, path_cost: 0, group_count: 0 }
     Offer {
       is_open: true,
-      room: drive.room(),
+      room: max(drive.room(), 0),
       path_cost: drive.path_cost(path),
       group_count: drive.group_count,
     }

@@ -46,7 +46,7 @@ fn Volume.rename_groups(edit self, id: Id, from: Str, to: Str) fails Error {
   carriers = @carriers(from)
   for number in carriers {
     drive = @drive(number)
-    if drive.room() < drive.path_cost(to) + name_growth(from, to) { fail :no_room }
+    if not drive.can_grow_by(drive.path_cost(to) + name_growth(from, to)) { fail :no_room }
   }
 
   for number in carriers { @drive(number).move(from, to) }
@@ -68,7 +68,8 @@ fn Volume.rename_contents(edit self, from: Str, to: Str) fails Error {
   in_place = @source(new_group).path_cost(to) + name_growth(from, to)
   copied = in_place + if new_group == old_group { 0 } else { @source(old_group).size_of(from) }
   cramped = @group(new_group).holders.filter(number => {
-    @drive(number).room() < if @group(old_group).holders.has(number) { in_place } else { copied }
+    growth = if @group(old_group).holders.has(number) { in_place } else { copied }
+    not @drive(number).can_grow_by(growth)
   })
 
   @move_copies(new_group, cramped, growth: copied)

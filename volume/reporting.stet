@@ -25,6 +25,7 @@ pub fn Volume.report(self, survivors: [Int]) -> Report fails Error {
 }
 
 // Sizes are in bytes. `directories` is the part of `used` that's spent on those above the groups.
+// `room` is negative if the drive was full when another was added.
 pub data DriveUsage { number: Int, groups: Int, used: Int, room: Int, directories: Int }
 
 // `duplicated_directories` counts every copy of a directory above the groups but the first.

@@ -2,6 +2,7 @@
 part of drives
 
 // Adds a blank drive, and returns its number, which no drive has had before. Nothing moves to it.
+// Each header grows, into the eighth that's kept back if its drive is full.
 pub fn Volume.add_drive(edit self, capacity: Size) -> Int fails Error {
   @check_every_drive()
   number = @drives.size
