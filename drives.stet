@@ -56,7 +56,7 @@ Error is Shown {
 pub unique type Volume {
   pub readonly id: u64,
 
-  // A drive that's missing is none.
+  // A drive that's missing or retired is none.
   drives: List<Drive?>,
 
   // How far each drive has got. A drive saves this list whenever it changes.
@@ -69,7 +69,7 @@ pub unique type Volume {
   index: Tree<Group?> = Tree.new(none),
 
   // The index may lack the groups of a drive that was missing at the mount, or that had been
-  // replaced with no repair since.
+  // replaced or retired with no repair since.
   knows_every_group: Bool = true,
 
   // The images that `mount` was given and couldn't use.
@@ -80,7 +80,9 @@ pub unique type Volume {
     if fails { identical(self, old self) }
   }
   // Only a repair stops a volume from warning that it may omit losses.
-  claim every pub method except [repair, replace] { @knows_every_group == old @knows_every_group }
+  claim every pub method except [repair, replace, retire] {
+    @knows_every_group == old @knows_every_group
+  }
 
 // `copies` is how many were asked for, and `holders` are the present drives that have a whole one.
 // A copy in which any file is `damaged` serves nothing, so that nobody works from part of a group.
@@ -118,7 +120,8 @@ pub fn Volume.format(id: u64, capacities: [Size]) -> Volume fails Error {
   volume
 }
 
-pub fn Volume.drive_count(self) -> Size { @drives.size }
+// How many drives are in service, whether they're present or missing.
+pub fn Volume.drive_count(self) -> Size { @versions.count(version => not version.is_retired) }
 
 // The numbers of the drives that are plugged in.
 pub fn Volume.present_drives(self) -> List<Int> {
@@ -129,13 +132,23 @@ pub fn Volume.present_drives(self) -> List<Int> {
 
 // The numbers of the drives that are unplugged, or weren't mounted.
 pub fn Volume.missing_drives(self) -> List<Int> {
-  List.filled_by(@drives.size, number => number).filter(number => @drives[number] is none)
+  List.filled_by(@drives.size, number => number).filter(number => @is_missing(number))
 }
 
-fn Volume.has_every_drive(self) -> Bool { @drives.all(drive => drive is not none) }
+fn Volume.is_missing(self, number: Int) -> Bool {
+  @drives[number] is none and not @versions[number].is_retired
+}
+
+fn Volume.has_every_drive(self) -> Bool {
+  every number in 0..@drives.size { not @is_missing(number) }
+}
+
+fn Volume.check_in_service(self, number: Int) fails Error {
+  if not 0 <= number < @drives.size or @versions[number].is_retired { fail :no_such_drive }
+}
 
 fn Volume.check_present(self, number: Int) fails Error {
-  if not 0 <= number < @drives.size { fail :no_such_drive }
+  @check_in_service(number)
   if @drives[number] is none { fail :drive_missing }
 }
 

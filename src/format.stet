@@ -10,7 +10,8 @@
 //     u64  capacity
 //     u32  this drive's number
 //     u32  number of drives, and then for each,
-//          u32 generation, with the top bit set if the drive was added after the formatting
+//          u32 generation, with the top bit set if the drive was added after the formatting,
+//              and the next if it's retired
 //          u32 changes apart, u40 changes and u24 changes alone
 //
 // A record starts with a tag and a u32 node id. A name is a varint size and UTF-8.
@@ -32,12 +33,14 @@ const versions_at = 48
 pub const version_size = 16
 const unsettled_bit: u64 = 1 << 63
 const added_bit: u32 = 1 << 31
+const retired_bit: u32 = 1 << 30
 
 // The bytes aren't a drive, or have been changed or cut short.
 pub data Damaged {}
 
-// What a drive says of itself. It's unsettled if it's a replacement, or was missing when one was
-// made, and no repair has given an account since.
+// What a drive says of itself. It's unsettled if no repair has given an account since it came
+// as a replacement, or since it missed one or outlasted a drive that was retired without an
+// account.
 pub data Label { volume: u64, number: u32, capacity: Size, is_unsettled: Bool = false }
 
 // Which drives were present for a change: all of them, some, or only the one that was changed.
@@ -46,13 +49,15 @@ pub type Company = together | apart | alone
 // How far a drive has got. A drive that replaces another starts the next generation. `changes` were
 // made together, `changes_apart` since the last of those, and `changes_alone` since the last of
 // either. They rank in that order, so that an old image doesn't catch up by being changed where no
-// drive knows that it's old. `is_added` is the same in all the versions of one drive number.
+// drive knows that it's old. Retirement outranks them all. `is_added` is the same in all the
+// versions of one drive number.
 pub data Version {
+  is_added: Bool = false,
+  is_retired: Bool = false,
   generation: Generation = 0,
   changes: ChangeCount = 0,
   changes_apart: u32 = 0,
   changes_alone: AloneCount = 0,
-  is_added: Bool = false,
 }
 
 const max_generation = (1 << 30) - 1
@@ -102,7 +107,14 @@ pub fn Version.after_change(self, company: Company) -> Version {
 }
 
 pub fn Version.next_generation(self) -> Version {
-  Version { generation: @generation + 1, is_added: @is_added }
+  Version { is_added: @is_added, is_retired: @is_retired, generation: @generation + 1 }
+}
+
+pub fn Version.retired(self) -> Version { Version { is_added: @is_added, is_retired: true } }
+
+// Whether the drive was replaced or retired between this version and a later one.
+pub fn Version.is_given_up_by(self, later: Version) -> Bool {
+  (@is_retired, @generation) < (later.is_retired, later.generation)
 }
 
 // How many of the drives came after the volume was formatted.
@@ -135,8 +147,10 @@ pub fn write_header(edit image: [u8], label: Label, versions: [Version], log_che
 pub fn write_version(edit image: [u8], number: Int, version: Version) {
   at = versions_at + version_size * number
   edit slot = image[at..at + version_size]
-  flags: u32 = if version.is_added { added_bit } else { 0 }
-  slot.store_le64(0, u64(version.generation) | u64(flags) | (u64(version.changes_apart) << 32))
+  added: u32 = if version.is_added { added_bit } else { 0 }
+  retired: u32 = if version.is_retired { retired_bit } else { 0 }
+  generation_and_flags = u32(version.generation) | added | retired
+  slot.store_le64(0, u64(generation_and_flags) | (u64(version.changes_apart) << 32))
   slot.store_le64(8, u64(version.changes) | (u64(version.changes_alone) << change_bits))
 }
 
@@ -179,6 +193,7 @@ pub fn read_header(image: [u8]) -> Header fails Damaged {
     checked = image.slice(checked_from, input.position()) else fail Damaged {}
     if crc.crc32c(0, checked) != checksum or input.remaining() != log_size { fail Damaged {} }
     if number >= versions.size or image.size > capacity { fail Damaged {} }
+    if versions[number].is_retired { fail Damaged {} }
     Header { label: Label { volume, number, capacity, is_unsettled }, versions, log_checksum }
   } catch cursor.Error(_) {
     fail Damaged {}
@@ -189,8 +204,9 @@ fn read_size(edit input: Cursor) -> Size { Size.of(input.le64()) else fail Damag
 
 fn read_version(edit input: Cursor) -> Version {
   generation_and_flags = input.le32()
-  generation = generation_and_flags & ~added_bit
+  generation = generation_and_flags & max_generation
   is_added = (generation_and_flags & added_bit) != 0
+  is_retired = (generation_and_flags & retired_bit) != 0
   changes_apart = input.le32()
   counts = input.le64()
   changes = Int(counts & max_changes)
@@ -198,7 +214,7 @@ fn read_version(edit input: Cursor) -> Version {
 
   // No drive lives to count this high, and a forged count mustn't overflow at the next change.
   if generation > 1 << 29 { fail Damaged {} }
-  Version { generation, changes, changes_apart, changes_alone, is_added }
+  Version { is_added, is_retired, generation, changes, changes_apart, changes_alone }
 }
 
 // The bytes that an item takes in the log, with a file's contents.

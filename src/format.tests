@@ -31,6 +31,8 @@ test "a version's flags have the documented layout" {
   var image = image_with_a_log()
   write_version(edit image, 1, Version { generation: 1, is_added: true })
   expect image[64..68] == [1, 0, 0, 0x80]
+  write_version(edit image, 1, Version { generation: 1 }.retired())
+  expect image[64..68] == [0, 0, 0, 0x40]
 }
 
 test "a drive can still be changed apart when that count is full" {
@@ -109,6 +111,12 @@ test "a header that contradicts itself is refused, even with the right checksum"
   var image = image_with_a_log()
   wrong = each(Label { ..label, number: 2 }, Label { ..label, capacity: image.size - 1 })
   write_header(edit image, wrong, versions, 99)
+  expect read_header(image) fails Damaged {}
+}
+
+test "a header that says its own drive is retired is refused" {
+  var image = image_with_a_log()
+  write_header(edit image, label, [Version {}, Version {}.retired()], 99)
   expect read_header(image) fails Damaged {}
 }
 

@@ -48,7 +48,7 @@ fn Volume.put(edit self, id: Id, path: Str, item: Item, contents: [u8], freed: I
 }
 
 fn Volume.checked_copies(self, copies: Int) -> u32 fails Error {
-  if not 1 <= copies <= @drives.size { fail :bad_copies }
+  if not 1 <= copies <= @drive_count() { fail :bad_copies }
   u32(copies)
 }
 

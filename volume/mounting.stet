@@ -1,7 +1,7 @@
 part of drives
 
 // An image that wasn't used, by its position in the list that was mounted. One is out of date if it
-// missed a change that another drive knows it had, or has been replaced.
+// missed a change that another drive knows it had, or has been replaced or retired.
 pub data SetAside { position: Int, reason: SetAsideReason }
 pub type SetAsideReason = unreadable | out_of_date
 
@@ -9,9 +9,15 @@ pub type SetAsideReason = unreadable | out_of_date
 // drive, and is listed in `set_aside`. Every file's checksum is tested here, and a damaged copy of
 // a group counts as missing too.
 pub fn Volume.mount(take images: List<List<u8>>) -> Volume fails Error {
-  // It warns unless every drive is there, and none is unsettled.
+  // It warns unless every drive in service is there, and none is unsettled.
   claim if succeeds and result.knows_every_group {
-    every slot in result.drives { slot is some(drive) and not drive.label.is_unsettled }
+    every number, slot in result.drives {
+      if slot is some(drive) {
+        not drive.label.is_unsettled
+      } else {
+        result.versions[number].is_retired
+      }
+    }
   }
 
   var opened = List<Opened>(), set_aside = List<SetAside>()
@@ -109,10 +115,11 @@ fn Volume.plug_in(edit self, take image: Opened) fails Error {
   if @drives[number] is not none { fail :duplicate_drive }
   @drives[number] = take image.drive
 
-  // In images from before headers had the flag, a drive that missed a replacement is the only sign
-  // that it's unsettled. Whatever next writes its header may end that sign, but saves the flag.
+  // A drive that missed a replacement or a retirement may be the only sign that it's unsettled, as
+  // in images from before headers had the flag. Whatever next writes its header may end that sign,
+  // but saves the flag.
   for other, version in image.versions {
-    if version.generation < @versions[other].generation { @drive(number).set_unsettled(true) }
+    if version.is_given_up_by(@versions[other]) { @drive(number).set_unsettled(true) }
   }
 }
 

@@ -12,7 +12,7 @@ pub fn Volume.replace(edit self, number: Int, capacity: Size) -> Repair? fails E
   claim if succeeds and result is none { @knows_every_group == old @knows_every_group }
   claim if succeeds and result is some(repair) { repair.may_omit_losses or old @knows_every_group }
 
-  if not 0 <= number < @drives.size { fail :no_such_drive }
+  @check_in_service(number)
   if @drives[number] is not none { fail :drive_present }
   count = u32(@drives.size)
   check_capacity(capacity, count)
@@ -29,7 +29,7 @@ pub fn Volume.replace(edit self, number: Int, capacity: Size) -> Repair? fails E
 
 // Gives each group back the copies that it lacks, as far as there's room. One with no whole copy is
 // first rebuilt from its damaged ones, unless some file is damaged in them all. Then it's left for
-// its owner to remove. The repair's account settles every replacement.
+// its owner to remove. The repair's account settles every replacement and retirement.
 pub fn Volume.repair(edit self) -> Repair fails Error {
   claim if succeeds { result.may_omit_losses == not old @knows_every_group }
 

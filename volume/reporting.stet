@@ -1,8 +1,9 @@
 part of drives
 
 // The paths of groups, sorted. Every file of a served group can be read, and none of a lost one.
-// `may_omit_losses` says that the volume was mounted without some drive, or while a replacement was
-// unsettled, and so can't name the groups that were only on missing or replaced drives.
+// `may_omit_losses` says that the volume was mounted without some drive, or while a replacement or
+// retirement was unsettled, and so can't name the groups that were only on the drives that are
+// gone.
 pub data Report { served: List<Text>, lost: List<Text>, may_omit_losses: Bool }
 
 // Says what would be left if only these drives survived. They have to be present, in any order.
