@@ -10,6 +10,7 @@ pub module
 
 part volume/changing
 part volume/copies
+part volume/evacuating
 part volume/mounting
 part volume/reading
 part volume/renaming

@@ -51,6 +51,17 @@ test "a retirement is unsettled until a repair, if another drive is missing" {
   expect remounted(volume).read("/a/steps") fails :not_found
 }
 
+test "a retirement stays unsettled while drives come and go" {
+  var volume = unsettled()
+  expect volume.add_drive(10_000) == 3 and volume.retire(1) is none
+  volume = mounted(volume, [2, 3])
+  expect_warning(volume)
+
+  expect volume.repair() == warning and volume.holders("/v") == [2, 3]
+  expect volume.read("/a/steps") fails :not_found
+  expect remounted(volume).read("/a/steps") fails :not_found
+}
+
 test "a volume that kept running names the losses of all the drives that it retired" {
   var volume = four_procedures()
   for number in [0, 1] { volume.unplug(number) }

@@ -58,6 +58,12 @@ fn Volume.add_copies(edit self, id: Id, homes: [Int]) {
   @group(id).holders.extend(homes)
 }
 
+// Adds a copy on a drive that was chosen some time ago, and so checks that it still has none.
+fn Volume.add_planned_copy(edit self, id: Id, home: Int) {
+  if @group(id).carriers().has(home) { panic("a drive was to get a second copy of a group") }
+  @add_copies(id, [home])
+}
+
 fn Volume.drop_copy(edit self, id: Id, number: Int) {
   path = @index.path_of(id)
   @drive(number).remove(path)
@@ -74,7 +80,12 @@ fn Volume.choose_drives(self, path: Str, size: Int, count: Int, except: [Int]) -
     }
   }
 
-  var offers = @drives.map(slot => {
+  choose_among(@offers(path), size, count, except)
+}
+
+// What each drive has to offer a group at `path`.
+fn Volume.offers(self, path: Str) -> List<Offer> {
+  @drives.map(slot => {
     drive = slot else return Offer { is_open: false, room: 0, path_cost: 0, group_count: 0 }
     Offer {
       is_open: true,
@@ -83,16 +94,26 @@ fn Volume.choose_drives(self, path: Str, size: Int, count: Int, except: [Int]) -
       group_count: drive.group_count,
     }
   })
+}
 
-  for at, number in except {
-    invariant every i, offer in offers {
-      if offer.is_open { @drives[i] is not none and not except[..at].has(i) }
+fn choose_among(offers: [Offer], size: Int, count: Int, except: [Int]) -> List<Int>? {
+  claim if result is some(chosen) { chosen.size == count and placement.are_different(chosen) }
+  claim if result is some(chosen) {
+    every number in chosen {
+      offers.get(number) is some(offer) and offer.is_open and not except.has(number)
     }
-
-    offers[number].is_open = false
   }
 
-  placement.choose(offers, size, count)
+  var left = copy offers
+  for at, number in except {
+    invariant every i, offer in left {
+      if offer.is_open { offers[i].is_open and not except[..at].has(i) }
+    }
+
+    left[number].is_open = false
+  }
+
+  placement.choose(left, size, count)
 }
 
 fn Volume.copy_between(edit self, giver: Int, taker: Int, from: Str, to: Str) {

@@ -62,6 +62,11 @@ pub fn Volume.image(self, number: Int) -> [u8] fails Error {
 // Simulates the failure of a drive, and returns its image. The volume carries on without it.
 pub fn Volume.unplug(edit self, number: Int) -> ignorable List<u8> fails Error {
   @check_present(number)
+  @take_out(number).into_image()
+}
+
+// Returns a present drive, whose copies no longer count.
+fn Volume.take_out(edit self, number: Int) -> Drive {
   for id in @group_ids() {
     edit group = @group(id)
     group.holders.retain(holder => holder != number)
@@ -70,7 +75,7 @@ pub fn Volume.unplug(edit self, number: Int) -> ignorable List<u8> fails Error {
 
   drive = @drives[number].take() else panic("the drive was present")
   @choose_witnesses()
-  drive.into_image()
+  drive
 }
 
 fn Volume.group_ids(self) -> List<Id> {

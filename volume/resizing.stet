@@ -19,21 +19,30 @@ pub fn Volume.add_drive(edit self, capacity: Size) -> Int fails Error {
   number
 }
 
-// Takes a missing drive out of the volume for good, as by a replacement with no new drive. Once no
-// drive is missing, it repairs the volume and says how that went. Until then it returns none.
+// Takes a drive out of the volume for good. If it's present, its copies move to the other drives,
+// and there's no account to return. If it's missing, this is a replacement with no new drive: once
+// no drive is missing, it repairs the volume and says how that went, and until then it returns
+// none.
 pub fn Volume.retire(edit self, number: Int) -> Repair? fails Error {
   claim if succeeds and result is none { @knows_every_group == old @knows_every_group }
   claim if succeeds and result is some(repair) { repair.may_omit_losses or old @knows_every_group }
 
   @check_in_service(number)
   if @present_drives().all(other => other == number) { fail :no_drives }
-  if @drives[number] is not none { fail :drive_present }
+  if @drives[number] is not none {
+    @check_every_drive()
+    @evacuate(number)
+    leaving = @take_out(number)
+    @record_retirement(number, leaving.label.is_unsettled)
+    return none
+  }
 
   @record_retirement(number, is_unsettled: true)
   if @has_every_drive() { @repair() } else { none }
 }
 
-// There's no new drive to carry the mark that a repair is owed, so those that stay are marked.
+// If a repair is owed, the drives that stay have to say so, since no new one takes this one's
+// place.
 fn Volume.record_retirement(edit self, number: Int, is_unsettled: Bool) {
   @versions[number] = @versions[number].retired()
   others = @present_drives()
