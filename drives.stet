@@ -8,6 +8,7 @@
 
 pub module
 
+part volume/balancing
 part volume/changing
 part volume/copies
 part volume/evacuating

@@ -1,12 +1,14 @@
 import drives { SetAside, Volume }
-import ./helpers { four_procedures, images_of, mounted, new_volume, text_at, view_of, with_damage }
+import ./helpers {
+  four_procedures, group_counts, images_of, mounted, new_volume, text_at, view_of, with_damage,
+}
 
 const first_is_old = [SetAside { position: 0, reason: :out_of_date }]
 
 test "an added drive starts blank, and counts as missing when it isn't mounted" {
   var volume = four_procedures()
   expect volume.add_drive(10_000) == 3 and volume.present_drives() == [0, 1, 2, 3]
-  expect volume.usage().drives.map(drive => drive.groups) == [2, 2, 1, 0]
+  expect group_counts(volume) == [2, 2, 1, 0]
   expect view_of(mounted(volume, [0, 1, 2, 3])) == view_of(four_procedures())
   volume.declare("/d")
   expect volume.holders("/d") == [3]

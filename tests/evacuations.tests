@@ -1,10 +1,10 @@
 // A drive is retired while it's present, so its copies move to the others.
 import drives { Report, SetAside, Volume }
-import ./helpers { four_procedures, images_of, mounted, new_volume, text_at, view_of, with_damage }
+import ./helpers {
+  four_procedures, group_counts, images_of, mounted, new_volume, text_at, view_of, with_damage,
+}
 
 const first_is_old = [SetAside { position: 0, reason: :out_of_date }]
-
-fn group_counts(volume: Volume) -> List<Int> { volume.usage().drives.map(drive => drive.groups) }
 
 test "a retired drive's copies move, and the others are a whole volume" {
   var volume = four_procedures()

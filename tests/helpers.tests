@@ -35,6 +35,10 @@ pub fn names_in(volume: Volume, path: Str) -> List<Text> {
   volume.list(path).map(entry => entry.name)
 }
 
+pub fn group_counts(volume: Volume) -> List<Int> {
+  volume.usage().drives.map(drive => drive.groups)
+}
+
 pub fn images_of(volume: Volume, numbers: [Int]) -> List<List<u8>> {
   numbers.map(number => copy volume.image(number))
 }

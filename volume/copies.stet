@@ -49,6 +49,15 @@ fn Volume.new_homes(self, id: Id, count: Int, growth: Int) -> List<Int>? {
   @choose_drives(path, @drive(group.holders[0]).size_of(path) + growth, count, group.carriers())
 }
 
+// One copy of a group, and the bytes that it takes without the directories above it.
+type SizedCopy { id: Id, path: Text, size: Int }
+
+fn Volume.sized_copy(self, id: Id) -> SizedCopy {
+  path = @index.path_of(id)
+  size = @drive(@group(id).holders[0]).size_of(path)
+  SizedCopy { id, path, size }
+}
+
 fn Volume.add_copies(edit self, id: Id, homes: [Int]) {
   proved require if @group(id) returns group { group.are_new_homes(homes) }
 

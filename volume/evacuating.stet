@@ -2,17 +2,8 @@
 // ones before it went, and any may find none. So they're all planned before a drive is touched.
 part of drives
 
-// One copy of a group, and the bytes that it takes without the directories above it.
-type SizedCopy { id: Id, path: Text, size: Int }
-
 // What a plan has given one drive so far. `directories` are those above the groups, in the index.
 type Arrivals { groups: List<Id> = [], size: Int = 0, directories: Set<Id> = Set() }
-
-fn Volume.sized_copy(self, id: Id) -> SizedCopy {
-  path = @index.path_of(id)
-  size = @drive(@group(id).holders[0]).size_of(path)
-  SizedCopy { id, path, size }
-}
 
 // Gives each of a drive's groups a copy on another drive, unless it's already on them all.
 fn Volume.evacuate(edit self, number: Int) fails Error {
