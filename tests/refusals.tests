@@ -26,9 +26,9 @@ pub fn obstacles(model: Model, after: Model, all_drives: [Drive], change: Change
 }
 
 // Whether a change may take a group off a drive, other than by removing it.
-pub fn may_evict(after: Model, drive: Drive, change: Change, group: Str) -> Bool {
+pub fn may_evict(before: Model, after: Model, drive: Drive, change: Change, group: Str) -> Bool {
   if change is :set_copies(path, _) { return path == group }
-  growing_group(after, change) == group and drive.room(after) < 0
+  growing_group(after, change) == group and drive.room(after) < least_room(before, drive)
 }
 
 fn has_room(model: Model, after: Model, present: [Drive], change: Change) -> Bool {
@@ -36,7 +36,7 @@ fn has_room(model: Model, after: Model, present: [Drive], change: Change) -> Boo
     // No group moves, and the old directories are freed only once the new ones are there.
     return present.filter(drive => carries(drive, from)).all(drive => {
       paths = after.paths(drive.groups.map(group => change.moved(group)))
-      drive.room_with(after, Set.of(paths + parents(from)).keys()) >= 0
+      drive.room_with(after, Set.of(paths + parents(from)).keys()) >= least_room(model, drive)
     })
   }
 
@@ -47,11 +47,14 @@ fn has_room(model: Model, after: Model, present: [Drive], change: Change) -> Boo
   }
 
   needed <= present.count(drive => {
-    if drive.groups.has(group) { return drive.room(after) >= 0 }
+    if drive.groups.has(group) { return drive.room(after) >= least_room(model, drive) }
     there = model.paths(drive.groups)
     drive.room(model) >= size_of(after, after.paths([group]).filter(path => not there.has(path)))
   })
 }
+
+// A drive that was full when another was added has less than no room, and mustn't get any fuller.
+fn least_room(model: Model, drive: Drive) -> Int { min(drive.room(model), 0) }
 
 // The group that a change needs room for.
 fn growing_group(after: Model, change: Change) -> Text? {

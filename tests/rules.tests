@@ -38,11 +38,35 @@ type World {
 
 test "the rules hold through changes and failures" (seed: u64, space: Space) {
   set_time_limit(120s)
-  for run in 0..8 { run_world(random.stream(seed, run), space) }
+  for run in 0..8 {
+    run_world(random.stream(seed, run), World {
+      space,
+      volume: new_volume(drive_count, space.capacity),
+    })
+  }
 }
 
-fn run_world(take rng: Rng, space: Space) {
-  var world = World { space, volume: new_volume(drive_count, space.capacity) }
+test "the rules hold on drives that were full when another was added" (seed: u64) {
+  set_time_limit(120s)
+  var volume = new_volume(drive_count - 1, Space.tight.capacity), model = Model {}
+  changes: List<Change> = [
+    :declare("/a/a", 2),
+    :declare("/a/c", 2),
+    :write("/a/a/ab", "small"),
+    :write("/a/c/c", "filler".pad_end(473, '.')),
+  ]
+
+  for change in changes {
+    apply(edit volume, change)
+    expect model.apply(change)
+  }
+
+  _ = volume.add_drive(Space.tight.capacity)
+  expect volume.usage().drives[..2].all(drive => drive.room == -16)
+  run_world(random.new(seed), World { space: :tight, volume, model })
+}
+
+fn run_world(take rng: Rng, take world: World) {
   var history = List<List<List<u8>>>()
   world.check_each_drive()
   for _ in 0..80 {
@@ -54,7 +78,7 @@ fn run_world(take rng: Rng, space: Space) {
       7 => world.mount(rng.sample(all_drives, rng.between(1, drive_count - 1)))
       8 => world.mount(all_drives)
       9 | 10 => world.damage(edit rng)
-      11 | 12 if space is :tight => world.nearly_fill(edit rng)
+      11 | 12 if world.space is :tight => world.nearly_fill(edit rng)
       else => world.change(random_change(edit rng, world.model))
     }
 
@@ -137,19 +161,19 @@ fn World.change(edit self, change: Change) {
   }
 
   expect makes_sense and reasons == []
-  @model = changed
+  earlier = replace(edit @model, changed)
   @damaged = @damaged.map(((number, path)) => (number, change.moved(path)))
   @damaged.retain(((_, path)) => @model.has(path))
-  @check_no_needless_move(change)
+  @check_no_needless_move(earlier, change)
 }
 
-fn World.check_no_needless_move(self, change: Change) {
+fn World.check_no_needless_move(self, earlier: Model, change: Change) {
   for number in @volume.present_drives() {
     for group in @seen[number].groups {
       path = change.moved(group)
       if @seen[number].damaged.has(group) { continue }
       if not @model.has(path) or @volume.holders(path).has(number) { continue }
-      expect may_evict(@model, @seen[number], change, group)
+      expect may_evict(earlier, @model, @seen[number], change, group)
     }
   }
 }
