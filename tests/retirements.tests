@@ -79,6 +79,12 @@ test "a drive that was retired can't rejoin, however much it did alone" {
   expect Volume.mount(alone.unmount() + [copy volume.image(each(1, 2))]).set_aside == first_is_old
 }
 
+test "a drive that two others each retired, while they were apart, still leaves a warning" {
+  var first = mounted(four_procedures(), [2]), second = mounted(four_procedures(), [1])
+  expect first.retire(0) is none and second.retire(0) is none
+  expect_warning(Volume.mount(first.unmount() + second.unmount()))
+}
+
 test "a drive stays retired, though one that was apart replaced it" {
   var first = mounted(four_procedures(), [2]), second = mounted(four_procedures(), [1])
   expect first.retire(0) is none and second.replace(0, 10_000) is none

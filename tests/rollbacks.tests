@@ -21,19 +21,30 @@ test "an image is out of date beside the drives that saw a change that it lacks"
   count: DriveCount,
 ) {
   set_time_limit(120s)
-  for run in 0..4 { run_world(random.stream(seed, run), count) }
+  for run in 0..4 {
+    run_world(random.stream(seed, run), count, is_resized: false)
+  }
 }
 
-fn run_world(take rng: Rng, count: DriveCount) {
+test "that holds while drives are added, retired and evened out" (seed: u64, count: DriveCount) {
+  set_time_limit(120s)
+  run_world(random.new(seed), count, is_resized: true)
+}
+
+fn run_world(take rng: Rng, count: DriveCount, is_resized: Bool) {
   var world = World { volume: new_volume(count, capacity) }
   for step in 0..80 {
-    number = rng.below(count)
+    numbers = world.all_drives()
+    number = numbers[rng.below(numbers.size)]
     world.backups.push(Backup { number, image: world.image(number) })
-    match rng.below(20) {
+    match rng.below(if is_resized { 26 } else { 20 }) {
       0 | 1 => world.unplug(number)
-      2 | 3 => world.mount(rng.sample(world.all_drives(), rng.between(1, count)))
-      4 | 5 | 6 => world.mount(world.all_drives())
-      7 => world.replace(number, loose: rng.below(count))
+      2 | 3 => world.mount(rng.sample(numbers, rng.between(1, numbers.size)))
+      4 | 5 | 6 => world.mount(numbers)
+      7 => world.replace(number, loose: numbers[rng.below(numbers.size)])
+      20 | 21 => if numbers.size < 5 { world.add_drive() }
+      22 | 23 => if numbers.size > 2 { world.retire(number) }
+      24 | 25 => world.even_out()
       else => world.change(edit rng, name: "n{step}")
     }
 
@@ -65,7 +76,9 @@ fn World.check(self, edit rng: Rng, backup: Backup) {
   expect both.set_aside.size == 1 and both.image(backup.number) == @image(backup.number)
 }
 
-fn World.all_drives(self) -> List<Int> { List.filled_by(@volume.drive_count(), number => number) }
+fn World.all_drives(self) -> List<Int> {
+  (@volume.present_drives() + @volume.missing_drives()).sorted()
+}
 
 fn World.image(self, number: Int) -> List<u8> {
   if @shelf.has(number) { copy @shelf[number] } else { copy @volume.image(number) }
@@ -78,7 +91,7 @@ fn World.unplug(edit self, number: Int) {
 }
 
 fn World.mount(edit self, numbers: [Int]) {
-  images = @images(@all_drives())
+  images = Map.of(@all_drives(), number => (number, @image(number)))
   @volume = Volume.mount(@images(numbers))
   expect @volume.set_aside == []
   @shelf = Map.of(@volume.missing_drives(), number => (number, images[number]))
@@ -100,6 +113,33 @@ fn World.replace(edit self, number: Int, loose: Int) {
   _ = @shelf.swap_remove(number)
   _ = @volume.replace(number, capacity)
   @note_change(@volume.present_drives())
+}
+
+fn World.add_drive(edit self) {
+  @mount(@all_drives())
+  _ = @volume.add_drive(capacity)
+  @note_change(@volume.present_drives())
+}
+
+// It may be present or missing. Its own images are never current again, as other tests check.
+fn World.retire(edit self, number: Int) {
+  is_missing = @shelf.has(number)
+  @mount(@all_drives().filter(other => other != number or not is_missing))
+  _ = @volume.retire(number) catch :no_room { return }
+  @shelf.clear()
+  @backups.retain(backup => backup.number != number)
+
+  // The drive can no longer speak for the changes that it saw.
+  for edit backup in @backups { backup.missed.retain(company => not company.has(number)) }
+  @note_change(@volume.present_drives())
+}
+
+// It changes just the drives that gain or lose a group.
+fn World.even_out(edit self) {
+  @mount(@all_drives())
+  before = Map.of(@all_drives(), number => (number, @volume.report([number]).served))
+  _ = @volume.even_out()
+  @note_change(@all_drives().filter(number => @volume.report([number]).served != before[number]))
 }
 
 fn World.groups(self) -> List<Text> { @volume.report(@volume.present_drives()).served }

@@ -1,0 +1,115 @@
+// Drives fail, and are retired, replaced and added at random, beside a ledger of what the user has
+// been told. Any few of them may be mounted, so some learn of a retirement late, or never.
+import drives { Repair, Volume }
+import random { Rng }
+import ./helpers { new_volume, text_at }
+
+const capacity = 100_000
+
+type World {
+  volume: Volume,
+
+  // The last image of each drive that isn't mounted, and hasn't been retired or replaced.
+  shelf: Map<Int, List<u8>> = Map(),
+
+  // The groups that no repair has accounted for, and what was last written in each.
+  owed: Map<Text, Text> = Map(),
+}
+
+test "no group goes missing with a retired drive until a repair has accounted for it" (seed: u64) {
+  set_time_limit(120s)
+  for run in 0..8 { run_world(random.stream(seed, run)) }
+}
+
+fn run_world(take rng: Rng) {
+  var world = World { volume: new_volume(rng.between(2, 5), capacity) }
+  for step in 0..80 {
+    present = world.volume.present_drives()
+    one = present[rng.below(present.size)]
+    match rng.below(20) {
+      0 | 1 | 2 => if present.size > 1 { world.shelf[one] = world.volume.unplug(one) }
+      3 | 4 | 5 => world.give_up_a_drive(edit rng)
+      6 => world.mount(rng.sample(world.images().keys(), rng.between(1, world.images().size)))
+      7 | 8 | 9 => world.mount(world.images().keys())
+      10 | 11 => world.write(edit rng, "{step}")
+      else => if world.volume.missing_drives().is_empty() {
+        world.change_whole(edit rng, one, step)
+      }
+    }
+
+    world.check(world.volume)
+    world.check(Volume.mount(world.images().values()))
+  }
+}
+
+// The harm: each group is as it was last written, or else the user is told that it isn't there.
+fn World.check(self, volume: Volume) {
+  report = volume.report(volume.present_drives())
+  for group, contents in @owed {
+    if report.served.has(group) {
+      expect text_at(volume, "{group}/steps") == contents
+    } else {
+      expect report.may_omit_losses or report.lost.has(group)
+      expect volume.read("{group}/steps") fails :unavailable
+    }
+  }
+}
+
+fn World.images(self) -> Map<Int, List<u8>> {
+  var images = copy @shelf
+  for number in @volume.present_drives() { images[number] = @volume.image(number) }
+  images
+}
+
+fn World.mount(edit self, numbers: [Int]) {
+  images = @images()
+  @volume = Volume.mount(numbers.map(number => copy images[number]))
+  @shelf = images.filter((number, _) => not numbers.has(number))
+}
+
+fn World.give_up_a_drive(edit self, edit rng: Rng) {
+  missing = @volume.missing_drives()
+  number = rng.choice(missing) else return
+  _ = @shelf.swap_remove(number)
+  account = if rng.chance(0.7) { @volume.retire(number) } else { @volume.replace(number, capacity) }
+  expect (account is not none) == (missing.size == 1)
+  if account is some(repair) { @take_account(repair) }
+}
+
+fn World.take_account(edit self, repair: Repair) {
+  served = @volume.report(@volume.present_drives()).served
+  @owed.retain((group, _) => {
+    served.has(group) or not (repair.may_omit_losses or repair.lost.has(group))
+  })
+
+  // What's left on the shelf is of drives that this volume has given up. It's whole without them.
+  @shelf.clear()
+  whole = Volume.mount(@images().values())
+  expect whole.missing_drives() == [] and not whole.report([]).may_omit_losses
+}
+
+fn World.write(edit self, edit rng: Rng, contents: Str) {
+  group = rng.choice(@volume.report(@volume.present_drives()).served) else return
+  @volume.write("{group}/steps", contents) catch :drive_missing {
+    expect not @volume.missing_drives().is_empty()
+    return
+  }
+
+  @owed[group] = contents
+}
+
+// Makes one of the calls that need every drive.
+fn World.change_whole(edit self, edit rng: Rng, one: Int, step: Int) {
+  count = @volume.drive_count()
+  match rng.below(9) {
+    0 | 1 => if count < 5 { _ = @volume.add_drive(capacity) }
+    2 | 3 => if count > 1 { expect @volume.retire(one) is none }
+    4 => _ = @volume.even_out()
+    5 => @take_account(@volume.repair())
+    else => {
+      @volume.declare("/g{step}", copies: if rng.chance(0.3) { min(2, count) } else { 1 })
+      @volume.write("/g{step}/steps", "first")
+      @owed["/g{step}"] = "first"
+    }
+  }
+}
