@@ -67,6 +67,9 @@ pub unique type Volume {
   // The first two drives that are present, so that a change needn't search for one to tell.
   witnesses: List<Int> = [],
 
+  // Whether every drive in service is present, so that a change needn't look at them all.
+  company: Company = :together,
+
   // The groups, and the directories above them, which have no value. It's kept only in memory.
   index: Tree<Group?> = Tree.new(none),
 
@@ -117,7 +120,7 @@ pub fn Volume.format(id: u64, capacities: [Size]) -> Volume fails Error {
     versions: List.filled(count, Version {}),
   }
 
-  volume.choose_witnesses()
+  volume.take_attendance()
   volume.commit(volume.present_drives())
   volume
 }
@@ -206,12 +209,8 @@ fn Volume.index_path(edit self, path: Str) -> Id {
 
 // Ends a change, on all the drives that it touched.
 fn Volume.commit(edit self, touched: [Int]) {
-  company = @company()
-  for number in touched { @versions[number] = @versions[number].after_change(company) }
-  for number in touched {
-    edit drive = @drives[number] else panic("a missing drive was changed")
-    drive.commit(@versions)
-  }
+  for number in touched { @versions[number] = @versions[number].after_change(@company) }
+  for number in touched { @save_header(number) }
 
   // Some other drive has to know of the change, or an image that lacks it would pass for current.
   // Drives that change together tell each other. Telling them all would make every write slow.
@@ -220,9 +219,22 @@ fn Volume.commit(edit self, touched: [Int]) {
   }
 }
 
-fn Volume.company(self) -> Company {
-  if @has_every_drive() { :together } else if @witnesses.size > 1 { :apart } else { :alone }
+// Writes every drive's version to one drive. That by itself doesn't outdate its earlier images.
+fn Volume.save_header(edit self, number: Int) {
+  edit drive = @drives[number] else panic("a missing drive was changed")
+
+  // allow(slow-guard): only a full drive looks through the versions, which it's about to write.
+  drive.commit(@versions)
 }
 
-// It has to be called whenever a drive comes or goes.
-fn Volume.choose_witnesses(edit self) { @witnesses = @present_drives().first_items(2) }
+// It has to be called whenever a drive comes, goes or is retired.
+fn Volume.take_attendance(edit self) {
+  @witnesses = @present_drives().first_items(2)
+  @company = if @has_every_drive() {
+    :together
+  } else if @witnesses.size > 1 {
+    :apart
+  } else {
+    :alone
+  }
+}

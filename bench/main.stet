@@ -59,6 +59,14 @@ fn small_files(drive_count: Size) {
     _ = volume.replace(0, 1 << 30)
   })
 
+  timed("add a drive", 1, () => { _ = volume.add_drive(1 << 30) })
+  timed("even out", 1, () => { _ = volume.even_out() })
+  timed("retire a present drive", 1, () => { _ = volume.retire(1) })
+  timed("retire a missing drive", 1, () => {
+    volume.unplug(2)
+    _ = volume.retire(2)
+  })
+
   used = usage.drives.sum(drive => drive.used)
   Console.print("{usage.duplicated_directories} of {used} bytes are duplicated directories")
 }

@@ -61,7 +61,7 @@ pub data Version {
 }
 
 const max_generation = (1 << 30) - 1
-pub type Generation = Int where 0 <= it <= max_generation
+pub type Generation = u32 where it <= max_generation
 
 // These two share a u64, since the header of a full drive has no room to grow.
 const change_bits = 40
@@ -149,7 +149,7 @@ pub fn write_version(edit image: [u8], number: Int, version: Version) {
   edit slot = image[at..at + version_size]
   added: u32 = if version.is_added { added_bit } else { 0 }
   retired: u32 = if version.is_retired { retired_bit } else { 0 }
-  generation_and_flags = u32(version.generation) | added | retired
+  generation_and_flags = version.generation | added | retired
   slot.store_le64(0, u64(generation_and_flags) | (u64(version.changes_apart) << 32))
   slot.store_le64(8, u64(version.changes) | (u64(version.changes_alone) << change_bits))
 }

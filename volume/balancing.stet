@@ -26,7 +26,7 @@ pub fn Volume.even_out(edit self) -> List<Text> fails Error {
 
   // A group's other drives are told. Otherwise an old image of the drive that it left would pass
   // for a current copy beside them, and they could be changed without the one that moved.
-  for number in bystanders { @drive(number).commit(@versions) }
+  for number in bystanders { @save_header(number) }
   moved.sorted()
 }
 

@@ -36,7 +36,7 @@ pub fn Volume.mount(take images: List<List<u8>>) -> Volume fails Error {
   for image in take opened { volume.plug_in(image) }
   if volume.present_drives().is_empty() { fail :no_drives }
 
-  volume.choose_witnesses()
+  volume.take_attendance()
   volume.set_aside.sort_by(image => image.position)
   volume.knows_every_group = volume.has_every_drive() and volume.unsettled_drives().is_empty()
   for number in volume.present_drives() { volume.index_drive(number) }
@@ -74,7 +74,7 @@ fn Volume.take_out(edit self, number: Int) -> Drive {
   }
 
   drive = @drives[number].take() else panic("the drive was present")
-  @choose_witnesses()
+  @take_attendance()
   drive
 }
 

@@ -20,7 +20,7 @@ pub fn Volume.replace(edit self, number: Int, capacity: Size) -> Repair? fails E
   label = Label { volume: @id, number: u32(number), capacity, is_unsettled: true }
   @drives[number] = Drive(label, count)
   @versions[number] = @versions[number].next_generation()
-  @choose_witnesses()
+  @take_attendance()
 
   // Each drive is told, so that any of them can tell that the old one is out of date.
   @commit(@present_drives())

@@ -14,7 +14,7 @@ pub fn Volume.add_drive(edit self, capacity: Size) -> Int fails Error {
   for other in others { @drive(other).grow_header(count) }
   @drives.push(Drive(Label { volume: @id, number: u32(number), capacity }, count))
   @versions.push(Version { is_added: true })
-  @choose_witnesses()
+  @take_attendance()
   @commit(@present_drives())
   number
 }
@@ -45,6 +45,7 @@ pub fn Volume.retire(edit self, number: Int) -> Repair? fails Error {
 // place.
 fn Volume.record_retirement(edit self, number: Int, is_unsettled: Bool) {
   @versions[number] = @versions[number].retired()
+  @take_attendance()
   others = @present_drives()
   if is_unsettled {
     for other in others { @drive(other).set_unsettled(true) }
