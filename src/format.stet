@@ -79,6 +79,8 @@ pub fn Version.after_change(self, company: Company) -> Version {
     result > self
   }
 
+  claim result.is_added == @is_added and result.is_retired == @is_retired
+
   // Whatever was ahead by a change that was made together stays ahead.
   claim if company is :together { result.is_well_ahead_of(self) }
   claim every ahead: Version {
@@ -110,7 +112,16 @@ pub fn Version.next_generation(self) -> Version {
   Version { is_added: @is_added, is_retired: @is_retired, generation: @generation + 1 }
 }
 
-pub fn Version.retired(self) -> Version { Version { is_added: @is_added, is_retired: true } }
+pub fn Version.retired(self) -> Version {
+  // No image of the drive can catch up, since none that's accepted says that it's retired itself.
+  claim every other: Version {
+    if other.is_added == @is_added and not other.is_retired {
+      result > other and other.is_given_up_by(result)
+    }
+  }
+
+  Version { is_added: @is_added, is_retired: true }
+}
 
 // Whether the drive was replaced or retired between this version and a later one.
 pub fn Version.is_given_up_by(self, later: Version) -> Bool {
@@ -175,6 +186,8 @@ pub fn read_header(image: [u8]) -> Header fails Damaged {
   claim if succeeds {
     result.label.number < result.versions.size <= u32.max_value()
   }
+
+  claim if succeeds { not result.versions[result.label.number].is_retired }
 
   var input = cursor.new(image)
   {

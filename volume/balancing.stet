@@ -4,6 +4,8 @@ part of drives
 // Moves whole copies to drives that hold at least two fewer groups, until none that has room lacks
 // one. A group with a damaged copy stays where it is. Returns the groups that moved, sorted.
 pub fn Volume.even_out(edit self) -> List<Text> fails Error {
+  claim succeeds == (old self).has_every_drive()
+
   @check_every_drive()
 
   // Small groups go first, since they're the cheapest to copy and the most of them fit.

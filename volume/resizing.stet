@@ -4,6 +4,8 @@ part of drives
 // Adds a blank drive, and returns its number, which no drive has had before. Nothing moves to it.
 // Each header grows, into the eighth that's kept back if its drive is full.
 pub fn Volume.add_drive(edit self, capacity: Size) -> Int fails Error {
+  claim if succeeds { (old self).has_every_drive() and result == old @drives.size }
+
   @check_every_drive()
   number = @drives.size
   count = u32(number + 1)
@@ -26,6 +28,11 @@ pub fn Volume.add_drive(edit self, capacity: Size) -> Int fails Error {
 pub fn Volume.retire(edit self, number: Int) -> Repair? fails Error {
   claim if succeeds and result is none { @knows_every_group == old @knows_every_group }
   claim if succeeds and result is some(repair) { repair.may_omit_losses or old @knows_every_group }
+
+  // A present drive goes only if none is missing, and without a repair.
+  claim if succeeds and (old @drives).get(number) is some(some(_)) {
+    (old self).has_every_drive() and result is none
+  }
 
   @check_in_service(number)
   if @present_drives().all(other => other == number) { fail :no_drives }
