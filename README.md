@@ -58,17 +58,53 @@ that it's given, so keep them in a variable if you'd need them after it fails.
 | `image(number)`, `unmount()` | Return the bytes of one drive, or of all that are present. |
 | `Volume.mount(images)` | Mounts any of the drives. One that's unreadable or out of date is listed in `set_aside`. |
 | `replace(number, capacity)`, `repair()` | Put a blank drive in a missing one's place, rebuild damaged groups, and restore the copies. |
+| `add_drive(capacity)` | Adds a blank drive, and returns its number, which no drive has had before. |
+| `retire(number)` | Takes a drive out for good, whether it's present or missing. |
+| `even_out()` | Moves copies to the drives with fewer groups, and names the groups that moved. |
+| `drive_count()` | Counts the drives in service. Their numbers have a gap for each that was retired. |
 
 While a drive is missing, you can change only the inside of groups whose copies are all present.
 
-Replacing the last missing drive repairs the volume, and says what was lost. If you replace one and
-then mount before any repair, the volume can't name what that drive had, even with every drive
-present. Until you call `repair`, its reports say `may_omit_losses`, and a path outside its groups is
-unavailable. That repair says `may_omit_losses` too, so check the groups against a backup.
+Replacing or retiring the last missing drive repairs the volume, and says what was lost. If you give up
+a missing drive and then mount before any repair, the volume can't name what that drive had, even with
+every drive present. Until you call `repair`, its reports say `may_omit_losses`, and a path outside its
+groups is unavailable. That repair says `may_omit_losses` too, so check the groups against a backup.
 
 **`list` may be incomplete, and doesn't say so.** Above the groups, a volume that was mounted without
-some drive, or while a replacement was unsettled, lists only what its drives have. A report's
+some drive, or while such a repair was owed, lists only what its drives have. A report's
 `may_omit_losses` tells you whether there may be more.
+
+## Swapping a healthy drive
+Add the new drive first, and then retire the old one while it's still plugged in. Don't `unplug` and
+`replace` it, which gives up the groups that have no other copy.
+
+```stet
+new_drive = volume.add_drive(4_000_000)
+_ = volume.retire(0)  // Its copies move to the other drives.
+moved = volume.even_out()
+Console.print("Drive {new_drive} is in service, and {moved.size} more groups moved.")
+```
+
+All three calls need every drive. If `retire` fails with `no_room`, add another drive or free some
+room, and if it fails with `needs_repair`, call `repair`. A group that's damaged beyond repair has to be
+removed. Evening out goes by the number of groups, so a larger drive gets no more than the others.
+
+A full drive doesn't stop an addition. Its `room` in `usage()` then goes below zero, by up to 16 bytes
+for each added drive, and it still takes the changes that need no more room.
+
+## Carrying on without a spare
+Retire the drive that failed. The others are then a whole volume, in which anything can be changed.
+
+```stet
+for number in volume.missing_drives() {
+  repair = volume.retire(number) else continue  // The account comes with the last of them.
+  Console.print("Restore from a backup: {repair.lost.join(", ")}")
+  if repair.may_omit_losses { Console.print("Check the backup for other groups too.") }
+}
+```
+
+A group that should have more copies than there are drives stays short, and can still be changed. When
+a spare arrives, call `add_drive`, then `repair` to restore the copies, and then `even_out`.
 
 ## Saving the images
 The drives are bytes in memory, so a drive fails between two calls and never during one. Saving the
@@ -87,16 +123,19 @@ After a crash, mount just the set that's named. You lose the changes since it wa
 ## Old images
 An image that lacks a change to its drive is set aside as out of date when it's mounted with all the
 other drives that were present at that change, as they now are. It stays so, however often it's then
-changed as the only drive present.
+changed as the only drive present, while another is missing. Adding or retiring a drive changes every
+one that's present, and beside any of them the retired drive is out of date too.
 
 An old image can still go unnoticed. It then serves its old files with no warning, and may say that
 newer groups are "not found". That can happen if:
 - **It's mounted without a drive that saw the change.** As few as one other drive is told, so that may
-  be the one that's missing, has been replaced, or has itself been put back to an earlier image.
+  be the one that's missing, has been replaced or retired, or has itself been put back to an earlier
+  image.
 - **No other drive was present** for any change that it lacks.
 - **It has since been changed beside another drive,** as in a second volume made of saved images, or by
   a `replace`. Enough of those changes catch up, and can then set the real drive aside. But those made
   while a drive is missing never make up for one that was made with every drive.
+- **It has since retired every other drive.** It's then a whole volume, and its changes catch up too.
 - **An earlier version of this package made the changes,** either those that it lacks or its own. That
   told no other drive, and counted changes made alone with the others made while a drive was missing.
 
@@ -109,14 +148,18 @@ newer groups are "not found". That can happen if:
 - **Nothing is shared between drives.** Mounting rebuilds the index of groups in memory. Each header
   says how far every drive had got, and a change to just one drive is noted in one other's header too,
   which shows up an old image. Changes made with every drive, with some and with only one are counted
-  separately, and rank in that order. A replacement's header also says whether it still awaits a repair.
+  separately, and rank in that order. A header also says which drives were added or retired, and whether
+  a repair is still owed.
 - **A repair** rebuilds each group that has no whole copy, if each of its files is whole in some copy.
   It then gives groups their second copies before any gets a third, and so on, as far as there's room.
+- **Retiring a present drive** plans a place for each of its copies, largest first, before it moves any.
+  **Evening out** has the fullest drive give its smallest group to the emptiest, again and again.
 
 bench/main.stet puts a million files of 200 bytes in 100,000 groups on 8 drives. On the machine where
 this was written, a write took about 0.9 µs, a read 0.5 µs in order or 1.4 µs at random, renaming a
 tenth of the volume 0.6 µs, and a mount about a second. Duplicated directories took 66 KB of 287 MB.
-A header lists every drive, so on 1,000 drives a write took about 3.3 µs.
+A header lists every drive, so on 1,000 drives a write took about 3.3 µs. Adding a drive
+rewrites every log, and took about 0.4 s. Evening out took 0.2 s, and retiring a drive 0.1 s.
 
 ## What's proved, and what's tested
 The rules are numbered as in NOTES.md.
@@ -126,8 +169,9 @@ The rules are numbered as in NOTES.md.
   public method of a mounted volume, including one that's added later.
 - **A volume never counts one drive for two copies of a group** (rule 2), whole or damaged. The
   drives that it picks for new copies are all different, all present, and not among those that it
-  has down as having one. That its list matches what's really on the drives is only tested.
-- **A volume that may omit losses keeps saying so** (part of rules 8 and 9). A mount starts it
+  has down as having one. For a copy that `retire` or `even_out` moves, that's instead checked as it's
+  made. That its list matches what's really on the drives is only tested.
+- **A volume that may omit losses keeps saying so** (part of rules 8, 9 and 14). A mount starts it
   warning if a drive is missing or is marked unsettled. Every report then warns until a repair has,
   and `read` says "not found" only within a group that the volume has a whole copy of. That the mark
   is set and saved, which group a path is in, that a report or a repair names the right groups, and
@@ -137,6 +181,9 @@ The rules are numbered as in NOTES.md.
   beside another drive. Changes made while a drive is missing never catch up with one made with every
   drive, short of some four billion of them in a row. That the volume tells the three kinds apart,
   saves its versions, tells another drive and sets old images aside is only tested.
+- **A retired drive's version outranks any that its own images can have,** and counting a change
+  doesn't clear that mark. `add_drive`, `even_out` and retiring a present drive succeed only if no
+  drive is missing. That the mark is saved and heeded, and all that these calls move, is only tested.
 - The function that chooses drives returns as many as were asked for, each one offered to it with
   room for the group and its path. It refuses only when too few are. The sizes that the volume gives
   it are only tested.
@@ -148,15 +195,18 @@ they're forged with the right checksums. That assumes enough memory. A drive's t
 only because they're checked at each record. That the replay ends and builds the right tree is only
 tested, and so is the rest of a mount, which checks the files and compares the drives.
 
-**Tested:** all twelve rules, apart from old images that go unnoticed, and that a change isn't refused
-without need. How a repair rebuilds groups and shares out room (rules 11 and 12) is only tested.
+**Tested:** all fourteen rules, apart from old images that go unnoticed, and that a change isn't refused
+without need. How a repair rebuilds groups and shares out room (rules 11 and 12) is only tested,
+and so is that moving copies loses nothing (rule 13).
 - Random changes, failures, damaged files, partial mounts and replacements run beside a plain model,
   on roomy drives and on tight ones. The model counts bytes, and says whether each change has to be
   made or refused, and whether a repair left a group short that it had room for. After each step
   every drive is mounted alone and compared with the model, and so are the report and the files of a
   random set of survivors.
 - Other random runs lose, damage, fill, replace and mount drives beside a ledger of the groups that
-  no repair has accounted for.
+  no repair has accounted for. Some add and retire drives too.
+- Crowded and damaged drives are added to, retired and evened out at random. A model says where each of
+  a retired drive's copies has to go, that no copy is left that could move, and how few moves would do.
 - Old images are changed apart from the other drives, at random, and then mounted with them.
 - Images are saved at random moments on two to five drives, changed alone, and put back beside the
   drives that saw what they missed. One that missed nothing has to mount.
@@ -167,4 +217,5 @@ without need. How a repair rebuilds groups and shares out room (rules 11 and 12)
 
 **Checked at run time:** every checksum at each mount, and that each record keeps a drive's tree sound
 and its totals in range. An image that fails is set aside, or for a file's checksum, that copy is
-damaged. A mount also checks that it doesn't count a drive twice for one group, and panics if so.
+damaged. A mount also checks that it doesn't count a drive twice for one group, and panics if so, as do
+`retire` and `even_out`.
