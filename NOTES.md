@@ -1,10 +1,10 @@
 # Notes
 
 ## Open questions about the spec
-- **Is an old image still old once it has retired every other drive?** It's taken to be the start of a
-  new volume, as if it had replaced them. It's then a whole volume, so its changes count as made with
-  every drive, and can catch up. A mount can't tell it from a true last survivor, whose changes have
-  to outrank those of its own old images.
+- **What if an image that's being plugged in shows that a present drive is out of date?** A mount of
+  both would set the present one aside. Plugging in is refused instead, as `outdates_drive`, since
+  dropping that drive would throw its bytes away. It serves its old files until it's unplugged, and
+  the image then goes in.
 
 ## Rules that must always hold
 1. Any one drive, mounted alone, opens every file of every group that it holds, by its full path.
@@ -27,13 +27,15 @@
     copy unless it's left on every drive.
 14. A group that's lost with a retired drive is never "not found" until a repair has named it or warned
     me, unless I use its path again.
+15. Plugging a drive in changes no file on any drive.
+16. If I unplug a drive and plug it straight back in, every read, listing and report is as before.
 
 ## Other rules that a user would notice
 - A group is a declared folder with all that's under it. Groups don't nest, and every file is in one.
 - A volume that was mounted without some drive says "unavailable" of any path outside the groups that
   it has, even one that never existed. It says "not found" only when it's sure.
 - While a drive is missing, a volume may change only inside a group whose copies are all there. Any
-  other change is refused until that drive is mounted again, replaced or retired.
+  other change is refused until that drive is plugged in, mounted again, replaced or retired.
 - A directory above the groups exists only while a group is under it, and can't be removed by itself.
   A folder inside a group stays until it's removed.
 - A rename never replaces what's at its target. A file or folder may move to another group, but not
@@ -51,14 +53,15 @@
   missing.
 - A volume remembers the groups of a drive that's unplugged while it runs. One that was mounted
   without the drive can't name them, so it doesn't list them, and its reports say `may_omit_losses`.
-  `list` itself gives no warning.
+  `list` itself gives no warning. It learns a drive's groups when that's plugged in, and stops warning
+  once no drive is missing, unless a replacement or retirement is unsettled.
 - A replacement is unsettled until a repair has given its account, whether that repair was asked for
   or came with replacing or retiring the last missing drive. It gives up the groups that have no copy
   left, which are then "not found".
 - A volume that's mounted while a replacement is unsettled, even with every drive, says
   `may_omit_losses` in each report, and "unavailable" of a path outside its groups. That lasts through
   any changes and mounts. The next repair says `may_omit_losses` too, and settles it for later mounts.
-- An unsettled volume allows every change, and can't name what it lost. So a group can be declared at,
+- An unsettled volume allows every change. If it can't name what it lost, a group can be declared at,
   above or inside a lost one's path, or renamed to there. What the new group lacks is then "not found".
   Reports still warn.
 - An image from before headers had the unsettled flag warns if some drive hasn't changed since it
@@ -77,6 +80,8 @@
   what it had then.
 - Rule 10 needs all the drives that were present at one of the changes that the image missed. It doesn't
   hold if one of those is left out, or has been replaced, since a write doesn't reach every drive.
+- An old image that has retired every other drive is the start of a new volume, as if it had replaced
+  them. It's then a whole volume, so its changes count as made with every drive, and can catch up.
 - An old image that goes unnoticed is taken for its drive, so rules 3, 8 and 9 don't cover what it
   lacks. README.md says when that can happen.
 - A drive that's one save behind isn't brought up to date. It's set aside with all of its groups. They
@@ -117,3 +122,17 @@
   Where neither room nor damage is in the way, it moves as few copies as it can.
 - Evening out takes a drive's smallest groups first, whatever their directories cost. It changes only
   the drives that give or take a copy. A moved group's other drives are told, as a witness is.
+- Plugging in refuses an image that's unreadable, another volume's, of a present drive, out of date, or
+  that outdates a present drive or disagrees with one about a group, in that order. An image is out of
+  date if it lacks any change that the volume knows of, even one made alone, or its drive was replaced
+  or retired. The volume learns nothing from an image that it refuses, and `set_aside` stays as it is.
+- Plugging in settles nothing. If another drive was replaced or retired meanwhile, the groups that the
+  volume remembers as lost stay unavailable, and keep their paths, until they're removed or a repair
+  names them.
+- A volume believes what a plugged-in image says of its missing drives: how far they've got, and that
+  they were added, replaced or retired.
+- If a plugged-in image shows that, elsewhere, a change was made with every drive or a drive was
+  replaced or retired, the volume warns as if it had been mounted without its missing drives. It still
+  names the groups that it remembers. When the warning stops, it forgets those that no drive has.
+- A plugged-in group takes the place of any that the volume only remembers at, above or inside its path.
+  Unless their paths are the same, that starts the warning too.
