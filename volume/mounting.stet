@@ -33,13 +33,16 @@ pub fn Volume.mount(take images: List<List<u8>>) -> Volume fails Error {
   versions = latest_versions(opened)
   id = opened[0].drive.label.volume
   var volume = Volume { id, drives: List.filled_by(versions.size, _ => none), versions, set_aside }
-  for image in take opened { volume.plug_in(image) }
+  for image in take opened { volume.mount_image(image) }
   if volume.present_drives().is_empty() { fail :no_drives }
 
   volume.take_attendance()
   volume.set_aside.sort_by(image => image.position)
   volume.knows_every_group = volume.has_every_drive() and volume.unsettled_drives().is_empty()
-  for number in volume.present_drives() { volume.index_drive(number) }
+  for number in volume.present_drives() {
+    volume.index_drive(number, volume.survey(volume.drive(number)))
+  }
+
   volume
 }
 
@@ -110,7 +113,7 @@ fn latest_versions(opened: [Opened]) -> List<Version> fails Error {
   latest
 }
 
-fn Volume.plug_in(edit self, take image: Opened) fails Error {
+fn Volume.mount_image(edit self, take image: Opened) fails Error {
   number = image.drive.label.number
   if image.versions.size < @versions.size or image.versions[number] < @versions[number] {
     @set_aside.push(SetAside { position: image.position, reason: :out_of_date })
@@ -128,15 +131,45 @@ fn Volume.plug_in(edit self, take image: Opened) fails Error {
   }
 }
 
-fn Volume.index_drive(edit self, number: Int) fails Error {
+// A drive's copy of a group. `known` is the group in the index, unless it's new there.
+type FoundCopy { path: Text, copies: u32, known: Id?, is_intact: Bool }
+
+// Checks the groups of a drive that isn't in the index yet, and changes nothing. Versions can't
+// tell when two copies of one image were each changed, so each group is compared with a known copy.
+fn Volume.survey(self, drive: Drive) -> List<FoundCopy> fails Error {
+  var found = List<FoundCopy>()
+  for (path, copies) in take drive.groups() {
+    known: Id? = match @place_of(path) {
+      :nowhere => none
+      :group(id) => {
+        carriers = @group(id).carriers()
+        if carriers.size == copies or not @drive(carriers[0]).agrees_with(drive, path) {
+          fail :diverged
+        }
+
+        id
+      }
+      :ancestor(_) | :in_group(_) => fail :diverged
+    }
+
+    is_intact = drive.is_intact(path)
+    found.push(FoundCopy { path, copies, known, is_intact })
+  }
+
+  found
+}
+
+fn Volume.index_drive(edit self, number: Int, survey: [FoundCopy]) {
   claim identical(@drives, old @drives) and @knows_every_group == old @knows_every_group
 
-  for (path, copies) in @drive(number).groups() {
-    id = @index_copy(number, path, copies)
-    is_intact = @drive(number).is_intact(path)
+  for found in survey {
+    id = found.known else @index_path(found.path)
+    if found.known is none {
+      @index.value(id) = Group { copies: found.copies, holders: [] }
+    }
 
     // allow(slow-guard): it looks only at the group's few copies.
-    @group(id).add_mounted_copy(number, is_intact)
+    @group(id).add_mounted_copy(number, found.is_intact)
   }
 }
 
@@ -145,25 +178,4 @@ fn Group.add_mounted_copy(edit self, number: Int, is_intact: Bool) {
   require not @holders.has(number) and not @damaged.has(number)
 
   if is_intact { @holders.push(number) } else { @damaged.push(number) }
-}
-
-// Returns the group that a drive's copy belongs to, which may be new to the index. Versions can't
-// tell when two copies of one image were each changed, so it's compared with a copy that's known.
-fn Volume.index_copy(edit self, number: Int, path: Str, copies: u32) -> Id fails Error {
-  match @place_of(path) {
-    :nowhere => {
-      id = @index_path(path)
-      @index.value(id) = Group { copies, holders: [] }
-      id
-    }
-    :group(id) => {
-      known = @group(id).carriers()
-      if known.size == copies or not @drive(known[0]).agrees_with(@drive(number), path) {
-        fail :diverged
-      }
-
-      id
-    }
-    :ancestor(_) | :in_group(_) => fail :diverged
-  }
 }
