@@ -13,6 +13,7 @@ part volume/changing
 part volume/copies
 part volume/evacuating
 part volume/mounting
+part volume/plugging
 part volume/reading
 part volume/renaming
 part volume/repairing
@@ -41,13 +42,16 @@ pub table Error   | message: Str {
   no_room         | "too few drives have room"
   drive_missing   | "that needs a drive that's missing"
   needs_repair    | "a copy of that group is damaged, and has to be repaired first"
-  drive_present   | "a drive has to be unplugged before it's replaced"
+  drive_present   | "a drive has to be unplugged before it's replaced or plugged in"
   no_such_drive   | "the volume has no drive of that number"
   no_drives       | "a volume needs at least one usable drive"
   mixed_volumes   | "the drives are from different volumes"
   duplicate_drive | "two of the images are the same drive"
   diverged        | "the drives disagree, since copies of them were changed separately"
   drive_too_small | "a drive is too small for its own header"
+  unreadable      | "the image isn't a drive's, or its header or its log is damaged"
+  out_of_date     | "the image lacks a change to its drive, or that drive was replaced or retired"
+  outdates_drive  | "the image shows that a drive that's present is out of date"
 }
 
 Error is Shown {
@@ -84,8 +88,8 @@ pub unique type Volume {
   claim every pub method {
     if fails { identical(self, old self) }
   }
-  // Only a repair stops a volume from warning that it may omit losses.
-  claim every pub method except [repair, replace, retire] {
+  // Only a repair, or a drive's return, stops a volume from warning that it may omit losses.
+  claim every pub method except [plug_in, repair, replace, retire] {
     @knows_every_group == old @knows_every_group
   }
 

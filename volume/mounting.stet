@@ -38,7 +38,7 @@ pub fn Volume.mount(take images: List<List<u8>>) -> Volume fails Error {
 
   volume.take_attendance()
   volume.set_aside.sort_by(image => image.position)
-  volume.knows_every_group = volume.has_every_drive() and volume.unsettled_drives().is_empty()
+  volume.knows_every_group = volume.is_complete()
   for number in volume.present_drives() {
     volume.index_drive(number, volume.survey(volume.drive(number)))
   }
@@ -88,9 +88,11 @@ fn Volume.group_ids(self) -> List<Id> {
 type Opened { position: Int, drive: Drive, versions: List<Version> }
 
 // The volume's id, and the number of drives that it was formatted with.
-fn Opened.origin(self) -> (u64, Int) {
-  (@drive.label.volume, @versions.size - format.added_count(@versions))
+fn origin_of(id: u64, versions: [Version]) -> (u64, Int) {
+  (id, versions.size - format.added_count(versions))
 }
+
+fn Opened.origin(self) -> (u64, Int) { origin_of(@drive.label.volume, @versions) }
 
 // The furthest that any of the images knows each drive to have got.
 fn latest_versions(opened: [Opened]) -> List<Version> fails Error {
@@ -115,21 +117,32 @@ fn latest_versions(opened: [Opened]) -> List<Version> fails Error {
 
 fn Volume.mount_image(edit self, take image: Opened) fails Error {
   number = image.drive.label.number
-  if image.versions.size < @versions.size or image.versions[number] < @versions[number] {
+  if @is_out_of_date(number, image.versions) {
     @set_aside.push(SetAside { position: image.position, reason: :out_of_date })
     return
   }
 
   if @drives[number] is not none { fail :duplicate_drive }
   @drives[number] = take image.drive
+  @note_missed_losses(number, image.versions)
+}
 
-  // A drive that missed a replacement or a retirement may be the only sign that it's unsettled, as
-  // in images from before headers had the flag. Whatever next writes its header may end that sign,
-  // but saves the flag.
-  for other, version in image.versions {
+// Whether a drive whose header has these versions lacks a change that the volume knows it had.
+fn Volume.is_out_of_date(self, number: Int, versions: [Version]) -> Bool {
+  versions.size < @versions.size or versions[number] < @versions[number]
+}
+
+// A drive that missed a replacement or a retirement may be the only sign that it's unsettled, as in
+// images from before headers had the flag. Whatever next writes its header may end that sign, but
+// saves the flag. `versions` are those that the drive knew of.
+fn Volume.note_missed_losses(edit self, number: Int, versions: [Version]) {
+  for other, version in versions {
     if version.is_given_up_by(@versions[other]) { @drive(number).set_unsettled(true) }
   }
 }
+
+// Whether the present drives are sure to have every group that no repair has accounted for.
+fn Volume.is_complete(self) -> Bool { @has_every_drive() and @unsettled_drives().is_empty() }
 
 // A drive's copy of a group. `known` is the group in the index, unless it's new there.
 type FoundCopy { path: Text, copies: u32, known: Id?, is_intact: Bool }
@@ -143,7 +156,8 @@ fn Volume.survey(self, drive: Drive) -> List<FoundCopy> fails Error {
       :nowhere => none
       :group(id) => {
         carriers = @group(id).carriers()
-        if carriers.size == copies or not @drive(carriers[0]).agrees_with(drive, path) {
+        if carriers.size == copies { fail :diverged }
+        if carriers.first() is some(other) and not @drive(other).agrees_with(drive, path) {
           fail :diverged
         }
 

@@ -1,0 +1,171 @@
+import drives { Error, Repair, Report, Volume }
+import ./helpers { damage_file, four_procedures, images_of, mounted, new_volume, text_at, view_of }
+
+const all_four: List<Text> = ["/a", "/b", "/c", "/v"]
+
+test "a drive that's plugged back in serves its groups, and takes changes" {
+  var volume = four_procedures()
+  expect volume.plug_in(volume.unplug(0)) == 0
+  expect volume.missing_drives() == [] and volume.short_groups() == []
+  expect text_at(volume, "/a/steps") == "old" and volume.holders("/v") == [0, 1]
+  volume.declare("/d")
+  volume.write("/v/steps", "new")
+  expect text_at(mounted(volume, [each(0, 1)]), "/v/steps") == "new"
+}
+
+test "a volume still remembers the groups of a drive that's still out" {
+  var volume = four_procedures()
+  loose = volume.unplug(0)
+  volume.unplug(2)
+  volume.write("/b/steps", "new")
+  expect volume.plug_in(loose) == 0 and volume.missing_drives() == [2]
+  expect volume.report([0, 1])
+    == Report { served: ["/a", "/b", "/v"], lost: ["/c"], may_omit_losses: false }
+  expect text_at(volume, "/b/steps") == "new"
+  volume.write("/v/steps", "new")
+  expect volume.declare("/d") fails :drive_missing
+  expect volume.replace(2, 10_000) == Repair { lost: ["/c"], short: [], may_omit_losses: false }
+}
+
+test "a volume learns of the drives that it was mounted without, and then stops warning" {
+  saved = four_procedures().unmount()
+  var volume = Volume.mount([saved[1]])
+  expect volume.plug_in(saved[0]) == 0
+  expect text_at(volume, "/a/steps") == "old" and volume.holders("/v") == [0, 1]
+  expect volume.read("/c/steps") fails :unavailable
+  expect volume.report([0, 1]).may_omit_losses
+
+  expect volume.plug_in(saved[2]) == 2
+  expect volume.report([0, 1, 2]) == Report { served: all_four, lost: [], may_omit_losses: false }
+  expect volume.read("/z") fails :not_found
+}
+
+test "a drive brings back what was written to it elsewhere" {
+  var volume = four_procedures()
+  var elsewhere = Volume.mount([volume.unplug(0)])
+  elsewhere.write("/a/steps", "new")
+  expect volume.plug_in(elsewhere.unplug(0)) == 0
+  expect text_at(volume, "/a/steps") == "new"
+
+  again = Volume.mount(volume.unmount())
+  expect text_at(again, "/a/steps") == "new" and again.set_aside == []
+}
+
+test "a damaged file counts as it does at a mount" {
+  var volume = four_procedures()
+  var image = volume.unplug(0)
+
+  // The last thing in the log is the contents of /v/steps.
+  image[image.size - 1] ^= 1
+  expect volume.plug_in(image) == 0
+  expect text_at(volume, "/a/steps") == "old" and text_at(volume, "/v/steps") == "old"
+  expect volume.short_groups() == ["/v"] and volume.holders("/v") == [1]
+  expect volume.write("/v/steps", "new") fails :needs_repair
+  expect volume.repair().short == [] and volume.short_groups() == []
+}
+
+test "a drive that was added can be plugged back in, beside one that's retired" {
+  var volume = four_procedures()
+  expect volume.add_drive(10_000) == 3 and volume.retire(2) is none
+  volume.declare("/d", copies: 3)
+  expect volume.plug_in(volume.unplug(3)) == 3 and volume.missing_drives() == []
+  expect text_at(volume, "/c/steps") == "old" and volume.holders("/d") == [0, 1, 3]
+  volume.write("/d/steps", "new")
+}
+
+fn expect_refused(edit volume: Volume, image: List<u8>, reason: Error) {
+  present = volume.present_drives()
+  before = (images_of(volume, present), view_of(volume), volume.report(present))
+  expect volume.plug_in(image) fails reason
+  expect volume.present_drives() == present
+  expect (images_of(volume, present), view_of(volume), volume.report(present)) == before
+}
+
+test "an image that's unreadable, another volume's or a present drive's is refused" {
+  var volume = four_procedures()
+  loose = volume.unplug(0)
+  expect_refused(edit volume, loose[..loose.size - 1], :unreadable)
+  expect_refused(edit volume, [], :unreadable)
+  expect_refused(edit volume, Volume.format(8, List.filled(3, 10_000)).image(0), :mixed_volumes)
+  expect_refused(edit volume, new_volume(each(2, 4)).image(0), :mixed_volumes)
+  expect_refused(edit volume, copy volume.image(1), :drive_present)
+  expect volume.missing_drives() == [0] and volume.plug_in(loose) == 0
+}
+
+test "an image that lacks a change is refused, even one that no other drive saw" {
+  var volume = four_procedures()
+  backup = copy volume.image(0)
+  for number in 1..each(1, 2, 3) { volume.unplug(number) }
+  volume.write("/a/steps", "new")
+  loose = volume.unplug(0)
+  expect_refused(edit volume, backup, :out_of_date)
+  expect volume.plug_in(loose) == 0 and text_at(volume, "/a/steps") == "new"
+}
+
+test "an image is refused if a drive that was plugged in knows that it's old" {
+  var first = four_procedures()
+  backup = copy first.image(2)
+  first.write("/c/steps", "new")
+
+  // Only drive 0 was told.
+  var volume = mounted(first, [1])
+  expect volume.plug_in(first.image(0)) == 0
+  expect_refused(edit volume, backup, :out_of_date)
+}
+
+test "an image from before its drive was replaced or retired, or another was added, is refused" {
+  var volume = four_procedures()
+  backup = copy volume.image(0)
+  match each(0..3) {
+    0 => expect volume.retire(0) is none
+    1 => {
+      volume.unplug(0)
+      _ = volume.replace(0, 10_000)
+      volume.unplug(0)
+    }
+    else => {
+      _ = volume.add_drive(10_000)
+      volume.unplug(0)
+    }
+  }
+
+  expect_refused(edit volume, backup, :out_of_date)
+}
+
+test "an image that outdates a present drive goes in only once that's unplugged" {
+  var volume = four_procedures()
+  var elsewhere = mounted(volume, [0, 1])
+  volume.unplug(0)
+  elsewhere.write("/v/steps", "new")
+  expect_refused(edit volume, elsewhere.image(0), :outdates_drive)
+
+  stale = volume.unplug(1)
+  expect volume.plug_in(elsewhere.image(0)) == 0 and text_at(volume, "/v/steps") == "new"
+  expect_refused(edit volume, stale, :out_of_date)
+  expect volume.plug_in(elsewhere.image(1)) == 1 and volume.short_groups() == []
+}
+
+test "an image that has given up a present drive, or seen one added, is refused" {
+  var volume = four_procedures()
+  var elsewhere = mounted(volume, [0, 1, 2])
+  volume.unplug(0)
+  match each(0..3) {
+    0 => _ = elsewhere.add_drive(10_000)
+    1 => _ = elsewhere.retire(1)
+    else => {
+      elsewhere.unplug(1)
+      _ = elsewhere.replace(1, 10_000)
+    }
+  }
+
+  expect_refused(edit volume, elsewhere.image(0), :outdates_drive)
+}
+
+test "a copy that was changed separately is refused, and none of its drive's groups gets in" {
+  var ours = four_procedures(), theirs = four_procedures()
+  ours.write("/v/steps", "ours")
+  theirs.write("/v/steps", "them")
+  var volume = mounted(ours, [1])
+  expect_refused(edit volume, theirs.image(0), :diverged)
+  expect volume.plug_in(ours.image(0)) == 0
+}
