@@ -9,7 +9,7 @@ pub fn Volume.even_out(edit self) -> List<Text> fails Error {
   @check_every_drive()
 
   // Small groups go first, since they're the cheapest to copy and the most of them fit.
-  var movable = @group_ids().filter(id => @group(id).damaged.is_empty()).map(id => @sized_copy(id))
+  var movable = @group_ids().filter(id => @group(id).is_movable()).map(id => @sized_copy(id))
   movable.sort_by(group => (group.size, group.path[..]))
   before = movable.map(group => @group(group.id).holders.sorted())
 
@@ -31,6 +31,9 @@ pub fn Volume.even_out(edit self) -> List<Text> fails Error {
   for number in bystanders { @save_header(number) }
   moved.sorted()
 }
+
+// A lost group has no copy. It's in the index until the next repair, even with every drive present.
+fn Group.is_movable(self) -> Bool { @damaged.is_empty() and not @holders.is_empty() }
 
 type Move { id: Id, giver: Int, taker: Int }
 
