@@ -78,7 +78,7 @@ pub unique type Volume {
   index: Tree<Group?> = Tree.new(none),
 
   // The index may lack the groups of a drive that was missing at the mount, or that had been
-  // replaced or retired with no repair since.
+  // replaced or retired with no repair since, or that has since been in a whole volume elsewhere.
   knows_every_group: Bool = true,
 
   // The images that `mount` was given and couldn't use.
@@ -102,6 +102,9 @@ type Group { copies: u32, holders: List<Int>, damaged: List<Int> = [] }
 
 // The present drives that have a copy, whole or damaged.
 fn Group.carriers(self) -> List<Int> { @holders + @damaged }
+
+// Whether the volume only remembers the group, since no present drive has a copy.
+fn Group.is_absent(self) -> Bool { @holders.is_empty() and @damaged.is_empty() }
 
 // The drives are all different, and none has a copy of the group, even a damaged one.
 spec fn Group.are_new_homes(self, homes: [Int]) -> Bool {

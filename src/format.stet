@@ -128,6 +128,12 @@ pub fn Version.is_given_up_by(self, later: Version) -> Bool {
   (@is_retired, @generation) < (later.is_retired, later.generation)
 }
 
+// Whether it was given up, or changed with every drive present, between this version and a later
+// one.
+pub fn Version.is_far_behind(self, later: Version) -> Bool {
+  (@is_retired, @generation, @changes) < (later.is_retired, later.generation, later.changes)
+}
+
 // How many of the drives came after the volume was formatted.
 pub fn added_count(versions: [Version]) -> Size { versions.count(version => version.is_added) }
 

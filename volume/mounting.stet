@@ -40,7 +40,7 @@ pub fn Volume.mount(take images: List<List<u8>>) -> Volume fails Error {
   volume.set_aside.sort_by(image => image.position)
   volume.knows_every_group = volume.is_complete()
   for number in volume.present_drives() {
-    volume.index_drive(number, volume.survey(volume.drive(number)))
+    volume.index_drive(number, volume.survey(volume.drive(number)).found)
   }
 
   volume
@@ -81,8 +81,8 @@ fn Volume.take_out(edit self, number: Int) -> Drive {
   drive
 }
 
-fn Volume.group_ids(self) -> List<Id> {
-  @index.subtree(tree.root).filter(id => @index.value(id) is not none)
+fn Volume.group_ids(self, top: Id = tree.root) -> List<Id> {
+  @index.subtree(top).filter(id => @index.value(id) is not none)
 }
 
 type Opened { position: Int, drive: Drive, versions: List<Version> }
@@ -129,7 +129,8 @@ fn Volume.mount_image(edit self, take image: Opened) fails Error {
 
 // Whether a drive whose header has these versions lacks a change that the volume knows it had.
 fn Volume.is_out_of_date(self, number: Int, versions: [Version]) -> Bool {
-  versions.size < @versions.size or versions[number] < @versions[number]
+  versions.size < @versions.size
+    or (@versions.get(number) is some(known) and versions[number] < known)
 }
 
 // A drive that missed a replacement or a retirement may be the only sign that it's unsettled, as in
@@ -147,10 +148,13 @@ fn Volume.is_complete(self) -> Bool { @has_every_drive() and @unsettled_drives()
 // A drive's copy of a group. `known` is the group in the index, unless it's new there.
 type FoundCopy { path: Text, copies: u32, known: Id?, is_intact: Bool }
 
+// `displaced` are the groups that no present drive has, and that are above or inside a found one.
+type Survey { found: List<FoundCopy> = [], displaced: Set<Id> = Set() }
+
 // Checks the groups of a drive that isn't in the index yet, and changes nothing. Versions can't
 // tell when two copies of one image were each changed, so each group is compared with a known copy.
-fn Volume.survey(self, drive: Drive) -> List<FoundCopy> fails Error {
-  var found = List<FoundCopy>()
+fn Volume.survey(self, drive: Drive) -> Survey fails Error {
+  var survey = Survey {}
   for (path, copies) in take drive.groups() {
     known: Id? = match @place_of(path) {
       :nowhere => none
@@ -163,22 +167,31 @@ fn Volume.survey(self, drive: Drive) -> List<FoundCopy> fails Error {
 
         id
       }
-      :ancestor(_) | :in_group(_) => fail :diverged
+      :ancestor(top) | :in_group(top) => {
+        for id in @group_ids(top) {
+          if not @group(id).is_absent() { fail :diverged }
+          survey.displaced.add(id)
+        }
+
+        none
+      }
     }
 
     is_intact = drive.is_intact(path)
-    found.push(FoundCopy { path, copies, known, is_intact })
+    survey.found.push(FoundCopy { path, copies, known, is_intact })
   }
 
-  found
+  survey
 }
 
-fn Volume.index_drive(edit self, number: Int, survey: [FoundCopy]) {
+fn Volume.index_drive(edit self, number: Int, copies: [FoundCopy]) {
   claim identical(@drives, old @drives) and @knows_every_group == old @knows_every_group
 
-  for found in survey {
+  for found in copies {
     id = found.known else @index_path(found.path)
-    if found.known is none {
+
+    // A group that's only remembered may have been given another number of copies elsewhere.
+    if found.known is none or @group(id).is_absent() {
       @index.value(id) = Group { copies: found.copies, holders: [] }
     }
 

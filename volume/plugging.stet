@@ -10,24 +10,51 @@ pub fn Volume.plug_in(edit self, take image: List<u8>) -> Int fails Error {
   survey = @survey(drive)
 
   number = drive.label.number
-  for other, version in versions {
-    if version > @versions[other] { @versions[other] = version }
-  }
+  @learn_versions(versions)
+  for id in survey.displaced { @unindex(id) }
+  if not survey.displaced.is_empty() { @knows_every_group = false }
 
   @drives[number] = drive
   @note_missed_losses(number, versions)
   @take_attendance()
-  @index_drive(number, survey)
-  if @is_complete() { @knows_every_group = true }
+  @index_drive(number, survey.found)
+
+  // Once the drives can speak for every group, one that none has was renamed or removed elsewhere.
+  if not @knows_every_group and @is_complete() {
+    for id in @group_ids() {
+      if @group(id).is_absent() { @unindex(id) }
+    }
+
+    @knows_every_group = true
+  }
+
   number
 }
 
 fn Volume.check_can_rejoin(self, label: Label, versions: [Version]) fails Error {
   if origin_of(label.volume, versions) != origin_of(@id, @versions) { fail :mixed_volumes }
   if @drives.get(label.number) is some(some(_)) { fail :drive_present }
-  if versions.size > @versions.size { fail :outdates_drive }
   if @is_out_of_date(label.number, versions) { fail :out_of_date }
 
   // A mount would set that drive aside. Here its bytes would have nowhere to go.
-  if @present_drives().any(other => versions[other] > @versions[other]) { fail :outdates_drive }
+  for other in @present_drives() {
+    if versions.size > @versions.size or versions[other] > @versions[other] { fail :outdates_drive }
+  }
+}
+
+// Takes in what a returning drive has seen elsewhere. It may know of drives that were added there.
+fn Volume.learn_versions(edit self, versions: [Version]) {
+  before = copy @versions
+  for number, version in versions {
+    if number == @versions.size {
+      @drives.push(none)
+      @versions.push(Version {})
+    }
+
+    // A whole volume may have put a new group on any drive, and told only one other.
+    if @versions[number].is_far_behind(version) { @knows_every_group = false }
+    if version > @versions[number] { @versions[number] = version }
+  }
+
+  for number in @present_drives() { @note_missed_losses(number, before) }
 }
