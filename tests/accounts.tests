@@ -30,7 +30,8 @@ type World {
   // The drive's number, for each replacement since the last repair.
   unsettled: List<Int> = [],
 
-  // Since the last repair, the latest mount lacked a drive or was made while one was unsettled.
+  // Since the last repair, the latest mount lacked a drive or was made while one was unsettled. It
+  // ends too if the drives are all plugged back in, with none unsettled.
   should_warn: Bool = false,
 }
 
@@ -56,6 +57,8 @@ fn run_world(take rng: Rng, count: DriveCount, is_harsh: Bool) {
       17..=21 => world.write_large_file(edit rng)
       else => world.change(edit rng, fresh_path: "/g{step}")
     }
+
+    if rng.chance(0.2) { world.plug_in(rng.below(count)) }
 
     // The rules hold now, and would if every drive were mounted now.
     whole = world.mounted(leave_out: [])
@@ -92,6 +95,20 @@ fn World.images(self) -> List<List<u8>> {
 
 fn World.unplug(edit self, number: Int) {
   if not @shelf.has(number) { @shelf[number] = @volume.unplug(number) }
+}
+
+// A drive that's present goes out and straight back in.
+fn World.plug_in(edit self, number: Int) {
+  @unplug(number)
+  _ = @volume.plug_in(@shelf[number]) catch error {
+    twice = @unsettled.filter(drive => @unsettled.count(other => other == drive) > 1)
+    expect (error is :out_of_date and twice.has(number))
+      or (error is :outdates_drive and twice.any(drive => not @shelf.has(drive)))
+    return
+  }
+
+  _ = @shelf.swap_remove(number)
+  if @shelf.is_empty() and @unsettled.is_empty() { @should_warn = false }
 }
 
 // Drives that never met can each replace the same one, and then the later may count as out of date.

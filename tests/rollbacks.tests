@@ -48,6 +48,7 @@ fn run_world(take rng: Rng, count: DriveCount, is_resized: Bool) {
       else => world.change(edit rng, name: "n{step}")
     }
 
+    if rng.chance(0.2) { world.plug_in(edit rng) }
     for backup in world.backups.last_items(6) { world.check(edit rng, backup) }
   }
 }
@@ -88,6 +89,22 @@ fn World.images(self, numbers: [Int]) -> List<List<u8>> { numbers.map(number => 
 
 fn World.unplug(edit self, number: Int) {
   if not @shelf.has(number) { @shelf[number] = @volume.unplug(number) }
+}
+
+// A volume that has had a drive knows of all its changes, whichever others were there.
+fn World.plug_in(edit self, edit rng: Rng) {
+  if rng.choice(@volume.present_drives()) is some(number) and rng.chance(0.5) {
+    image = @volume.unplug(number)
+    for backup in @backups {
+      if backup.number != number or backup.missed.is_empty() { continue }
+      expect @volume.plug_in(backup.image) fails :out_of_date
+    }
+
+    expect @volume.plug_in(image) == number
+  } else if rng.choice(@volume.missing_drives()) is some(number) {
+    expect @volume.plug_in(@shelf[number]) == number
+    _ = @shelf.swap_remove(number)
+  }
 }
 
 fn World.mount(edit self, numbers: [Int]) {

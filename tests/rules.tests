@@ -70,7 +70,7 @@ fn run_world(take rng: Rng, take world: World) {
   var history = List<List<List<u8>>>()
   world.check_each_drive()
   for _ in 0..80 {
-    match rng.below(27) {
+    match rng.below(30) {
       0 => world.unplug(rng.below(drive_count))
       1 | 2 | 3 => world.remount()
       4 | 5 => world.replace(rng.below(drive_count))
@@ -79,6 +79,7 @@ fn run_world(take rng: Rng, take world: World) {
       8 => world.mount(all_drives)
       9 | 10 => world.damage(edit rng)
       11 | 12 if world.space is :tight => world.nearly_fill(edit rng)
+      27 | 28 | 29 => world.plug_in(rng.below(drive_count))
       else => world.change(random_change(edit rng, world.model))
     }
 
@@ -188,6 +189,25 @@ fn World.nearly_fill(edit self, edit rng: Rng) {
 
 fn World.unplug(edit self, number: Int) {
   if not @shelf.has(number) { @shelf[number] = @volume.unplug(number) }
+}
+
+// It's refused only if drives that never met each replaced the same one.
+fn World.plug_in(edit self, number: Int) {
+  @unplug(number)
+  before = @images()
+  answer = @volume.plug_in(before[number]) catch error {
+    twice = all_drives.filter(drive => @unsettled.count(other => other == drive) > 1)
+    expect (error is :out_of_date and twice.has(number))
+      or (error is :outdates_drive and twice.any(drive => not @shelf.has(drive)))
+    return
+  }
+
+  _ = @shelf.swap_remove(number)
+  expect answer == number and @images() == before
+  @unknown.retain(group => not @seen[number].groups.has(group))
+
+  // The model has no place for a lost group, which tests/accounts.tests follows until the repair.
+  if @shelf.is_empty() and not @unsettled.is_empty() { @check_repair(@volume.repair()) }
 }
 
 // Damages a file while its drive is out, and mounts that drive beside those that are present.
