@@ -1,0 +1,174 @@
+// Drives are unplugged, damaged, changed in a second volume and plugged back in, at random. Each
+// return is compared with a mount of the same images, and with a ledger of what was written.
+import drives { Repair, Volume }
+import random { Rng }
+import ./helpers { damage_file, images_of, mounted, new_volume, text_at, view_of }
+import ./model { is_within }
+
+// It's small, so that groups move and logs are compacted.
+const capacity = 1500
+
+// Each file starts with this, so that it can be found in an image.
+const marker = "a file starts here"
+
+// These can't all be groups at once.
+const paths: List<Text> = ["/a", "/a/x", "/a/y", "/b", "/b/x", "/b/x/y", "/c", "/d", "/e"]
+
+// All that's outside the volume in hand, whether that's the first or a second.
+type World {
+  // The last image of each drive that's in no volume, and hasn't been given up.
+  shelf: Map<Int, List<u8>> = Map(),
+
+  // The groups that haven't been removed or accounted for, and what was last written in each.
+  owed: Map<Text, Text> = Map(),
+
+  // Each drive is given up only once, so that two volumes never both replace it.
+  given_up: Set<Int> = Set(),
+}
+
+test "a drive that's plugged in serves what a mount would, and no group vanishes" (seed: u64) {
+  set_time_limit(120s)
+  for run in 0..8 { run_world(random.stream(seed, run)) }
+}
+
+fn run_world(take rng: Rng) {
+  var volume = new_volume(rng.between(1, 4), capacity), world = World {}
+  for _ in 0..100 {
+    present = volume.present_drives()
+    match rng.below(20) {
+      0 | 1 => if rng.choice(present) is some(one) { world.shelf[one] = volume.unplug(one) }
+      2 => for one in present { world.shelf[one] = volume.unplug(one) }
+      3 | 4 | 5 => world.travel(edit rng)
+      6 => if rng.choice(world.shelf.keys()) is some(one) and rng.chance(0.3) {
+        damage_file(edit world.shelf[one], marker, at: 0)
+      }
+      7 => if not present.is_empty() { volume = mounted(volume, present) }
+      8..=13 => if rng.choice(world.shelf.keys()) is some(one) { world.plug_in(edit volume, one) }
+      else => if not present.is_empty() { world.change(edit rng, edit volume) }
+    }
+
+    if rng.choice(volume.present_drives()) is some(one) { check_straight_back(edit volume, one) }
+  }
+}
+
+fn check_straight_back(edit volume: Volume, number: Int) {
+  before = all_answers(volume)
+  expect volume.plug_in(volume.unplug(number)) == number
+  expect all_answers(volume) == before
+}
+
+fn all_answers(volume: Volume) -> List<Text> {
+  present = volume.present_drives()
+  var answers: List<Text> = ["{view_of(volume)} {volume.short_groups()} {volume.usage()}"]
+  for number in present { answers.push("{volume.report([number])}") }
+  for path in paths {
+    answers.push(text_at(volume, "{path}/steps") catch error { "{error}" })
+    answers.push("{volume.list(path)}" catch error { "{error}" })
+  }
+
+  answers
+}
+
+fn World.plug_in(edit self, edit volume: Volume, number: Int) {
+  image = @shelf.swap_remove(number) else panic("it's on the shelf")
+  others = volume.present_drives()
+  images = images_of(volume, others) + [image]
+  before = volume.report(others)
+  expect volume.plug_in(image) == number
+  expect images_of(volume, others + [number]) == images
+
+  fresh = Volume.mount(images)
+  present = volume.present_drives()
+  (report, wanted) = (volume.report(present), fresh.report(present))
+  expect fresh.set_aside == [] and report.served == wanted.served
+  for group in wanted.served + wanted.lost { expect volume.holders(group) == fresh.holders(group) }
+  expect volume.short_groups().filter(group => not report.lost.has(group))
+    == fresh.short_groups().filter(group => not wanted.lost.has(group))
+  if not wanted.may_omit_losses { expect all_answers(volume) == all_answers(fresh) }
+
+  // The harm: a file is as it was last written, and no group is denied or dropped from the report.
+  // While a drive is still out, the volume may have heard nothing of a group from elsewhere.
+  named = report.served + report.lost
+  for group, contents in @owed {
+    was_named = before.served.has(group) or before.lost.has(group)
+    if report.served.has(group) {
+      expect text_at(volume, "{group}/steps") == contents
+    } else if was_named or volume.missing_drives().is_empty() {
+      expect named.has(group) or report.may_omit_losses
+      expect volume.read("{group}/steps") fails :unavailable
+    }
+  }
+}
+
+// Mounts some of the shelf's drives as a second volume, changes that, and puts them back.
+fn World.travel(edit self, edit rng: Rng) {
+  numbers = @shelf.keys().filter(_ => rng.chance(0.8))
+  if numbers.is_empty() { return }
+  var elsewhere = Volume.mount(numbers.map(number => copy @shelf[number]))
+  @shelf.retain((number, _) => not numbers.has(number))
+  for _ in 0..rng.below(8) { @change(edit rng, edit elsewhere) }
+  for number in elsewhere.present_drives() { @shelf[number] = elsewhere.image(number) }
+}
+
+// tests/rules.tests checks each refusal exactly.
+fn World.change(edit self, edit rng: Rng, edit volume: Volume) {
+  present = volume.present_drives()
+  path = paths[rng.below(paths.size)]
+  group = rng.choice(volume.report(present).served) else path
+  {
+    match rng.below(20) {
+      0..=4 => {
+        volume.declare(path, copies: rng.between(1, 2))
+        @use_path_again(path)
+        @write(edit rng, edit volume, path)
+      }
+      5 | 6 => if @owed.has(group) {
+        volume.rename(group, path)
+        contents = @owed.swap_remove(group) else panic("it's owed")
+        @use_path_again(path)
+        @owed[path] = contents
+      }
+      7 => {
+        volume.remove_tree(group)
+        _ = @owed.swap_remove(group)
+      }
+      8 => volume.set_copies(group, rng.between(1, 3))
+      9 => {
+        repair = volume.repair()
+        @take_account(volume, repair)
+      }
+      10 => _ = volume.even_out()
+      11 => if present.size < 4 { _ = volume.add_drive(capacity) }
+      12 => if rng.chance(0.3) { _ = volume.retire(present[rng.below(present.size)]) }
+      13 => @give_up_a_drive(edit rng, edit volume)
+      else => @write(edit rng, edit volume, group)
+    }
+  } catch _ {}
+}
+
+fn World.write(edit self, edit rng: Rng, edit volume: Volume, group: Str) {
+  if not volume.report(volume.present_drives()).served.has(group) { return }
+  contents = "{marker} {rng.below(1000)}".pad_end(rng.below(600))
+  volume.write("{group}/steps", contents)
+  @owed[group] = contents
+}
+
+fn World.use_path_again(edit self, path: Str) {
+  @owed.retain((group, _) => not is_within(group, path) and not is_within(path, group))
+}
+
+fn World.give_up_a_drive(edit self, edit rng: Rng, edit volume: Volume) {
+  number = rng.choice(volume.missing_drives()) else return
+  if not @shelf.has(number) or not @given_up.add(number) { return }
+  _ = @shelf.swap_remove(number)
+  account = if rng.chance(0.5) { volume.retire(number) } else { volume.replace(number, capacity) }
+  if account is some(repair) { @take_account(volume, repair) }
+}
+
+fn World.take_account(edit self, volume: Volume, repair: Repair) {
+  report = volume.report(volume.present_drives())
+  kept = report.served + report.lost
+  @owed.retain((group, _) => {
+    kept.has(group) or not (repair.may_omit_losses or repair.lost.has(group))
+  })
+}
