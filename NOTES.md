@@ -134,5 +134,8 @@
 - If a plugged-in image shows that, elsewhere, a change was made with every drive or a drive was
   replaced or retired, the volume warns as if it had been mounted without its missing drives. It still
   names the groups that it remembers. When the warning stops, it forgets those that no drive has.
+- A running volume hears of changes made elsewhere only from the images that are plugged in. Until one
+  shows them, it says "not found" of a group that was declared there, or renamed to that path. If it
+  gives up that group's drives first, it may never hear, and rules 8 and 9 don't cover the group.
 - A plugged-in group takes the place of any that the volume only remembers at, above or inside its path.
   Unless their paths are the same, that starts the warning too.

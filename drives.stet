@@ -68,6 +68,9 @@ pub unique type Volume {
   // How far each drive has got. A drive saves this list whenever it changes.
   versions: List<Version>,
 
+  // How far each had got when the volume last had every drive, as of the first to be taken out.
+  versions_when_whole: List<Version> = [],
+
   // The first two drives that are present, so that a change needn't search for one to tell.
   witnesses: List<Int> = [],
 

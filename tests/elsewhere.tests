@@ -40,6 +40,18 @@ test "a group that may have been declared elsewhere is never said not to exist" 
   expect report.may_omit_losses and report.lost.has("/c")
 }
 
+test "that holds even if the group's drive was given up before the news came" {
+  var volume = four_procedures()
+  var elsewhere = carried_away(edit volume)
+  elsewhere.declare("/d")
+  bring_back(edit volume, elsewhere, [1])
+  expect (if each(false, true) { volume.retire(2) } else { volume.replace(2, 10_000) }) is none
+
+  bring_back(edit volume, elsewhere, [0])
+  expect volume.list("/d") fails :unavailable
+  expect volume.repair() == Repair { lost: ["/c"], short: [], may_omit_losses: true }
+}
+
 test "a group takes the place of remembered ones above or inside its path" {
   var volume = new_volume(2)
   for group in ["/p", "/q/one", "/q/two", "/kept"] { volume.declare(group) }

@@ -161,6 +161,13 @@ fn World.give_up_a_drive(edit self, edit rng: Rng, edit volume: Volume) {
   number = rng.choice(volume.missing_drives()) else return
   if not @shelf.has(number) or not @given_up.add(number) { return }
   _ = @shelf.swap_remove(number)
+
+  // A volume can't answer for a group from elsewhere that it has had no sign of, as NOTES.md says.
+  report = volume.report(volume.present_drives())
+  if not report.may_omit_losses {
+    @owed.retain((group, _) => report.served.has(group) or report.lost.has(group))
+  }
+
   account = if rng.chance(0.5) { volume.retire(number) } else { volume.replace(number, capacity) }
   if account is some(repair) { @take_account(volume, repair) }
 }

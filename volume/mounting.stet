@@ -70,6 +70,7 @@ pub fn Volume.unplug(edit self, number: Int) -> ignorable List<u8> fails Error {
 
 // Returns a present drive, whose copies no longer count.
 fn Volume.take_out(edit self, number: Int) -> Drive {
+  if @company is :together { @versions_when_whole = @versions }
   for id in @group_ids() {
     edit group = @group(id)
     group.holders.retain(holder => holder != number)

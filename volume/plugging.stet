@@ -52,9 +52,19 @@ fn Volume.learn_versions(edit self, versions: [Version]) {
     }
 
     // A whole volume may have put a new group on any drive, and told only one other.
-    if @versions[number].is_far_behind(version) { @knows_every_group = false }
+    if @has_missed(number, version) { @knows_every_group = false }
     if version > @versions[number] { @versions[number] = version }
   }
 
   for number in @present_drives() { @note_missed_losses(number, before) }
+}
+
+// Whether a version shows that, elsewhere, a drive was given up or changed with every drive
+// present.
+fn Volume.has_missed(self, number: Int, version: Version) -> Bool {
+  if @versions[number].is_far_behind(version) { return true }
+
+  // If this volume has since given the drive up, its version outranks such a change and hides it.
+  last = @versions_when_whole.get(number) else return false
+  last.is_far_behind(version) and not last.is_given_up_by(version)
 }
