@@ -54,6 +54,7 @@ fn small_files(drive_count: Size) {
   timed("report, for each group", groups.size, () => { _ = volume.report([0, 1]) })
   volume = remounted(volume, "mount, for each file", files.size)
   usage = volume.usage()
+  timed("unplug a drive and plug it in", 1, () => { _ = volume.plug_in(volume.unplug(0)) })
   timed("replace a drive", 1, () => {
     volume.unplug(0)
     _ = volume.replace(0, 1 << 30)
