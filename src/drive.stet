@@ -36,6 +36,7 @@ pub fn Drive.new(label: Label, drive_count: u32) -> Drive {
 pub fn open(take image: List<u8>) -> (Drive, List<Version>) fails Damaged {
   // Not even if the log is forged, and has the right checksums.
   claim never panics
+  claim if succeeds { result.0.image == old image }
 
   header = format.read_header(image)
   var drive = Drive(header.label, u32(header.versions.size))

@@ -144,7 +144,19 @@ fn Volume.note_missed_losses(edit self, number: Int, versions: [Version]) {
 }
 
 // Whether the present drives are sure to have every group that no repair has accounted for.
-fn Volume.is_complete(self) -> Bool { @has_every_drive() and @unsettled_drives().is_empty() }
+fn Volume.is_complete(self) -> Bool {
+  claim if result {
+    every number, slot in @drives {
+      if slot is some(drive) {
+        not drive.label.is_unsettled
+      } else {
+        @versions.get(number)?.is_retired == true
+      }
+    }
+  }
+
+  @has_every_drive() and @unsettled_drives().is_empty()
+}
 
 // A drive's copy of a group. `known` is the group in the index, unless it's new there.
 type FoundCopy { path: Text, copies: u32, known: Id?, is_intact: Bool }

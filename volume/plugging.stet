@@ -5,6 +5,26 @@ part of drives
 // are checked as at a mount, and nothing is moved or repaired. A volume that was mounted without
 // some drives stops warning once they're all back, unless a replacement or retirement is unsettled.
 pub fn Volume.plug_in(edit self, take image: List<u8>) -> Int fails Error {
+  // The drive wasn't present, and now has the bytes that were given. No other drive's bytes change.
+  claim if succeeds {
+    (old @drives).get(result) is not some(some(_))
+      and @drives.get(result) is some(some(drive))
+      and drive.image == old image
+  }
+
+  claim if succeeds { @keeps_images_of(old self) }
+
+  // It stops warning only if every drive is there and none is unsettled.
+  claim if @knows_every_group and not old @knows_every_group {
+    every number, slot in @drives {
+      if slot is some(drive) {
+        not drive.label.is_unsettled
+      } else {
+        @versions.get(number)?.is_retired == true
+      }
+    }
+  }
+
   (drive, versions) = drives.open(image) catch _ { fail :unreadable }
   @check_can_rejoin(drive.label, versions)
   survey = @survey(drive)
@@ -21,14 +41,19 @@ pub fn Volume.plug_in(edit self, take image: List<u8>) -> Int fails Error {
 
   // Once the drives can speak for every group, one that none has was renamed or removed elsewhere.
   if not @knows_every_group and @is_complete() {
-    for id in @group_ids() {
-      if @group(id).is_absent() { @unindex(id) }
-    }
-
+    @forget_absent_groups()
     @knows_every_group = true
   }
 
   number
+}
+
+spec fn Volume.keeps_images_of(self, before: Volume) -> Bool {
+  every number, slot in before.drives {
+    if slot is some(was) {
+      @drives.get(number) is some(some(drive)) and drive.image == was.image
+    }
+  }
 }
 
 fn Volume.check_can_rejoin(self, label: Label, versions: [Version]) fails Error {
@@ -39,6 +64,14 @@ fn Volume.check_can_rejoin(self, label: Label, versions: [Version]) fails Error 
   // A mount would set that drive aside. Here its bytes would have nowhere to go.
   for other in @present_drives() {
     if versions.size > @versions.size or versions[other] > @versions[other] { fail :outdates_drive }
+  }
+}
+
+fn Volume.forget_absent_groups(edit self) {
+  claim identical(@drives, old @drives) and @versions == old @versions
+
+  for id in @group_ids() {
+    if @group(id).is_absent() { @unindex(id) }
   }
 }
 
