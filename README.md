@@ -39,8 +39,8 @@ demo/main.stet goes on to lose two drives and replace them. Build and run it wit
 
 ## Calls
 A path starts with a slash, and has no name that's empty, `.` or `..`. Drives are numbered from 0. A
-call fails with a case of `drives.Error`, and has then changed nothing. But `mount` takes the images
-that it's given, so keep them in a variable if you'd need them after it fails.
+call fails with a case of `drives.Error`, and has then changed nothing. But `mount` and `plug_in` take
+the images that they're given, so keep them in a variable if you'd need them after a failure.
 
 | Call | What it does |
 |-|-|
@@ -55,6 +55,7 @@ that it's given, so keep them in a variable if you'd need them after it fails.
 | `holders(path)`, `short_groups()` | Say which drives have a group, and which groups lack a copy. |
 | `usage()` | Gives each drive's space, and the bytes spent on duplicated directories. |
 | `unplug(number)`, `missing_drives()`, `present_drives()` | Simulate a failure, and say which drives are left. |
+| `plug_in(image)` | Makes a missing drive present again, and returns its number. |
 | `image(number)`, `unmount()` | Return the bytes of one drive, or of all that are present. |
 | `Volume.mount(images)` | Mounts any of the drives. One that's unreadable or out of date is listed in `set_aside`. |
 | `replace(number, capacity)`, `repair()` | Put a blank drive in a missing one's place, rebuild damaged groups, and restore the copies. |
@@ -73,6 +74,37 @@ groups is unavailable. That repair says `may_omit_losses` too, so check the grou
 **`list` may be incomplete, and doesn't say so.** Above the groups, a volume that was mounted without
 some drive, or while such a repair was owed, lists only what its drives have. A report's
 `may_omit_losses` tells you whether there may be more.
+
+## Plugging a drive back in
+A drive that dropped out needs no new mount. Only its own files are checked, and the volume still
+remembers the groups of any drive that's still out.
+
+```stet
+loose = volume.unplug(0)
+volume.unplug(2)
+number = volume.plug_in(loose)
+lost = volume.report(volume.present_drives()).lost
+Console.print("Drive {number} is back. Still without: {lost.join(", ")}")
+```
+
+The drive's groups are served with whatever was written to them while it was mounted elsewhere. It
+works too on a volume that was mounted without the drive, which stops warning once the last one is back.
+
+Nothing is moved or repaired. So call `repair`, once no drive is missing, if the drive has a damaged
+file, or if another was replaced or retired while it was out.
+
+| It's refused as | If the image |
+|-|-|
+| `unreadable` | isn't a drive's, or has a damaged header or log |
+| `mixed_volumes` | is another volume's |
+| `drive_present` | is of a drive that's present |
+| `out_of_date` | lacks a change that the volume knows of, or its drive was replaced or retired |
+| `outdates_drive` | shows that a present drive is out of date. Unplug that one first, or mount them all to see which is set aside |
+| `diverged` | disagrees with a present drive about a group |
+
+If you've declared or renamed groups in a second volume, plug all of its drives in before you give any
+up. The first volume hears of those changes only from the images, and some images don't show them. From
+the first that does, it warns as if it had been mounted without the drives that are still out.
 
 ## Swapping a healthy drive
 Add the new drive first, and then retire the old one while it's still plugged in. Don't `unplug` and
@@ -126,6 +158,8 @@ other drives that were present at that change, as they now are. It stays so, how
 changed as the only drive present, while another is missing. Adding or retiring a drive changes every
 one that's present, and beside any of them the retired drive is out of date too.
 
+`plug_in` refuses such an image too, and any that's older than the one that the volume unplugged.
+
 An old image can still go unnoticed. It then serves its old files with no warning, and may say that
 newer groups are "not found". That can happen if:
 - **It's mounted without a drive that saw the change.** As few as one other drive is told, so that may
@@ -159,7 +193,8 @@ bench/main.stet puts a million files of 200 bytes in 100,000 groups on 8 drives.
 this was written, a write took about 0.9 µs, a read 0.5 µs in order or 1.4 µs at random, renaming a
 tenth of the volume 0.6 µs, and a mount about a second. Duplicated directories took 66 KB of 287 MB.
 A header lists every drive, so on 1,000 drives a write took about 3.3 µs. Adding a drive
-rewrites every log, and took about 0.4 s. Evening out took 0.2 s, and retiring a drive 0.1 s.
+rewrites every log, and took about 0.4 s. Evening out took 0.2 s, and retiring a drive 0.1 s. Plugging a
+drive back in took about an eighth of the time of a mount.
 
 ## What's proved, and what's tested
 The rules are numbered as in NOTES.md.
@@ -172,10 +207,14 @@ The rules are numbered as in NOTES.md.
   has down as having one. For a copy that `retire` or `even_out` moves, that's instead checked as it's
   made. That its list matches what's really on the drives is only tested.
 - **A volume that may omit losses keeps saying so** (part of rules 8, 9 and 14). A mount starts it
-  warning if a drive is missing or is marked unsettled. Every report then warns until a repair has,
-  and `read` says "not found" only within a group that the volume has a whole copy of. That the mark
-  is set and saved, which group a path is in, that a report or a repair names the right groups, and
-  what the other calls say of an unknown path are only tested.
+  warning if a drive is missing or is marked unsettled. Every report then warns until a repair has, or
+  until `plug_in` leaves no drive missing or marked. Meanwhile `read` says "not found" only within a
+  group that the volume has a whole copy of. That the mark is set and saved, when `plug_in` starts the
+  warning and that it does end it, which group a path is in, that a report or a repair names the right
+  groups, and what the other calls say of an unknown path are only tested.
+- **Plugging a drive in changes no byte of any drive** (rule 15). The image goes in as it was given,
+  under a number that had no drive present. Which images are refused, which groups are then served, and
+  that all is as before when a drive goes straight back in (rule 16) are only tested.
 - **A change moves a drive's version forward,** except that it stands still after some 16 million in a
   row made as the only drive present. However many those are, they never catch up with a change made
   beside another drive. Changes made while a drive is missing never catch up with one made with every
@@ -195,18 +234,20 @@ they're forged with the right checksums. That assumes enough memory. A drive's t
 only because they're checked at each record. That the replay ends and builds the right tree is only
 tested, and so is the rest of a mount, which checks the files and compares the drives.
 
-**Tested:** all fourteen rules, apart from old images that go unnoticed, and that a change isn't refused
-without need. How a repair rebuilds groups and shares out room (rules 11 and 12) is only tested,
-and so is that moving copies loses nothing (rule 13).
-- Random changes, failures, damaged files, partial mounts and replacements run beside a plain model,
-  on roomy drives and on tight ones. The model counts bytes, and says whether each change has to be
-  made or refused, and whether a repair left a group short that it had room for. After each step
+**Tested:** all sixteen rules, apart from old images and changes made elsewhere that go unnoticed, and
+that a change isn't refused without need. How a repair rebuilds groups and shares out room (rules 11 and
+12) is only tested, and so is that moving copies loses nothing (rule 13).
+- Random changes, failures, returns, damaged files, partial mounts and replacements run beside a plain
+  model, on roomy drives and on tight ones. The model counts bytes, and says whether each change has to
+  be made or refused, and whether a repair left a group short that it had room for. After each step
   every drive is mounted alone and compared with the model, and so are the report and the files of a
   random set of survivors.
 - Other random runs lose, damage, fill, replace and mount drives beside a ledger of the groups that
   no repair has accounted for. Some add and retire drives too.
 - Crowded and damaged drives are added to, retired and evened out at random. A model says where each of
   a retired drive's copies has to go, that no copy is left that could move, and how few moves would do.
+- Drives are unplugged, damaged, changed in a second volume and plugged back in, at random. Each return
+  is compared with a mount of the same images. After each step, one goes out and straight back in.
 - Old images are changed apart from the other drives, at random, and then mounted with them.
 - Images are saved at random moments on two to five drives, changed alone, and put back beside the
   drives that saw what they missed. One that missed nothing has to mount.
@@ -215,7 +256,7 @@ and so is that moving copies loses nothing (rule 13).
 - Randomly forged logs are mounted, and those that are accepted are read, repaired and emptied.
 - Damaged, old and foreign images have tests of their own, as do images in the earlier formats.
 
-**Checked at run time:** every checksum at each mount, and that each record keeps a drive's tree sound
-and its totals in range. An image that fails is set aside, or for a file's checksum, that copy is
-damaged. A mount also checks that it doesn't count a drive twice for one group, and panics if so, as do
-`retire` and `even_out`.
+**Checked at run time:** every checksum of an image that's mounted or plugged in, and that each record
+keeps a drive's tree sound and its totals in range. An image that fails is set aside or refused, or for
+a file's checksum, that copy is damaged. A mount also checks that it doesn't count a drive twice for one
+group, and panics if so, as do `plug_in`, `retire` and `even_out`.
