@@ -201,42 +201,46 @@ The rules are numbered as in NOTES.md.
 
 **Proved,** for calls that return or fail without a panic:
 - **A call that fails has changed nothing** (rule 6), on any drive or in memory. That covers every
-  public method of a mounted volume, including one that's added later.
-- **A volume never counts one drive for two copies of a group** (rule 2), whole or damaged. The
-  drives that it picks for new copies are all different, all present, and not among those that it
-  has down as having one. For a copy that `retire` or `even_out` moves, that's instead checked as it's
-  made. That its list matches what's really on the drives is only tested.
-- **A volume that may omit losses keeps saying so** (part of rules 8, 9 and 14). A mount starts it
-  warning if a drive is missing or is marked unsettled. Every report then warns until a repair has, or
-  until `plug_in` leaves no drive missing or marked. Meanwhile `read` says "not found" only within a
-  group that the volume has a whole copy of. That the mark is set and saved, when `plug_in` starts the
-  warning and that it does end it, which group a path is in, that a report or a repair names the right
-  groups, and what the other calls say of an unknown path are only tested.
-- **Plugging a drive in changes no byte of any drive** (rule 15). The image goes in as it was given,
-  under a number that had no drive present. Which images are refused, which groups are then served, and
-  that all is as before when a drive goes straight back in (rule 16) are only tested.
-- **A change moves a drive's version forward,** except that it stands still after some 16 million in a
-  row made as the only drive present. However many those are, they never catch up with a change made
-  beside another drive. Changes made while a drive is missing never catch up with one made with every
-  drive, short of some four billion of them in a row. That the volume tells the three kinds apart,
-  saves its versions, tells another drive and sets old images aside is only tested.
-- **A retired drive's version outranks any that its own images can have,** and counting a change
-  doesn't clear that mark. `add_drive`, `even_out` and retiring a present drive succeed only if no
-  drive is missing. That the mark is saved and heeded, and all that these calls move, is only tested.
-- The function that chooses drives returns as many as were asked for, each one offered to it with
-  room for the group and its path. It refuses only when too few are. The sizes that the volume gives
-  it are only tested.
-- Its step that picks one drive never takes one with over a quarter more groups than another that has
-  room, or one where the path costs more than on a drive that has room and is no busier.
+  public method of a mounted volume.
+- **A volume never counts one drive for two copies of a group** (rule 2), whole or damaged. For a new
+  copy it picks only a present drive that, by the volume's records, has none. For a copy that `retire` or
+  `even_out` moves, that's instead checked on every call. That those records match the drives is only
+  tested.
+- **A volume that may omit losses keeps saying so** (part of rules 8, 9 and 14). It warns from the mount
+  if a drive is missing, or is marked as owing a repair. Every report then warns, until a repair has
+  given the warning or `plug_in` leaves no drive missing or marked. Meanwhile `read` says "not found"
+  only inside a group that it has a whole copy of. That drives get that mark and keep it, that `plug_in`
+  starts and ends the warning when it should, and what other calls say of an unknown path are only
+  tested.
+- **Plugging a drive in changes no byte of it, or of any other drive** (rule 15), and never takes a
+  present drive's place. Which images are accepted, and that all is as before when a drive goes straight
+  back in (rule 16), are only tested.
+- **Adding a drive, evening out and retiring a present drive are refused while a drive is missing.**
+- **The version numbers that show up an old image rank as they should** (part of rule 10):
+  - Counting a change raises a drive's version, except after some 16 million in a row made as the only
+    drive present.
+  - Changes made as the only drive present never catch up with one made beside another drive.
+  - Changes made while a drive is missing never catch up with one made with every drive, short of some
+    four billion in a row.
+  - No image of a drive catches up with its retirement.
+
+  That's just the arithmetic. That each change is counted as the right kind, saved and told to another
+  drive, and that `mount` and `plug_in` then turn an old image away, is only tested. **An old image can
+  still get in,** by either call, in the cases under "Old images".
+- **Choosing drives for a group** finds as many as were asked for, each with room for the group and its
+  path, unless too few have room. Of the drives that could take a copy, the one that's picked has at most
+  a quarter more groups than the emptiest, and none with as few groups would store the path for less.
+  That new copies are placed this way, from the right sizes and counts, is only tested.
 
 **Proved not to panic:** reading an image's header and replaying its log, whatever its bytes, even if
 they're forged with the right checksums. That assumes enough memory. A drive's totals can't overflow
 only because they're checked at each record. That the replay ends and builds the right tree is only
-tested, and so is the rest of a mount, which checks the files and compares the drives.
+tested, and so is the rest of `mount` and `plug_in`, which check the files and compare the drives.
 
-**Tested:** all sixteen rules, apart from old images and changes made elsewhere that go unnoticed, and
-that a change isn't refused without need. How a repair rebuilds groups and shares out room (rules 11 and
-12) is only tested, and so is that moving copies loses nothing (rule 13).
+**Only tested:** all the rest. That includes that a read finds the right group and returns the file as
+it was last written, that reports and repairs name the right groups, that rebuilding or moving a copy
+loses nothing, and that a change isn't refused without need. All sixteen rules have tests, but those
+leave out the old images and the changes made elsewhere that a volume can't notice.
 - Random changes, failures, returns, damaged files, partial mounts and replacements run beside a plain
   model, on roomy drives and on tight ones. The model counts bytes, and says whether each change has to
   be made or refused, and whether a repair left a group short that it had room for. After each step
