@@ -1,10 +1,7 @@
 # Notes
 
 ## Open questions about the spec
-- **What if an image that's being plugged in shows that a present drive is out of date?** A mount of
-  both would set the present one aside. Plugging in is refused instead, as `outdates_drive`, since
-  dropping that drive would throw its bytes away. It serves its old files until it's unplugged, and
-  the image then goes in.
+None.
 
 ## Rules that must always hold
 1. Any one drive, mounted alone, opens every file of every group that it holds, by its full path.
@@ -126,6 +123,9 @@
   that outdates a present drive or disagrees with one about a group, in that order. An image is out of
   date if it lacks any change that the volume knows of, even one made alone, or its drive was replaced
   or retired. The volume learns nothing from an image that it refuses, and `set_aside` stays as it is.
+- An image that shows a present drive to be out of date is refused as `outdates_drive`, where a mount of
+  both would set the present one aside, since dropping that drive would throw its bytes away. It serves
+  its old files until it's unplugged, and the image then goes in.
 - Plugging in settles nothing. If another drive was replaced or retired meanwhile, the groups that the
   volume remembers as lost stay unavailable, and keep their paths, until they're removed or a repair
   names them.
