@@ -1,0 +1,44 @@
+// Copies of a group that were changed separately, in ways that leave their checksums the same.
+import drives { Volume }
+import ./helpers { damage_file, four_procedures, images_of, mounted }
+
+// "open 12" and "shut 47", each followed by its own CRC-32C.
+const open: [u8] = [0x6f, 0x70, 0x65, 0x6e, 0x20, 0x31, 0x32, 0x93, 0xa2, 0xb9, 0x3d]
+const shut: [u8] = [0x73, 0x68, 0x75, 0x74, 0x20, 0x34, 0x37, 0xa8, 0x35, 0x99, 0xad]
+
+// Mounts copies of the drives, and writes /v/steps there.
+fn with_steps(volume: Volume, contents: [u8]) -> Volume {
+  var changed = mounted(volume, [0, 1, 2])
+  changed.write("/v/steps", contents)
+  changed
+}
+
+test "copies whose files differ are refused, though their checksums are the same" {
+  var ours = with_steps(four_procedures(), open)
+  theirs = with_steps(four_procedures(), shut)
+  expect Volume.mount(images_of(ours, [0, 2]) + images_of(theirs, [1])) fails :diverged
+
+  loose = ours.unplug(1)
+  expect ours.plug_in(theirs.image(1)) fails :diverged
+  expect ours.plug_in(loose) == 1 and ours.holders("/v") == [0, 1]
+}
+
+test "copies that were given the same file separately mount together" {
+  (ours, theirs) = (with_steps(four_procedures(), open), with_steps(four_procedures(), open))
+  volume = Volume.mount(images_of(ours, [0, 2]) + images_of(theirs, [1]))
+  expect volume.set_aside == [] and volume.short_groups() == []
+}
+
+test "a damaged copy doesn't hide that two whole ones differ" {
+  var start = four_procedures()
+  start.set_copies("/v", 3)
+  var ours = with_steps(start, open).unmount()
+  damage_file(edit ours[0], "open 12", at: 0)
+  mixed = ours[..2] + images_of(with_steps(start, shut), [2])
+  order = each([0, 1, 2], [0, 2, 1], [1, 0, 2], [1, 2, 0], [2, 0, 1], [2, 1, 0])
+  expect Volume.mount(order.map(number => copy mixed[number])) fails :diverged
+
+  volume = Volume.mount(ours)
+  expect volume.read("/v/steps") == open
+  expect volume.short_groups() == ["/v"] and volume.holders("/v") == [1, 2]
+}
