@@ -26,6 +26,7 @@ None.
     me, unless I use its path again.
 15. Plugging a drive in changes no file on any drive.
 16. If I unplug a drive and plug it straight back in, every read, listing and report is as before.
+17. A file reads the same from every whole copy of its group that the volume has.
 
 ## Other rules that a user would notice
 - A group is a declared folder with all that's under it. Groups don't nest, and every file is in one.
@@ -89,6 +90,8 @@ None.
   *apart*, which means while some drive is missing. What it was given there goes aside with it.
 - Mounting fails if two copies of a group differ, or drives disagree about where a group is, as can
   happen when two copies of one image were each changed. Either side can still be mounted by itself.
+- Copies differ if any name, size or recorded checksum does, or any byte of a file that's undamaged in
+  both, even where another of their files is damaged. The same goes for plugging in.
 - An eighth of each drive is kept for its log, and can't be filled. Only the header may grow into it, by
   16 bytes for each drive that's added. A drive's `room` is then negative until that much is freed, and
   it takes just the changes that need no more room.

@@ -76,7 +76,7 @@ some drive, or while such a repair was owed, lists only what its drives have. A 
 `may_omit_losses` tells you whether there may be more.
 
 ## Plugging a drive back in
-A drive that dropped out needs no new mount. Only its own files are checked, and the volume still
+A drive that dropped out needs no new mount. Only its own groups are checked, and the volume still
 remembers the groups of any drive that's still out.
 
 ```stet
@@ -100,7 +100,7 @@ file, or if another was replaced or retired while it was out.
 | `drive_present` | is of a drive that's present |
 | `out_of_date` | lacks a change that the volume knows of, or its drive was replaced or retired |
 | `outdates_drive` | shows that a present drive is out of date. Unplug that one first, or mount them all to see which is set aside |
-| `diverged` | disagrees with a present drive about a group |
+| `diverged` | disagrees with a present drive about a group, even in one byte of a file that's undamaged on both |
 
 If you've declared or renamed groups in a second volume, plug all of its drives in before you give any
 up. The first volume hears of those changes only from the images, and some images don't show them. From
@@ -239,7 +239,7 @@ tested, and so is the rest of `mount` and `plug_in`, which check the files and c
 
 **Only tested:** all the rest. That includes that a read finds the right group and returns the file as
 it was last written, that reports and repairs name the right groups, that rebuilding or moving a copy
-loses nothing, and that a change isn't refused without need. All sixteen rules have tests, but those
+loses nothing, and that a change isn't refused without need. All seventeen rules have tests, but those
 leave out the old images and the changes made elsewhere that a volume can't notice.
 - Random changes, failures, returns, damaged files, partial mounts and replacements run beside a plain
   model, on roomy drives and on tight ones. The model counts bytes, and says whether each change has to
@@ -257,10 +257,13 @@ leave out the old images and the changes made elsewhere that a volume can't noti
   drives that saw what they missed. One that missed nothing has to mount.
 - Random files are damaged on crowded drives, and some drives replaced with smaller ones. The repair
   has to save each group whose files are all whole somewhere, and give room to those that need it most.
+- Each copy of a group is written separately, with files that only their bytes tell apart, and damaged
+  at random. They have to mount, or plug in, just if their undamaged files are alike.
 - Randomly forged logs are mounted, and those that are accepted are read, repaired and emptied.
 - Damaged, old and foreign images have tests of their own, as do images in the earlier formats.
 
 **Checked at run time:** every checksum of an image that's mounted or plugged in, and that each record
 keeps a drive's tree sound and its totals in range. An image that fails is set aside or refused, or for
-a file's checksum, that copy is damaged. A mount also checks that it doesn't count a drive twice for one
-group, and panics if so, as do `plug_in`, `retire` and `even_out`.
+a file's checksum, that copy is damaged. The copies of each group are compared byte for byte (rule 17).
+A mount also checks that it doesn't count a drive twice for one group, and panics if so, as do `plug_in`,
+`retire` and `even_out`.

@@ -117,7 +117,7 @@ pub fn Tree.each_child(self, parent: Id, visit: fn(Id)) {
   }
 }
 
-// Returns `top` and all that's below it, with each parent before its children.
+// Returns `top` and all that's below it, level by level, with children in their parents' order.
 pub fn Tree.subtree(self, top: Id) -> List<Id> {
   claim every id in result { id < @id_limit() }
 

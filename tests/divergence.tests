@@ -1,6 +1,7 @@
 // Copies of a group that were changed separately, in ways that leave their checksums the same.
+import crc
 import drives { Volume }
-import ./helpers { damage_file, four_procedures, images_of, mounted }
+import ./helpers { damage_file, four_procedures, images_of, mounted, new_volume }
 
 // "open 12" and "shut 47", each followed by its own CRC-32C.
 const open: [u8] = [0x6f, 0x70, 0x65, 0x6e, 0x20, 0x31, 0x32, 0x93, 0xa2, 0xb9, 0x3d]
@@ -41,4 +42,29 @@ test "a damaged copy doesn't hide that two whole ones differ" {
   volume = Volume.mount(ours)
   expect volume.read("/v/steps") == open
   expect volume.short_groups() == ["/v"] and volume.holders("/v") == [1, 2]
+}
+
+// A large file that ends in its own checksum, and has one byte that isn't zero.
+fn large_file(marked_at: Size) -> List<u8> {
+  var contents = List.filled(3 << 16, u8(0))
+  contents[marked_at] = 1
+  contents.put_le32(crc.crc32c(0, contents))
+  contents
+}
+
+test "large files are compared and checked all the way through" {
+  var ours = new_volume(2, capacity: 1_000_000)
+  ours.declare("/v", copies: 2)
+  var theirs = mounted(ours, [0, 1])
+  at = each(0, 1 << 16, (3 << 16) - 2)
+  ours.write("/v/scan", large_file(marked_at: at))
+  theirs.write("/v/scan", large_file(marked_at: at + 1))
+  expect Volume.mount(images_of(ours, [0]) + images_of(theirs, [1])) fails :diverged
+  expect mounted(ours, [0]).plug_in(theirs.image(1)) fails :diverged
+  expect mounted(ours, [0, 1]).holders("/v") == [0, 1]
+
+  // The same damage in each copy leaves them alike, and neither whole.
+  var images = ours.unmount()
+  for edit image in images { image[image.size - at - 1] ^= 1 }
+  expect Volume.mount(images).holders("/v") == []
 }

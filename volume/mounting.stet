@@ -39,10 +39,7 @@ pub fn Volume.mount(take images: List<List<u8>>) -> Volume fails Error {
   volume.take_attendance()
   volume.set_aside.sort_by(image => image.position)
   volume.knows_every_group = volume.is_complete()
-  for number in volume.present_drives() {
-    volume.index_drive(number, volume.survey(volume.drive(number)).found)
-  }
-
+  volume.index_groups()
   volume
 }
 
@@ -158,26 +155,46 @@ fn Volume.is_complete(self) -> Bool {
   @has_every_drive() and @unsettled_drives().is_empty()
 }
 
+// Checks each group's copies together, and puts it in the index. Versions can't tell when two
+// copies of one image were each changed, so the copies are compared.
+fn Volume.index_groups(edit self) fails Error {
+  claim identical(@drives, old @drives) and @versions == old @versions
+  claim @knows_every_group == old @knows_every_group
+
+  var carriers = Map<(Text, u32), List<Int>>()
+  for number in @present_drives() {
+    for group in take @drive(number).groups() { carriers.get_or_insert(group, []).push(number) }
+  }
+
+  for (path, copies), numbers in carriers {
+    if numbers.size > copies or @place_of(path) is not :nowhere { fail :diverged }
+    found: List<read Drive> = numbers.map(number => @drive(number))
+    are_intact = drives.check_copies(found, path, is_first_intact: false) else fail :diverged
+    var group = Group { copies, holders: [] }
+    for at, number in numbers {
+      // allow(slow-guard): it looks only at the group's few copies.
+      group.add_mounted_copy(number, are_intact[at])
+    }
+
+    id = @index_path(path)
+    @index.value(id) = group
+  }
+}
+
 // A drive's copy of a group. `known` is the group in the index, unless it's new there.
 type FoundCopy { path: Text, copies: u32, known: Id?, is_intact: Bool }
 
 // `displaced` are the groups that no present drive has, and that are above or inside a found one.
 type Survey { found: List<FoundCopy> = [], displaced: Set<Id> = Set() }
 
-// Checks the groups of a drive that isn't in the index yet, and changes nothing. Versions can't
-// tell when two copies of one image were each changed, so each group is compared with a known copy.
+// Checks the groups of a drive that isn't in the index yet, as a mount would, and changes nothing.
 fn Volume.survey(self, drive: Drive) -> Survey fails Error {
   var survey = Survey {}
   for (path, copies) in take drive.groups() {
     known: Id? = match @place_of(path) {
       :nowhere => none
       :group(id) => {
-        carriers = @group(id).carriers()
-        if carriers.size == copies { fail :diverged }
-        if carriers.first() is some(other) and not @drive(other).agrees_with(drive, path) {
-          fail :diverged
-        }
-
+        if @group(id).carriers().size == copies { fail :diverged }
         id
       }
       :ancestor(top) | :in_group(top) => {
@@ -190,11 +207,23 @@ fn Volume.survey(self, drive: Drive) -> Survey fails Error {
       }
     }
 
-    is_intact = drive.is_intact(path)
+    is_intact = if known is some(id) { @check_copy(id, drive, path) } else { drive.is_intact(path) }
     survey.found.push(FoundCopy { path, copies, known, is_intact })
   }
 
   survey
+}
+
+// Fails if a drive's copy of a group differs from the volume's. Returns whether it's intact.
+fn Volume.check_copy(self, id: Id, drive: Drive, path: Str) -> Bool fails Error {
+  // A whole copy speaks for all the others. Without one, any may have a file's only good copy.
+  group = @group(id)
+  is_first_intact = not group.holders.is_empty()
+  others = if is_first_intact { group.holders[..1] } else { group.damaged[..] }
+  var copies: List<read Drive> = others.map(number => @drive(number))
+  copies.push(drive)
+  are_intact = drives.check_copies(copies, path, is_first_intact) else fail :diverged
+  are_intact[others.size]
 }
 
 fn Volume.index_drive(edit self, number: Int, copies: [FoundCopy]) {
