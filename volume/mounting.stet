@@ -181,67 +181,6 @@ fn Volume.index_groups(edit self) fails Error {
   }
 }
 
-// A drive's copy of a group. `known` is the group in the index, unless it's new there.
-type FoundCopy { path: Text, copies: u32, known: Id?, is_intact: Bool }
-
-// `displaced` are the groups that no present drive has, and that are above or inside a found one.
-type Survey { found: List<FoundCopy> = [], displaced: Set<Id> = Set() }
-
-// Checks the groups of a drive that isn't in the index yet, as a mount would, and changes nothing.
-fn Volume.survey(self, drive: Drive) -> Survey fails Error {
-  var survey = Survey {}
-  for (path, copies) in take drive.groups() {
-    known: Id? = match @place_of(path) {
-      :nowhere => none
-      :group(id) => {
-        if @group(id).carriers().size == copies { fail :diverged }
-        id
-      }
-      :ancestor(top) | :in_group(top) => {
-        for id in @group_ids(top) {
-          if not @group(id).is_absent() { fail :diverged }
-          survey.displaced.add(id)
-        }
-
-        none
-      }
-    }
-
-    is_intact = if known is some(id) { @check_copy(id, drive, path) } else { drive.is_intact(path) }
-    survey.found.push(FoundCopy { path, copies, known, is_intact })
-  }
-
-  survey
-}
-
-// Fails if a drive's copy of a group differs from the volume's. Returns whether it's intact.
-fn Volume.check_copy(self, id: Id, drive: Drive, path: Str) -> Bool fails Error {
-  // A whole copy speaks for all the others. Without one, any may have a file's only good copy.
-  group = @group(id)
-  is_first_intact = not group.holders.is_empty()
-  others = if is_first_intact { group.holders[..1] } else { group.damaged[..] }
-  var copies: List<read Drive> = others.map(number => @drive(number))
-  copies.push(drive)
-  are_intact = drives.check_copies(copies, path, is_first_intact) else fail :diverged
-  are_intact[others.size]
-}
-
-fn Volume.index_drive(edit self, number: Int, copies: [FoundCopy]) {
-  claim identical(@drives, old @drives) and @knows_every_group == old @knows_every_group
-
-  for found in copies {
-    id = found.known else @index_path(found.path)
-
-    // A group that's only remembered may have been given another number of copies elsewhere.
-    if found.known is none or @group(id).is_absent() {
-      @index.value(id) = Group { copies: found.copies, holders: [] }
-    }
-
-    // allow(slow-guard): it looks only at the group's few copies.
-    @group(id).add_mounted_copy(number, found.is_intact)
-  }
-}
-
 fn Group.add_mounted_copy(edit self, number: Int, is_intact: Bool) {
   // Each drive is indexed once, and its tree has only one node at a path.
   require not @holders.has(number) and not @damaged.has(number)
