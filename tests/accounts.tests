@@ -161,6 +161,7 @@ fn World.take_account(edit self, repair: Repair) {
   // A group whose copies are all damaged is still there, and so is still owed.
   kept = @named_groups()
   expect not repair.lost.any(group => kept.has(group))
+  expect repair.unreadable == @volume.report(@volume.present_drives()).lost
   @owed.retain(group => kept.has(group) or not (repair.may_omit_losses or repair.lost.has(group)))
   check_nothing_vanished(@volume, @owed)
   expect repair.may_omit_losses == @should_warn

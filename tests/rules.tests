@@ -262,7 +262,7 @@ fn World.check_repair(edit self, repair: Repair) {
   @damaged.retain(((_, path)) => beyond_repair.any(group => is_within(path, group)))
   @check_each_drive()
   short = @model.groups().filter(group => whole_copies(@seen, group) < @model.copies(group))
-  expect repair.short == short
+  expect repair.short == short and repair.unreadable == beyond_repair
   check_room_was_shared(@model, before, @seen)
 }
 

@@ -35,6 +35,7 @@ fn run_world(take rng: Rng, count: DriveCount) {
   account = repair else world.volume.repair()
   after = world.drives(before.map(drive => drive.capacity))
   world.check_files(before, after, account)
+  world.check_nothing_goes_unnamed(account)
   check_room_was_shared(world.model, before, after)
 }
 
@@ -108,4 +109,15 @@ fn World.check_files(self, before: [Drive], after: [Drive], repair: Repair) {
     expect @volume.image(number).size <= drive.capacity
     expect @volume.usage().drives[number].room == drive.room(@model)
   }
+}
+
+// The harm: each group can be read, or else the account names it, once.
+fn World.check_nothing_goes_unnamed(self, repair: Repair) {
+  out_of_reach = @model.groups().filter(group => {
+    _ = @volume.list(group) catch :unavailable | :not_found { return true }
+    false
+  })
+
+  expect (repair.lost + repair.unreadable).sorted() == out_of_reach
+  expect repair.unreadable.is_sorted()
 }

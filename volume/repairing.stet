@@ -2,7 +2,12 @@ part of drives
 
 // `lost` are the groups that had no copy left, and are now gone. `short` are those that still have
 // fewer whole copies than they should. `may_omit_losses` is as in a Report.
-pub data Repair { lost: List<Text>, short: List<Text>, unreadable: List<Text> = [], may_omit_losses: Bool }
+pub data Repair {
+  lost: List<Text>,
+  short: List<Text>,
+  unreadable: List<Text> = [],
+  may_omit_losses: Bool,
+}
 
 // Gives up on a missing drive, and puts a blank one in its place. The old one can still be mounted
 // alone, but not with this volume. Once no drive is missing, it repairs the volume and says how
