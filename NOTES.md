@@ -27,6 +27,8 @@ None.
 15. Plugging a drive in changes no file on any drive.
 16. If I unplug a drive and plug it straight back in, every read, listing and report is as before.
 17. A file reads the same from every whole copy of its group that the volume has.
+18. After a repair, each group that the volume knew of can be read, or the account names it as lost or
+    unreadable.
 
 ## Other rules that a user would notice
 - A group is a declared folder with all that's under it. Groups don't nest, and every file is in one.
@@ -43,6 +45,7 @@ None.
 - A repair rebuilds a group that has no whole copy, if each of its files is whole in some copy. That
   needs no free room, and the group then regains its other copies like any with one whole copy. If some
   file is damaged in every copy, the group is left as it is, and serves nothing until it's removed.
+  Until then, each account names it as both short and unreadable.
 - A repair first drops each damaged copy of a group that has a whole one. So a damaged copy's room
   may go to another group.
 - Each copy that a repair adds goes to a group with the fewest whole copies, among the short groups

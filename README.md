@@ -66,7 +66,10 @@ the images that they're given, so keep them in a variable if you'd need them aft
 
 While a drive is missing, you can change only the inside of groups whose copies are all present.
 
-Replacing or retiring the last missing drive repairs the volume, and says what was lost. If you give up
+A repair's account names the groups that are `lost`, those that are `short` of whole copies, and those
+of the short ones that are `unreadable`, since all their copies are damaged.
+
+Replacing or retiring the last missing drive repairs the volume, and gives that account. If you give up
 a missing drive and then mount before any repair, the volume can't name what that drive had, even with
 every drive present. Until you call `repair`, its reports say `may_omit_losses`, and a path outside its
 groups is unavailable. That repair says `may_omit_losses` too, so check the groups against a backup.
@@ -131,8 +134,18 @@ Retire the drive that failed. The others are then a whole volume, in which anyth
 for number in volume.missing_drives() {
   repair = volume.retire(number) else continue  // The account comes with the last of them.
   Console.print("Restore from a backup: {repair.lost.join(", ")}")
+  Console.print("Remove, and then restore from a backup: {repair.unreadable.join(", ")}")
   if repair.may_omit_losses { Console.print("Check the backup for other groups too.") }
 }
+```
+
+A lost group is gone, so declare it again and write its files. An unreadable one still has its path, but
+only damaged copies, and every account names it until it's removed. So remove it first:
+
+```stet
+volume.remove_tree("/north/black-start")
+volume.declare("/north/black-start", copies: min(2, volume.drive_count()))
+volume.write("/north/black-start/steps.txt", "Start the diesel.")  // And each other file.
 ```
 
 A group that should have more copies than there are drives stays short, and can still be changed. When
@@ -239,7 +252,7 @@ tested, and so is the rest of `mount` and `plug_in`, which check the files and c
 
 **Only tested:** all the rest. That includes that a read finds the right group and returns the file as
 it was last written, that reports and repairs name the right groups, that rebuilding or moving a copy
-loses nothing, and that a change isn't refused without need. All seventeen rules have tests, but those
+loses nothing, and that a change isn't refused without need. All eighteen rules have tests, but those
 leave out the old images and the changes made elsewhere that a volume can't notice.
 - Random changes, failures, returns, damaged files, partial mounts and replacements run beside a plain
   model, on roomy drives and on tight ones. The model counts bytes, and says whether each change has to
@@ -257,6 +270,7 @@ leave out the old images and the changes made elsewhere that a volume can't noti
   drives that saw what they missed. One that missed nothing has to mount.
 - Random files are damaged on crowded drives, and some drives replaced with smaller ones. The repair
   has to save each group whose files are all whole somewhere, and give room to those that need it most.
+  It has to name each of the others as lost or unreadable.
 - Each copy of a group is written separately, with files that only their bytes tell apart, and damaged
   at random. They have to mount, or plug in, just if their undamaged files are alike.
 - Randomly forged logs are mounted, and those that are accepted are read, repaired and emptied.

@@ -53,7 +53,7 @@ fn main() {
 
   for number in volume.missing_drives() {
     repair = volume.replace(number, capacity) else continue
-    Console.print("Restore from a backup: {repair.lost.join(", ")}")
+    Console.print("Restore from a backup: {(repair.lost + repair.unreadable).join(", ")}")
   }
 
   print_report("With two new drives:", volume)

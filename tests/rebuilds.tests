@@ -29,7 +29,8 @@ test "a group with a file that's damaged in every copy is left as it is" {
   var volume = with_damage(with_damage(full_pair(), 0, "first"), 1, "first")
   if each(false, true) { volume = with_damage(volume, 0, "second") }
   before = images_of(volume, [0, 1])
-  expect volume.repair() == Repair { lost: [], short: ["/g"], may_omit_losses: false }
+  expect volume.repair()
+    == Repair { lost: [], short: ["/g"], unreadable: ["/g"], may_omit_losses: false }
   expect volume.read("/g/two") fails :unavailable
   expect volume.unmount() == before
 }

@@ -1,7 +1,8 @@
 part of drives
 
 // `lost` are the groups that had no copy left, and are now gone. `short` are those that still have
-// fewer whole copies than they should. `may_omit_losses` is as in a Report.
+// fewer whole copies than they should, and `unreadable` are the short ones that have only damaged
+// copies. Each list is sorted. `may_omit_losses` is as in a Report.
 pub data Repair {
   lost: List<Text>,
   short: List<Text>,
@@ -33,15 +34,16 @@ pub fn Volume.replace(edit self, number: Int, capacity: Size) -> Repair? fails E
 }
 
 // Gives each group back the copies that it lacks, as far as there's room. One with no whole copy is
-// first rebuilt from its damaged ones, unless some file is damaged in them all. Then it's left for
-// its owner to remove. The repair's account settles every replacement and retirement.
+// first rebuilt from its damaged ones, unless some file is damaged in them all. Then it's named as
+// unreadable, and left for its owner to remove. The account settles every replacement and
+// retirement.
 pub fn Volume.repair(edit self) -> Repair fails Error {
   claim if succeeds { result.may_omit_losses == not old @knows_every_group }
 
   @check_every_drive()
 
   // The damaged copies give up their room before any group is restored, in case it runs out.
-  var lost = List<Text>(), restorable = List<Id>()
+  var lost = List<Text>(), unreadable = List<Text>(), restorable = List<Id>()
   for id in @short_ids() {
     if @group(id).holders.is_empty() { @rebuild(id) }
     if not @group(id).holders.is_empty() {
@@ -50,6 +52,8 @@ pub fn Volume.repair(edit self) -> Repair fails Error {
     } else if @group(id).damaged.is_empty() {
       lost.push(@index.path_of(id))
       @unindex(id)
+    } else {
+      unreadable.push(@index.path_of(id))
     }
   }
 
@@ -60,7 +64,12 @@ pub fn Volume.repair(edit self) -> Repair fails Error {
   @commit(unsettled)
 
   may_omit_losses = not replace(edit @knows_every_group, true)
-  Repair { lost: lost.sorted(), short: @short_groups(), may_omit_losses }
+  Repair {
+    lost: lost.sorted(),
+    short: @short_groups(),
+    unreadable: unreadable.sorted(),
+    may_omit_losses,
+  }
 }
 
 // The paths of the known groups that have fewer whole copies present than they should, sorted.
