@@ -144,3 +144,67 @@ test "a group that moved to a copy of a present drive is named as lost, if that 
   expect volume.read("/a/large") fails :unavailable
   expect volume.repair() == Repair { lost: ["/a"], short: [], may_omit_losses: false }
 }
+
+// Drives 1 and 2 are given up in a second volume, which can't name their groups.
+fn after_losses_elsewhere(is_retired: Bool) -> Volume {
+  var volume = four_procedures()
+  var elsewhere = Volume.mount([volume.unplug(0)])
+  for number in [1, 2] {
+    volume.unplug(number)
+    _ = if is_retired { elsewhere.retire(number) } else { elsewhere.replace(number, 10_000) }
+  }
+
+  bring_back(edit volume, elsewhere, elsewhere.present_drives())
+  volume
+}
+
+test "groups whose drives were given up elsewhere are kept until a repair here names them" {
+  is_retired = each(false, true)
+  var volume = after_losses_elsewhere(is_retired)
+  expect volume.missing_drives() == []
+  expect volume.report([0])
+    == Report { served: ["/a", "/v"], lost: ["/b", "/c"], may_omit_losses: false }
+  expect volume.read("/b/steps") fails :unavailable
+  expect volume.declare("/b") fails :already_exists
+  expect volume.read("/z") fails :not_found
+
+  short: List<Text> = if is_retired { ["/v"] } else { [] }
+  expect volume.repair() == Repair { lost: ["/b", "/c"], short, may_omit_losses: false }
+  expect volume.read("/b/steps") fails :not_found
+}
+
+test "a group whose drive was given up here is kept, though a repair elsewhere has settled that" {
+  var volume = four_procedures()
+  volume.unplug(0)
+  loose = volume.unplug(2)
+  expect (if each(false, true) { volume.retire(0) } else { volume.replace(0, 10_000) }) is none
+  expect volume.plug_in(loose) == 2
+
+  var elsewhere = carried_away(edit volume)
+  _ = elsewhere.repair()
+  bring_back(edit volume, elsewhere, elsewhere.present_drives())
+  expect volume.read("/a/steps") fails :unavailable
+  expect volume.repair() == Repair { lost: ["/a"], short: [], may_omit_losses: false }
+}
+
+test "a group that was renamed elsewhere isn't a loss, if no drive was given up" {
+  var volume = four_procedures()
+  var elsewhere = carried_away(edit volume)
+  elsewhere.rename("/a", "/z")
+  bring_back(edit volume, elsewhere, [0, 1, 2])
+  expect volume.read("/a/steps") fails :not_found
+  expect text_at(volume, "/z/steps") == "old" and volume.report([0, 1, 2]).lost == []
+  expect volume.repair() == Repair { lost: [], short: [], may_omit_losses: false }
+}
+
+test "until its next account, a volume that lost drives keeps even a group that was renamed" {
+  var volume = after_losses_elsewhere(is_retired: false)
+  volume.remove_tree("/c")
+  has_given_account = each(false, true)
+  if has_given_account { expect volume.repair().lost == ["/b"] }
+
+  var elsewhere = carried_away(edit volume)
+  elsewhere.rename("/a", "/z")
+  bring_back(edit volume, elsewhere, [0, 1, 2])
+  expect volume.repair().lost == if has_given_account { [] } else { ["/a", "/b"] }
+}
