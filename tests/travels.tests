@@ -14,6 +14,10 @@ const marker = "a file starts here"
 // These can't all be groups at once.
 const paths: List<Text> = ["/a", "/a/x", "/a/y", "/b", "/b/x", "/b/x/y", "/c", "/d", "/e"]
 
+// Whether a drive that the first volume lacked has been given up, anywhere, since its last account.
+// If that was before it was mounted, it depends on whether the images showed it then.
+type Loss = no | yes | before_mount
+
 // All that's outside the volume in hand, whether that's the first or a second.
 type World {
   // The last image of each drive that's in no volume, and hasn't been given up.
@@ -24,6 +28,9 @@ type World {
 
   // Each drive is given up only once, so that two volumes never both replace it.
   given_up: Set<Int> = Set(),
+
+  loss: Loss = :no,
+  is_in_second_volume: Bool = false,
 }
 
 test "a drive that's plugged in serves what a mount would, and no group vanishes" (seed: u64) {
@@ -42,7 +49,10 @@ fn run_world(take rng: Rng) {
       6 => if rng.choice(world.shelf.keys()) is some(one) and rng.chance(0.3) {
         damage_file(edit world.shelf[one], marker, at: 0)
       }
-      7 => if not present.is_empty() { volume = mounted(volume, present) }
+      7 => if not present.is_empty() {
+        volume = mounted(volume, present)
+        if world.loss is :yes { world.loss = :before_mount }
+      }
       8..=13 => if rng.choice(world.shelf.keys()) is some(one) { world.plug_in(edit volume, one) }
       else => if not present.is_empty() { world.change(edit rng, edit volume) }
     }
@@ -84,7 +94,7 @@ fn World.plug_in(edit self, edit volume: Volume, number: Int) {
   for group in wanted.served + wanted.lost { expect volume.holders(group) == fresh.holders(group) }
   expect volume.short_groups().filter(group => not report.lost.has(group))
     == fresh.short_groups().filter(group => not wanted.lost.has(group))
-  if not wanted.may_omit_losses { expect all_answers(volume) == all_answers(fresh) }
+  @check_remembered(volume, fresh, known: before.served + before.lost)
 
   // The harm: a file is as it was last written, and no group is denied or dropped from the report.
   // While a drive is still out, the volume may have heard nothing of a group from elsewhere.
@@ -100,13 +110,32 @@ fn World.plug_in(edit self, edit volume: Volume, number: Int) {
   }
 }
 
+// A volume differs from a fresh mount of its drives by the groups that it only remembers.
+fn World.check_remembered(self, volume: Volume, fresh: Volume, known: [Text]) {
+  (report, wanted) = (volume.report(volume.present_drives()), fresh.report([]))
+  kept = report.lost.filter(group => not wanted.lost.has(group))
+  absent = known.filter(group => not wanted.lost.any(found => overlap(group, found))).sorted()
+
+  // The harm: after a loss, a group goes only if another takes its path.
+  if @loss is :yes or not kept.is_empty() { expect kept == absent }
+  for group in kept { expect volume.read("{group}/steps") fails :unavailable }
+  if wanted.may_omit_losses { return }
+
+  expect not report.may_omit_losses
+  if @loss is :no or kept.is_empty() { expect all_answers(volume) == all_answers(fresh) }
+}
+
+fn overlap(path: Str, other: Str) -> Bool { is_within(path, other) or is_within(other, path) }
+
 // Mounts some of the shelf's drives as a second volume, changes that, and puts them back.
 fn World.travel(edit self, edit rng: Rng) {
   numbers = @shelf.keys().filter(_ => rng.chance(0.8))
   if numbers.is_empty() { return }
   var elsewhere = Volume.mount(numbers.map(number => copy @shelf[number]))
   @shelf.retain((number, _) => not numbers.has(number))
+  @is_in_second_volume = true
   for _ in 0..rng.below(8) { @change(edit rng, edit elsewhere) }
+  @is_in_second_volume = false
   for number in elsewhere.present_drives() { @shelf[number] = elsewhere.image(number) }
 }
 
@@ -139,7 +168,10 @@ fn World.change(edit self, edit rng: Rng, edit volume: Volume) {
       }
       10 => _ = volume.even_out()
       11 => if present.size < 4 { _ = volume.add_drive(capacity) }
-      12 => if rng.chance(0.3) { _ = volume.retire(present[rng.below(present.size)]) }
+      12 => if rng.chance(0.3) {
+        _ = volume.retire(present[rng.below(present.size)])
+        if @is_in_second_volume { @loss = :yes }
+      }
       13 => @give_up_a_drive(edit rng, edit volume)
       else => @write(edit rng, edit volume, group)
     }
@@ -154,7 +186,7 @@ fn World.write(edit self, edit rng: Rng, edit volume: Volume, group: Str) {
 }
 
 fn World.use_path_again(edit self, path: Str) {
-  @owed.retain((group, _) => not is_within(group, path) and not is_within(path, group))
+  @owed.retain((group, _) => not overlap(group, path))
 }
 
 fn World.give_up_a_drive(edit self, edit rng: Rng, edit volume: Volume) {
@@ -169,10 +201,12 @@ fn World.give_up_a_drive(edit self, edit rng: Rng, edit volume: Volume) {
   }
 
   account = if rng.chance(0.5) { volume.retire(number) } else { volume.replace(number, capacity) }
+  @loss = :yes
   if account is some(repair) { @take_account(volume, repair) }
 }
 
 fn World.take_account(edit self, volume: Volume, repair: Repair) {
+  if not @is_in_second_volume { @loss = :no }
   report = volume.report(volume.present_drives())
   kept = report.served + report.lost
   @owed.retain((group, _) => {
