@@ -1,7 +1,9 @@
 # Notes
 
 ## Open questions about the spec
-None.
+- **Does a drive that was both added and given up elsewhere count as one that was missing?** It does
+  here, since a remembered group may have moved to it and been lost. So the volume keeps the groups that
+  no drive has, even if all the drives that it knew have come back.
 
 ## Rules that must always hold
 1. Any one drive, mounted alone, opens every file of every group that it holds, by its full path.
@@ -29,6 +31,8 @@ None.
 17. A file reads the same from every whole copy of its group that the volume has.
 18. After a repair, each group that the volume knew of can be read, or the account names it as lost or
     unreadable.
+19. A group that a running volume remembers on a drive that's then given up, here or elsewhere, is never
+    "not found" there until its own repair has named it, unless I remove it or use its path again.
 
 ## Other rules that a user would notice
 - A group is a declared folder with all that's under it. Groups don't nest, and every file is in one.
@@ -139,7 +143,10 @@ None.
   they were added, replaced or retired.
 - If a plugged-in image shows that, elsewhere, a change was made with every drive or a drive was
   replaced or retired, the volume warns as if it had been mounted without its missing drives. It still
-  names the groups that it remembers. When the warning stops, it forgets those that no drive has.
+  names the groups that it remembers.
+- When its warning stops, a volume forgets the groups that no drive has only if every drive that was
+  missing has itself come back. If one was replaced or retired instead, here or elsewhere, and this volume
+  has given no account since, it keeps them all as lost, even if a repair elsewhere has settled the drives.
 - A running volume hears of changes made elsewhere only from the images that are plugged in. Until one
   shows them, it says "not found" of a group that was declared there, or renamed to that path. If it
   gives up that group's drives first, it may never hear, and rules 8 and 9 don't cover the group.

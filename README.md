@@ -109,6 +109,16 @@ If you've declared or renamed groups in a second volume, plug all of its drives 
 up. The first volume hears of those changes only from the images, and some images don't show them. From
 the first that does, it warns as if it had been mounted without the drives that are still out.
 
+Once every drive has itself come back, the first volume forgets the groups that none has, which were
+renamed or removed elsewhere. But if a missing drive was replaced or retired instead, in either volume, and
+the first has given no account since, it keeps them all. They're unavailable, reports name them as lost,
+and they keep their paths, until you remove them, a plugged-in group takes their place, or a `repair` in
+that volume names them. That has two limits:
+- **A group that was only renamed or removed elsewhere may then be named as lost.** Look for it under
+  another name before you restore it.
+- **The names are only in memory, so a new mount can't name any of them.** It doesn't warn either, if a
+  repair elsewhere has settled the drives. So call `repair` before you unmount.
+
 ## Swapping a healthy drive
 Add the new drive first, and then retire the old one while it's still plugged in. Don't `unplug` and
 `replace` it, which gives up the groups that have no other copy.
@@ -252,7 +262,7 @@ tested, and so is the rest of `mount` and `plug_in`, which check the files and c
 
 **Only tested:** all the rest. That includes that a read finds the right group and returns the file as
 it was last written, that reports and repairs name the right groups, that rebuilding or moving a copy
-loses nothing, and that a change isn't refused without need. All eighteen rules have tests, but those
+loses nothing, and that a change isn't refused without need. All nineteen rules have tests, but those
 leave out the old images and the changes made elsewhere that a volume can't notice.
 - Random changes, failures, returns, damaged files, partial mounts and replacements run beside a plain
   model, on roomy drives and on tight ones. The model counts bytes, and says whether each change has to
@@ -264,7 +274,8 @@ leave out the old images and the changes made elsewhere that a volume can't noti
 - Crowded and damaged drives are added to, retired and evened out at random. A model says where each of
   a retired drive's copies has to go, that no copy is left that could move, and how few moves would do.
 - Drives are unplugged, damaged, changed in a second volume and plugged back in, at random. Each return
-  is compared with a mount of the same images. After each step, one goes out and straight back in.
+  is compared with a mount of the same images, and with a ledger of the groups that the volume has to
+  remember. After each step, one goes out and straight back in.
 - Old images are changed apart from the other drives, at random, and then mounted with them.
 - Images are saved at random moments on two to five drives, changed alone, and put back beside the
   drives that saw what they missed. One that missed nothing has to mount.

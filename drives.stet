@@ -84,6 +84,10 @@ pub unique type Volume {
   // replaced or retired with no repair since, or that has since been in a whole volume elsewhere.
   knows_every_group: Bool = true,
 
+  // A missing drive was replaced or retired, here or elsewhere, since this volume's last account. A
+  // repair elsewhere can settle the drives, but may not know the names that this index remembers.
+  owes_account: Bool = false,
+
   // The images that `mount` was given and couldn't use.
   pub readonly set_aside: List<SetAside> = [],
 }

@@ -208,3 +208,13 @@ test "until its next account, a volume that lost drives keeps even a group that 
   bring_back(edit volume, elsewhere, [0, 1, 2])
   expect volume.repair().lost == if has_given_account { [] } else { ["/a", "/b"] }
 }
+
+test "a group is kept if it was lost with a drive that only the second volume ever had" {
+  var volume = four_procedures()
+  var elsewhere = carried_away(edit volume)
+  expect elsewhere.add_drive(10_000) == 3 and elsewhere.even_out() == ["/b"]
+  elsewhere.unplug(3)
+  expect elsewhere.retire(3)?.lost == ["/b"]
+  bring_back(edit volume, elsewhere, [0, 1, 2])
+  expect volume.repair() == Repair { lost: ["/b"], short: [], may_omit_losses: false }
+}

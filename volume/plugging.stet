@@ -39,9 +39,9 @@ pub fn Volume.plug_in(edit self, take image: List<u8>) -> Int fails Error {
   @take_attendance()
   @index_drive(number, survey.found)
 
-  // Once the drives can speak for every group, one that none has was renamed or removed elsewhere.
   if not @knows_every_group and @is_complete() {
-    @forget_absent_groups()
+    // If each drive has itself come back, a group that none has was renamed or removed elsewhere.
+    if not @owes_account { @forget_absent_groups() }
     @knows_every_group = true
   }
 
@@ -147,6 +147,7 @@ fn Volume.learn_versions(edit self, versions: [Version]) {
 
     // A whole volume may have put a new group on any drive, and told only one other.
     if @has_missed(number, version) { @knows_every_group = false }
+    if @versions[number].is_given_up_by(version) { @owes_account = true }
     if version > @versions[number] { @versions[number] = version }
   }
 

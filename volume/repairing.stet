@@ -26,6 +26,7 @@ pub fn Volume.replace(edit self, number: Int, capacity: Size) -> Repair? fails E
   label = Label { volume: @id, number: u32(number), capacity, is_unsettled: true }
   @drives[number] = Drive(label, count)
   @versions[number] = @versions[number].next_generation()
+  @owes_account = true
   @take_attendance()
 
   // Each drive is told, so that any of them can tell that the old one is out of date.
@@ -62,6 +63,7 @@ pub fn Volume.repair(edit self) -> Repair fails Error {
   unsettled = @unsettled_drives()
   for number in unsettled { @drive(number).set_unsettled(false) }
   @commit(unsettled)
+  @owes_account = false
 
   may_omit_losses = not replace(edit @knows_every_group, true)
   Repair {

@@ -45,6 +45,7 @@ pub fn Volume.retire(edit self, number: Int) -> Repair? fails Error {
   }
 
   @record_retirement(number, is_unsettled: true)
+  @owes_account = true
   if @has_every_drive() { @repair() } else { none }
 }
 
