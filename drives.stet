@@ -102,7 +102,9 @@ pub unique type Volume {
 
 // `copies` is how many were asked for, and `holders` are the present drives that have a whole one.
 // A copy in which any file is `damaged` serves nothing, so that nobody works from part of a group.
-type Group { copies: u32, holders: List<Int>, damaged: List<Int> = [] }
+// `contents_size` is the bytes that all that's inside it takes in each copy. Every change there
+// keeps it up to date, so that looking for room needn't go through the files.
+type Group { copies: u32, contents_size: Int, holders: List<Int>, damaged: List<Int> = [] }
   // No drive counts for two of a group's copies, whether they're whole or damaged.
   claim placement.are_different(@holders) and placement.are_different(@damaged)
   claim every number in @holders { not @damaged.has(number) }

@@ -206,6 +206,11 @@ pub fn Drive.size_of(self, full_path: Str) -> Int {
   @nodes.subtree(@id_of(full_path)).sum(id => @size_of_node(id))
 }
 
+// The bytes that all that's below a path takes.
+pub fn Drive.size_below(self, full_path: Str) -> Int {
+  @nodes.subtree(@id_of(full_path))[1..].sum(id => @size_of_node(id))
+}
+
 // Adds or replaces an item, and makes the directories above it. Only a file has contents.
 pub fn Drive.put(edit self, full_path: Str, item: Item, contents: [u8] = "") {
   (folder, name) = path.split_last(full_path)

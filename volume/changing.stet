@@ -14,7 +14,7 @@ pub fn Volume.declare(edit self, path: Str, copies: Int = 1) fails Error {
   for number in holders { @drive(number).put(full, item) }
   @commit(holders)
   id = @index_path(full)
-  @index.value(id) = Group { copies: count, holders }
+  @index.value(id) = Group { copies: count, contents_size: 0, holders }
 }
 
 // Creates or replaces a file in every copy of its group, and makes the folders that lead to it.
@@ -41,7 +41,9 @@ pub fn Volume.make_folder(edit self, path: Str) fails Error {
 // `freed` is the size of the item that this one replaces.
 fn Volume.put(edit self, id: Id, path: Str, item: Item, contents: [u8], freed: Int) fails Error {
   size = format.stored_size(paths.split_last(path).1, item)
-  @make_room(id, @source(id).path_cost(path) + size - freed)
+  growth = @source(id).path_cost(path) + size - freed
+  @make_room(id, growth)
+  @group(id).contents_size += growth
   holders = copy @group(id).holders
   for number in holders { @drive(number).put(path, item, contents) }
   @commit(holders)

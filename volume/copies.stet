@@ -44,18 +44,29 @@ fn Volume.move_copies(edit self, id: Id, cramped: [Int], growth: Int) fails Erro
 fn Volume.new_homes(self, id: Id, count: Int, growth: Int) -> List<Int>? {
   claim if result is some(homes) { homes.size == count and @group(id).are_new_homes(homes) }
 
-  path = @index.path_of(id)
-  group = @group(id)
-  @choose_drives(path, @drive(group.holders[0]).size_of(path) + growth, count, group.carriers())
+  size = @copy_size(id) + growth
+  carriers = @group(id).carriers()
+
+  // This spares most refusals from following the group's path on every drive.
+  roomy = @drives.count(slot => {
+    slot is some(drive) and drive.can_grow_by(size) and not carriers.has(drive.label.number)
+  })
+
+  if roomy < count { return none }
+  @choose_drives(@index.path_of(id), size, count, carriers)
 }
 
-// One copy of a group, and the bytes that it takes without the directories above it.
+// The bytes that a copy of a group takes, without the directories above it.
+fn Volume.copy_size(self, id: Id) -> Int {
+  group = @group(id)
+  format.stored_size(@index.name(id), :group(group.copies)) + group.contents_size
+}
+
+// One copy of a group, and its `copy_size`.
 type SizedCopy { id: Id, path: Text, size: Int }
 
 fn Volume.sized_copy(self, id: Id) -> SizedCopy {
-  path = @index.path_of(id)
-  size = @drive(@group(id).holders[0]).size_of(path)
-  SizedCopy { id, path, size }
+  SizedCopy { id, path: @index.path_of(id), size: @copy_size(id) }
 }
 
 fn Volume.add_copies(edit self, id: Id, homes: [Int]) {

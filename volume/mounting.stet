@@ -170,7 +170,7 @@ fn Volume.index_groups(edit self) fails Error {
     if numbers.size > copies or @place_of(path) is not :nowhere { fail :diverged }
     found: List<read Drive> = numbers.map(number => @drive(number))
     are_intact = drives.check_copies(found, path, is_first_intact: false) else fail :diverged
-    var group = Group { copies, holders: [] }
+    var group = Group { copies, contents_size: found[0].size_below(path), holders: [] }
     for at, number in numbers {
       // allow(slow-guard): it looks only at the group's few copies.
       group.add_mounted_copy(number, are_intact[at])

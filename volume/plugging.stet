@@ -118,9 +118,10 @@ fn Volume.index_drive(edit self, number: Int, copies: [FoundCopy]) {
   for found in copies {
     id = found.known else @index_path(found.path)
 
-    // A group that's only remembered may have been given another number of copies elsewhere.
+    // A group that's only remembered may have been changed in any way elsewhere.
     if found.known is none or @group(id).is_absent() {
-      @index.value(id) = Group { copies: found.copies, holders: [] }
+      contents_size = @drive(number).size_below(found.path)
+      @index.value(id) = Group { copies: found.copies, contents_size, holders: [] }
     }
 
     // allow(slow-guard): it looks only at the group's few copies.

@@ -34,6 +34,7 @@ pub fn Volume.remove_tree(edit self, path: Str) fails Error {
     :in_group(_) => {
       id = @group_to_change(full)
       _ = @item_at(id, full)
+      @group(id).contents_size -= @source(id).size_of(full)
       @remove_from(copy @group(id).holders, full)
     }
   }
@@ -66,13 +67,16 @@ fn Volume.rename_contents(edit self, from: Str, to: Str) fails Error {
 
   // A drive that has both groups moves the item in place, and needs room only for its new path.
   in_place = @source(new_group).path_cost(to) + name_growth(from, to)
-  copied = in_place + if new_group == old_group { 0 } else { @source(old_group).size_of(from) }
+  leaving = if new_group == old_group { 0 } else { @source(old_group).size_of(from) }
+  copied = in_place + leaving
   cramped = @group(new_group).holders.filter(number => {
     growth = if @group(old_group).holders.has(number) { in_place } else { copied }
     not @drive(number).can_grow_by(growth)
   })
 
   @move_copies(new_group, cramped, growth: copied)
+  @group(old_group).contents_size -= leaving
+  @group(new_group).contents_size += copied
 
   old_holders = copy @group(old_group).holders
   new_holders = copy @group(new_group).holders

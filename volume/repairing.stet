@@ -104,7 +104,7 @@ fn Volume.rebuild(edit self, id: Id) {
 
   for (file, source) in sources { @copy_between(source, target, file, file) }
   @commit([target])
-  @group(id) = Group { copies: @group(id).copies, holders: [target], damaged: others }
+  @group(id) = Group { ..@group(id), holders: [target], damaged: others }
 }
 
 fn Volume.drop_damaged_copies(edit self, id: Id) {
