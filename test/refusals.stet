@@ -15,6 +15,9 @@ table Call        | error: Error {
   move_file_in    | :no_room
   add_copy        | :no_room
   declare         | :no_room
+  remove_folder   | :not_empty
+  remove_group    | :not_empty
+  remove_areas    | :not_empty
 }
 
 fn make(edit volume: Volume, call: Call) {
@@ -27,11 +30,15 @@ fn make(edit volume: Volume, call: Call) {
     :move_file_in => volume.rename("/areas/0/file", "/logs/a longer name")
     :add_copy => volume.set_copies("/logs", 3)
     :declare => volume.declare("/areas/new", copies: 2)
+    :remove_folder => volume.remove("/logs/all")
+    :remove_group => volume.remove("/logs")
+    :remove_areas => volume.remove("/areas")
   }
 }
 
-// What the large folder is full of.
-type Shape = files | folders | nested
+// What the large group is full of. `loose` files are directly inside it, and the rest in one
+// folder.
+type Shape = files | folders | nested | loose
 
 // Drives 0 and 1 each have every group, and no room. Drive 2 is too small for the large one.
 fn full_volume(shape: Shape) -> Volume {
@@ -43,10 +50,12 @@ fn full_volume(shape: Shape) -> Volume {
       :files => volume.write("/logs/all/{n}", "tripped")
       :folders => volume.make_folder("/logs/all/{n}")
       :nested => volume.write("/logs/all/{n % 200}/{n}", "tripped")
+      :loose => volume.write("/logs/{n}", "tripped")
     }
   }
 
   volume.write("/areas/0/file", "tripped")
+  volume.write("/logs/all/first", "tripped")
   volume.write("/logs/small", "tripped")
 
   // The filler's record takes 20 bytes.
@@ -59,7 +68,7 @@ fn time_of<E>(work: fn() fails E) -> Duration fails E {
   var best = forever
   for _ in 0..10 {
     start = Clock.monotonic()
-    for _ in 0..200 { work() }
+    for _ in 0..100 { work() }
     best = min(best, Clock.monotonic() - start)
   }
 
