@@ -98,6 +98,9 @@ pub fn Drive.read(self, full_path: Str) -> [u8]? {
   if @item(id) is :file(_) { @contents(id) } else { none }
 }
 
+// Whether there's nothing below a path, or none if the drive lacks it.
+pub fn Drive.is_leaf(self, full_path: Str) -> Bool? { @nodes.is_leaf(try @nodes.find(full_path)) }
+
 pub fn Drive.each_child(self, folder: Str, visit: fn(Str, Item)) {
   @nodes.each_child(@id_of(folder), id => visit(@nodes.name(id), @item(id)))
 }

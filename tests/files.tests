@@ -38,6 +38,20 @@ test "reading says what's wrong with a path" {
   expect volume.list("/south/fans/steps") fails :not_a_folder
 }
 
+test "removing says what's wrong with a path" {
+  var volume = control_room()
+  expect volume.remove("north") fails :bad_path
+  expect volume.remove(
+    each("/", "/north", "/south/fans", "/north/black-start/maps")
+  ) fails :not_empty
+  expect volume.remove(each("/west", "/south/fans/x", "/south/fans/steps/x")) fails :not_found
+  expect new_volume(1).remove("/") fails :outside_group
+
+  volume.unplug(3)
+  expect volume.remove(each("/south/fans", "/south/fans/steps")) fails :unavailable
+  expect volume.remove(each("/south", "/north/plant/pumps")) fails :not_empty
+}
+
 test "every file is in a group, and groups don't nest" {
   var volume = control_room()
   expect volume.write("/north/loose", "x") fails :outside_group

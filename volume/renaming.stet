@@ -16,8 +16,17 @@ pub fn Volume.rename(edit self, from: Str, to: Str) fails Error {
 
 // Removes a file, or a folder or group that's empty.
 pub fn Volume.remove(edit self, path: Str) fails Error {
-  if not (@list(path) catch :not_a_folder { [] }).is_empty() { fail :not_empty }
+  if not @is_leaf(parse(path)) { fail :not_empty }
   @remove_tree(path)
+}
+
+// Whether there's nothing inside what's at a path.
+fn Volume.is_leaf(self, path: Str) -> Bool fails Error {
+  match @place_of(path) {
+    :nowhere => fail @unknown_path()
+    :ancestor(id) => @index.is_leaf(id)
+    :group(id) | :in_group(id) => @source(id).is_leaf(path) else fail :not_found
+  }
 }
 
 // Removes a file, or a folder or group with all that's in it.
