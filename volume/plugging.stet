@@ -102,14 +102,20 @@ fn Volume.survey(self, drive: Drive) -> Survey fails Error {
 
 // Fails if a drive's copy of a group differs from the volume's. Returns whether it's intact.
 fn Volume.check_copy(self, id: Id, drive: Drive, path: Str) -> Bool fails Error {
-  // A whole copy speaks for all the others. Without one, any may have a file's only good copy.
-  group = @group(id)
-  is_first_intact = not group.holders.is_empty()
-  others = if is_first_intact { group.holders[..1] } else { group.damaged[..] }
-  var copies: List<read Drive> = others.map(number => @drive(number))
-  copies.push(drive)
-  are_intact = drives.check_copies(copies, path, is_first_intact) else fail :diverged
-  are_intact[others.size]
+  carriers = @group(id).carriers()
+  first = @drive(carriers.first() else return drive.is_intact(path))
+  is_first_intact = not @group(id).holders.is_empty()
+  are_intact = drives.check_copies([first, drive], path, is_first_intact) else fail :diverged
+
+  // The first copy speaks for the others, except for the files that are damaged in it.
+  if not is_first_intact and carriers.size > 1 {
+    for file in first.damaged_files(path) {
+      other = carriers[1..].first_where(number => @drive(number).is_intact(file)) else continue
+      if drive.is_intact(file) and drive.read(file) != @drive(other).read(file) { fail :diverged }
+    }
+  }
+
+  are_intact[1]
 }
 
 fn Volume.index_drive(edit self, number: Int, copies: [FoundCopy]) {
