@@ -145,8 +145,9 @@
   replaced or retired, the volume warns as if it had been mounted without its missing drives. It still
   names the groups that it remembers.
 - When its warning stops, a volume forgets the groups that no drive has only if every drive that was
-  missing has itself come back. If one was replaced or retired instead, here or elsewhere, and this volume
-  has given no account since, it keeps them all as lost, even if a repair elsewhere has settled the drives.
+  missing has itself come back. If one was replaced or retired instead, here or elsewhere, and this
+  volume has given no account since, it keeps them all as lost, even if a repair elsewhere has settled
+  the drives. A repair in this volume, or its replacing or retiring the last missing drive, names them.
 - A running volume hears of changes made elsewhere only from the images that are plugged in. Until one
   shows them, it says "not found" of a group that was declared there, or renamed to that path. If it
   gives up that group's drives first, it may never hear, and rules 8 and 9 don't cover the group.

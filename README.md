@@ -109,11 +109,11 @@ If you've declared or renamed groups in a second volume, plug all of its drives 
 up. The first volume hears of those changes only from the images, and some images don't show them. From
 the first that does, it warns as if it had been mounted without the drives that are still out.
 
-Once every drive has itself come back, the first volume forgets the groups that none has, which were
-renamed or removed elsewhere. But if a missing drive was replaced or retired instead, in either volume, and
-the first has given no account since, it keeps them all. They're unavailable, reports name them as lost,
-and they keep their paths, until you remove them, a plugged-in group takes their place, or a `repair` in
-that volume names them. That has two limits:
+When that warning stops, and every drive has itself come back, the first volume forgets the groups that
+none has. But if a missing drive was replaced or retired instead, in either volume, and the first has
+given no account since, it keeps them all. They're unavailable, reports name them as lost, and they keep
+their paths, until you remove them, a plugged-in group takes their place, or a `repair` in that volume
+names them. That has two limits:
 - **A group that was only renamed or removed elsewhere may then be named as lost.** Look for it under
   another name before you restore it.
 - **The names are only in memory, so a new mount can't name any of them.** It doesn't warn either, if a
@@ -217,7 +217,11 @@ this was written, a write took about 0.9 µs, a read 0.5 µs in order or 1.4 µs
 tenth of the volume 0.6 µs, and a mount about a second. Duplicated directories took 66 KB of 287 MB.
 A header lists every drive, so on 1,000 drives a write took about 3.3 µs. Adding a drive
 rewrites every log, and took about 0.4 s. Evening out took 0.2 s, and retiring a drive 0.1 s. Plugging a
-drive back in took about an eighth of the time of a mount.
+drive back in took about an eighth of the time of a mount. It reads each of the drive's files, and one
+present copy of each to compare it with.
+
+Refusing a write or a new folder for lack of room, or refusing to remove what isn't empty, takes about as
+long as a small write, however much the group or the folder holds.
 
 ## What's proved, and what's tested
 The rules are numbered as in NOTES.md.
@@ -285,6 +289,8 @@ leave out the old images and the changes made elsewhere that a volume can't noti
 - Each copy of a group is written separately, with files that only their bytes tell apart, and damaged
   at random. They have to mount, or plug in, just if their undamaged files are alike.
 - Randomly forged logs are mounted, and those that are accepted are read, repaired and emptied.
+- The size that's kept for each group is compared with the drives after random changes. The scripts in
+  test/ time refusals on large groups.
 - Damaged, old and foreign images have tests of their own, as do images in the earlier formats.
 
 **Checked at run time:** every checksum of an image that's mounted or plugged in, and that each record
