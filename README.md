@@ -101,7 +101,7 @@ file, or if another was replaced or retired while it was out.
 | `unreadable` | isn't a drive's, or has a damaged header or log |
 | `mixed_volumes` | is another volume's |
 | `drive_present` | is of a drive that's present |
-| `out_of_date` | lacks a change that the volume knows of, or its drive was replaced or retired |
+| `out_of_date` | is behind what the volume knows of its drive, or that drive was replaced or retired. One that lacks a change but has since caught up gets in, as "Old images" says |
 | `outdates_drive` | shows that a present drive is out of date. Unplug that one first, or mount them all to see which is set aside |
 | `diverged` | disagrees with a present drive about a group, even in one byte of a file that's undamaged on both |
 
@@ -181,7 +181,7 @@ other drives that were present at that change, as they now are. It stays so, how
 changed as the only drive present, while another is missing. Adding or retiring a drive changes every
 one that's present, and beside any of them the retired drive is out of date too.
 
-`plug_in` refuses such an image too, and any that's older than the one that the volume unplugged.
+`plug_in` refuses such an image too, and any that's still behind the one that the volume unplugged.
 
 An old image can still go unnoticed. It then serves its old files with no warning, and may say that
 newer groups are "not found". That can happen if:
@@ -233,15 +233,15 @@ The rules are numbered as in NOTES.md.
   copy it picks only a present drive that, by the volume's records, has none. For a copy that `retire` or
   `even_out` moves, that's instead checked on every call. That those records match the drives is only
   tested.
-- **A volume that may omit losses keeps saying so** (part of rules 8, 9 and 14). It warns from the mount
+- **A volume that may omit losses keeps saying so** (part of rules 8 and 9). It warns from the mount
   if a drive is missing, or is marked as owing a repair. Every report then warns, until a repair has
   given the warning or `plug_in` leaves no drive missing or marked. Meanwhile `read` says "not found"
   only inside a group that it has a whole copy of. That drives get that mark and keep it, that `plug_in`
   starts and ends the warning when it should, and what other calls say of an unknown path are only
   tested.
-- **Plugging a drive in changes no byte of it, or of any other drive** (rule 15), and never takes a
+- **Plugging a drive in changes no byte of it, or of any other drive** (part of rule 14), and never takes a
   present drive's place. Which images are accepted, and that all is as before when a drive goes straight
-  back in (rule 16), are only tested.
+  back in, are only tested.
 - **Adding a drive, evening out and retiring a present drive are refused while a drive is missing.**
 - **The version numbers that show up an old image rank as they should** (part of rule 10):
   - Counting a change raises a drive's version, except after some 16 million in a row made as the only
@@ -266,7 +266,7 @@ tested, and so is the rest of `mount` and `plug_in`, which check the files and c
 
 **Only tested:** all the rest. That includes that a read finds the right group and returns the file as
 it was last written, that reports and repairs name the right groups, that rebuilding or moving a copy
-loses nothing, and that a change isn't refused without need. All nineteen rules have tests, but those
+loses nothing, and that a change isn't refused without need. All fifteen rules have tests, but those
 leave out the old images and the changes made elsewhere that a volume can't notice.
 - Random changes, failures, returns, damaged files, partial mounts and replacements run beside a plain
   model, on roomy drives and on tight ones. The model counts bytes, and says whether each change has to
@@ -295,6 +295,6 @@ leave out the old images and the changes made elsewhere that a volume can't noti
 
 **Checked at run time:** every checksum of an image that's mounted or plugged in, and that each record
 keeps a drive's tree sound and its totals in range. An image that fails is set aside or refused, or for
-a file's checksum, that copy is damaged. The copies of each group are compared byte for byte (rule 17).
+a file's checksum, that copy is damaged. The copies of each group are compared byte for byte (rule 15).
 A mount also checks that it doesn't count a drive twice for one group, and panics if so, as do `plug_in`,
 `retire` and `even_out`.
