@@ -1,5 +1,5 @@
 import drives { SetAside, Volume }
-import ./helpers {
+import ./support/helpers {
   four_procedures, group_counts, images_of, mounted, new_volume, text_at, view_of, with_damage,
 }
 

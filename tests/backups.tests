@@ -2,7 +2,7 @@
 import drives { SetAside, Volume }
 import random { Rng }
 import /src/format { Label, Version }
-import ./helpers {
+import ./support/helpers {
   changed_apart, check_nothing_went_back, control_room, images_of, mount_shuffled, names_in,
   new_volume, text_at,
 }

@@ -1,5 +1,5 @@
 import drives { Volume }
-import ./helpers { control_room, mounted, names_in, text_at }
+import ./support/helpers { control_room, mounted, names_in, text_at }
 
 test "a group can be given more copies, and fewer" {
   var volume = control_room()

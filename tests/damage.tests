@@ -1,5 +1,5 @@
 import drives { Repair, Volume }
-import ./helpers { control_room, mounted, names_in, new_volume, text_at, with_damage }
+import ./support/helpers { control_room, mounted, names_in, new_volume, text_at, with_damage }
 
 test "a damaged copy is passed over, and repaired from a whole one" {
   var volume = with_damage(control_room(), 0, "a map")

@@ -1,7 +1,7 @@
 // Copies of a group that were changed separately, in ways that leave their checksums the same.
 import crc
 import drives { Volume }
-import ./helpers { damage_file, four_procedures, images_of, mounted, new_volume }
+import ./support/helpers { damage_file, four_procedures, images_of, mounted, new_volume }
 
 // "open 12" and "shut 47", each followed by its own CRC-32C.
 const open: [u8] = [0x6f, 0x70, 0x65, 0x6e, 0x20, 0x31, 0x32, 0x93, 0xa2, 0xb9, 0x3d]

@@ -1,6 +1,6 @@
 // Drives come back from another volume, which did more to them than write files.
 import drives { Repair, Report, Volume }
-import ./helpers { four_procedures, mounted, names_in, new_volume, text_at, view_of }
+import ./support/helpers { four_procedures, mounted, names_in, new_volume, text_at, view_of }
 
 // Unplugs every drive, and mounts them as a second volume.
 fn carried_away(edit volume: Volume) -> Volume {

@@ -1,6 +1,6 @@
 // A drive is retired while it's present, so its copies move to the others.
 import drives { Report, SetAside, Volume }
-import ./helpers {
+import ./support/helpers {
   four_procedures, group_counts, images_of, mounted, new_volume, text_at, view_of, with_damage,
 }
 

@@ -1,5 +1,5 @@
 import drives { Entry, Error, Volume }
-import ./helpers { control_room, names_in, new_volume, text_at }
+import ./support/helpers { control_room, names_in, new_volume, text_at }
 
 test "a file reads back as it was last written" {
   var volume = control_room()

@@ -1,6 +1,6 @@
 // A replacement is unsettled until a repair has given its account.
 import drives { Repair, Report, Volume }
-import ./helpers { mounted, new_volume, text_at }
+import ./support/helpers { mounted, new_volume, text_at }
 
 const warning = Repair { lost: [], short: [], may_omit_losses: true }
 const all_clear = Repair { lost: [], short: [], may_omit_losses: false }

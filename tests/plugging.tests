@@ -1,5 +1,7 @@
 import drives { Error, Repair, Report, Volume }
-import ./helpers { damage_file, four_procedures, images_of, mounted, new_volume, text_at, view_of }
+import ./support/helpers {
+  damage_file, four_procedures, images_of, mounted, new_volume, text_at, view_of,
+}
 
 const all_four: List<Text> = ["/a", "/b", "/c", "/v"]
 

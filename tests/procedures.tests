@@ -1,6 +1,6 @@
 // A procedure is corrected, and an image from before that is mounted with the other drives.
 import drives { SetAside, Volume }
-import ./helpers { images_of, mounted, new_volume, text_at }
+import ./support/helpers { images_of, mounted, new_volume, text_at }
 
 // /a, /b and /c are on drives 0, 1 and 2.
 fn old_procedures() -> Volume {

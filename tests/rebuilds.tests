@@ -1,6 +1,6 @@
 // A group with no whole copy is rebuilt if each of its files is whole in some copy.
 import drives { Repair, SetAside, Volume }
-import ./helpers { images_of, mounted, new_volume, text_at, with_damage }
+import ./support/helpers { images_of, mounted, new_volume, text_at, with_damage }
 
 const filler = "x".repeat(8603)
 

@@ -1,4 +1,4 @@
-import ./helpers { control_room, mounted, names_in, new_volume, text_at }
+import ./support/helpers { control_room, mounted, names_in, new_volume, text_at }
 
 test "renaming a directory updates every drive that carries it, and no other" {
   var volume = control_room()

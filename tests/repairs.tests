@@ -1,5 +1,5 @@
 import drives { Repair, SetAside, Volume }
-import ./helpers { control_room, mounted, names_in, new_volume, text_at }
+import ./support/helpers { control_room, mounted, names_in, new_volume, text_at }
 
 test "replacing drives restores the copies, and gives up what had none" {
   var volume = control_room()

@@ -1,6 +1,6 @@
 import drives { DriveUsage, Report, Volume }
 import random
-import ./helpers { control_room, mounted, new_volume }
+import ./support/helpers { control_room, mounted, new_volume }
 
 test "a report names what the survivors serve and what's lost" {
   expect control_room().report([3, 1, 3]) == Report {

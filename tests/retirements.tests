@@ -1,5 +1,5 @@
 import drives { Repair, Report, SetAside, Volume }
-import ./helpers { four_procedures, images_of, mounted, new_volume, text_at }
+import ./support/helpers { four_procedures, images_of, mounted, new_volume, text_at }
 
 const warning = Repair { lost: [], short: [], may_omit_losses: true }
 const all_clear = Repair { lost: [], short: [], may_omit_losses: false }

@@ -1,6 +1,6 @@
 // A drive is plugged back in after another was replaced or retired, so a repair is still owed.
 import drives { Repair, Report, Volume }
-import ./helpers { four_procedures, mounted, names_in, text_at }
+import ./support/helpers { four_procedures, mounted, names_in, text_at }
 
 const all_clear = Repair { lost: [], short: [], may_omit_losses: false }
 

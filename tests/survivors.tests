@@ -1,5 +1,5 @@
 import drives { SetAside, Volume }
-import ./helpers { control_room, mounted, names_in, new_volume, text_at }
+import ./support/helpers { control_room, mounted, names_in, new_volume, text_at }
 
 test "one drive alone opens its groups by their full paths" {
   alone = mounted(control_room(), [2])

@@ -1,6 +1,6 @@
 // An account names the groups that still have a copy, but no whole one.
 import drives { Repair, Volume }
-import ./helpers { four_procedures, mounted, text_at }
+import ./support/helpers { four_procedures, mounted, text_at }
 
 const all_clear = Repair { lost: [], short: [], may_omit_losses: false }
 

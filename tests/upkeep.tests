@@ -1,6 +1,6 @@
 // The two procedures that README.md shows, on 600 groups.
 import drives { Volume }
-import ./helpers { group_counts, new_volume, view_of }
+import ./support/helpers { group_counts, new_volume, view_of }
 
 // Every fifth group has three copies.
 fn six_drives() -> Volume {

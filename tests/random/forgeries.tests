@@ -3,7 +3,7 @@ import crc
 import drives { Volume }
 import random { Rng }
 import /src/format { File, Label, Record, Version }
-import ./helpers { mounted, view_of }
+import ../support/helpers { mounted, view_of }
 
 const capacity = 600
 const names: List<Text> = ["a", "b", "c", "a", "b", "c", "", "..", "a/b"]

@@ -2,7 +2,7 @@
 // been told. Any few of them may be mounted, so some learn of a retirement late, or never.
 import drives { Repair, Volume }
 import random { Rng }
-import ./helpers { new_volume, text_at }
+import ../support/helpers { new_volume, text_at }
 
 const capacity = 100_000
 

@@ -1,7 +1,7 @@
 // Loses, replaces and mounts drives at random, beside a ledger of what the user has been told.
 import drives { Error, Repair, Volume }
 import random { Rng }
-import ./helpers { damage_file, new_volume }
+import ../support/helpers { damage_file, new_volume }
 
 type DriveCount = Int where 2 <= it <= 4
 
@@ -182,7 +182,7 @@ fn World.write_large_file(edit self, edit rng: Rng) {
   }
 }
 
-// tests/rules.tests checks each refusal exactly.
+// rules.tests checks each refusal exactly.
 fn World.check_refusal(self, error: Error) {
   expect (error is :drive_missing and not @shelf.is_empty())
     or (error is :no_room | :needs_repair | :unavailable and @is_harsh)

@@ -2,8 +2,8 @@
 // What an image has missed is worked out from the calls and their answers, and never from a header.
 import drives { SetAside, Volume }
 import random { Rng }
-import ./helpers { changed_apart, check_nothing_went_back, mount_shuffled, new_volume }
-import ./model { is_within }
+import ../models/files { is_within }
+import ../support/helpers { changed_apart, check_nothing_went_back, mount_shuffled, new_volume }
 
 type DriveCount = Int where 2 <= it <= 5
 

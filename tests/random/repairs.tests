@@ -1,10 +1,10 @@
 // Damages files at random on crowded drives, replaces some with smaller ones, and then repairs.
 import drives { Repair, Volume }
 import random { Rng }
-import ./helpers { damage_file, images_of, mounted, new_volume, view_of }
-import ./model { Model }
-import ./sharing { check_room_was_shared }
-import ./space { Drive, carriers }
+import ../models/bytes { Drive, carriers }
+import ../models/files { Model }
+import ../models/sharing { check_room_was_shared }
+import ../support/helpers { damage_file, images_of, mounted, new_volume, view_of }
 
 type DriveCount = Int where 2 <= it <= 5
 

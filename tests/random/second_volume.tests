@@ -2,8 +2,8 @@
 // return is compared with a mount of the same images, and with a ledger of what was written.
 import drives { Repair, Volume }
 import random { Rng }
-import ./helpers { damage_file, images_of, mounted, new_volume, text_at, view_of }
-import ./model { is_within }
+import ../models/files { is_within }
+import ../support/helpers { damage_file, images_of, mounted, new_volume, text_at, view_of }
 
 // It's small, so that groups move and logs are compacted.
 const capacity = 1500
@@ -139,7 +139,7 @@ fn World.travel(edit self, edit rng: Rng) {
   for number in elsewhere.present_drives() { @shelf[number] = elsewhere.image(number) }
 }
 
-// tests/rules.tests checks each refusal exactly.
+// rules.tests checks each refusal exactly.
 fn World.change(edit self, edit rng: Rng, edit volume: Volume) {
   present = volume.present_drives()
   path = paths[rng.below(paths.size)]

@@ -1,9 +1,9 @@
 // Adds, retires and evens out crowded drives at random, beside a model that counts their bytes.
 import drives { Error, SetAside, Volume }
 import random { Rng }
-import ./helpers { damage_file, images_of, mounted, view_of }
-import ./model { Model, is_within }
-import ./space { Drive, carriers, size_of, whole_copies }
+import ../models/bytes { Drive, carriers, size_of, whole_copies }
+import ../models/files { Model, is_within }
+import ../support/helpers { damage_file, images_of, mounted, view_of }
 
 // On roomy drives nothing is damaged, so nothing is in the way of evening out.
 type World { volume: Volume, is_roomy: Bool, capacities: List<Size>, model: Model = Model {} }

@@ -1,5 +1,5 @@
 // Counts a drive's bytes from the model, by the layout that src/format.stet documents.
-import ./model { Model }
+import ./files { Model }
 
 // A drive as it was last seen, when it was mounted alone. It carries `groups`, and serves those of
 // them that aren't `damaged`.

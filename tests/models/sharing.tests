@@ -1,6 +1,6 @@
 // Judges how a repair shared out the room, from what the drives had before it and after.
-import ./model { Model }
-import ./space { Drive, whole_copies }
+import ./bytes { Drive, whole_copies }
+import ./files { Model }
 
 // No group stays short where it would fit, or would have but for copies that were needed less.
 pub fn check_room_was_shared(model: Model, before: [Drive], after: [Drive]) {

@@ -2,11 +2,11 @@
 import codec
 import drives { Repair, Volume }
 import random { Rng }
-import ./helpers { damage_file, mounted, new_volume, text_at, view_of }
-import ./model { Change, Model, is_within }
-import ./refusals { may_evict, obstacles }
-import ./sharing { check_room_was_shared }
-import ./space { Drive, carriers, whole_copies }
+import ../models/bytes { Drive, carriers, whole_copies }
+import ../models/files { Change, Model, is_within }
+import ../models/refusals { may_evict, obstacles }
+import ../models/sharing { check_room_was_shared }
+import ../support/helpers { damage_file, mounted, new_volume, text_at, view_of }
 
 const drive_count = 3
 const all_drives: List<Int> = [0, 1, 2]
@@ -206,7 +206,7 @@ fn World.plug_in(edit self, number: Int) {
   expect answer == number and @images() == before
   @unknown.retain(group => not @seen[number].groups.has(group))
 
-  // The model has no place for a lost group, which tests/accounts.tests follows until the repair.
+  // The model has no place for a lost group, which accounts.tests follows until the repair.
   if @shelf.is_empty() and not @unsettled.is_empty() { @check_repair(@volume.repair()) }
 }
 

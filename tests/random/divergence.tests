@@ -3,7 +3,7 @@
 import crc
 import drives { Volume }
 import random { Rng }
-import ./helpers { damage_file, mounted, new_volume }
+import ../support/helpers { damage_file, mounted, new_volume }
 
 type DriveCount = Int where 2 <= it <= 5
 

@@ -1,7 +1,7 @@
 // Works out from NOTES.md when a change that makes sense has to be refused all the same.
 import drives { Error }
-import ./model { Change, Model, is_within, parents }
-import ./space { Drive, size_of }
+import ./bytes { Drive, size_of }
+import ./files { Change, Model, is_within, parents }
 
 // Returns each reason to refuse a change. With none, the change has to be made.
 pub fn obstacles(model: Model, after: Model, all_drives: [Drive], change: Change) -> List<Error> {
