@@ -1,9 +1,8 @@
-import drives { SetAside, Volume }
+import drives { Volume }
 import ./support/helpers {
-  four_procedures, group_counts, images_of, mounted, new_volume, text_at, view_of, with_damage,
+  first_is_old, four_procedures, group_counts, images_of, mounted, new_volume, text_at, view_of,
+  with_damage,
 }
-
-const first_is_old = [SetAside { position: 0, reason: :out_of_date }]
 
 test "an added drive starts blank, and counts as missing when it isn't mounted" {
   var volume = four_procedures()

@@ -1,10 +1,10 @@
 // An old image can be mounted without the other drives, and changed there. It's still old.
-import drives { SetAside, Volume }
+import drives { Volume }
 import random { Rng }
 import /src/format { Label, Version }
 import ./support/helpers {
-  changed_apart, check_nothing_went_back, control_room, images_of, mount_shuffled, names_in,
-  new_volume, text_at,
+  changed_apart, check_nothing_went_back, control_room, first_is_old, images_of, mount_shuffled,
+  names_in, new_volume, text_at,
 }
 
 // Mounts an image of drive 2 alone, and adds a note to its group.
@@ -22,7 +22,7 @@ test "an image that missed a rename can't bring the old path back by being chang
   again = Volume.mount([with_notes(backup, each(1, 20))] + images_of(volume, [0, 1, 3]))
   expect again.read("/upper/plant/pumps/steps") fails :unavailable
   expect names_in(again, "/") == ["south", "upper"]
-  expect again.set_aside == [SetAside { position: 0, reason: :out_of_date }]
+  expect again.set_aside == first_is_old
 }
 
 test "an old image that was changed doesn't take the place of the drive itself" {
@@ -34,7 +34,7 @@ test "an old image that was changed doesn't take the place of the drive itself" 
 
   again = Volume.mount([with_notes(backup, 3)] + volume.unmount())
   expect text_at(again, "/north/plant/valves/steps") == "open"
-  expect again.set_aside == [SetAside { position: 0, reason: :out_of_date }]
+  expect again.set_aside == first_is_old
 }
 
 test "an image that missed a change made apart is old too" {
@@ -44,7 +44,7 @@ test "an image that missed a change made apart is old too" {
   volume.write("/north/plant/pumps/steps", "new")
   volume.write("/south/fans/steps", "newer")
   again = Volume.mount([backup, copy volume.image(3)])
-  expect again.set_aside == [SetAside { position: 0, reason: :out_of_date }]
+  expect again.set_aside == first_is_old
 }
 
 const all_drives: List<Int> = [0, 1, 2, 3]

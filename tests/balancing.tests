@@ -1,6 +1,6 @@
-import drives { SetAside, Volume }
+import drives { Volume }
 import ./support/helpers {
-  four_procedures, group_counts, images_of, mounted, new_volume, view_of, with_damage,
+  first_is_old, four_procedures, group_counts, images_of, mounted, new_volume, view_of, with_damage,
 }
 
 // Each of the three drives has four groups.
@@ -81,7 +81,7 @@ test "a moved group's other drive knows that the one it left has changed, but is
   stayed = volume.holders(group)[0]
 
   var again = Volume.mount([saved[1 - stayed], copy volume.image(stayed)])
-  expect again.set_aside == [SetAside { position: 0, reason: :out_of_date }]
+  expect again.set_aside == first_is_old
   expect again.write("{group}/f", "x") fails :drive_missing
   expect Volume.mount([saved[stayed]] + images_of(volume, [1 - stayed, 2])).set_aside == []
 }

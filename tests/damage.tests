@@ -1,5 +1,7 @@
-import drives { Repair, Volume }
-import ./support/helpers { control_room, mounted, names_in, new_volume, text_at, with_damage }
+import drives { Volume }
+import ./support/helpers {
+  all_clear, control_room, mounted, names_in, new_volume, text_at, with_damage,
+}
 
 test "a damaged copy is passed over, and repaired from a whole one" {
   var volume = with_damage(control_room(), 0, "a map")
@@ -60,7 +62,7 @@ test "a drive with a damaged copy can be unplugged and replaced" {
   var volume = with_damage(control_room(), 0, "a map")
   volume.unplug(0)
   expect volume.write("/north/black-start/steps", "x") fails :drive_missing
-  expect volume.replace(0, 10_000) == Repair { lost: [], short: [], may_omit_losses: false }
+  expect volume.replace(0, 10_000) == all_clear
   expect text_at(mounted(volume, [0]), "/north/black-start/maps/yard") == "a map"
 }
 

@@ -1,6 +1,8 @@
 // Drives come back from another volume, which did more to them than write files.
 import drives { Repair, Report, Volume }
-import ./support/helpers { four_procedures, mounted, names_in, new_volume, text_at, view_of }
+import ./support/helpers {
+  all_clear, four_procedures, mounted, names_in, new_volume, text_at, view_of,
+}
 
 // Unplugs every drive, and mounts them as a second volume.
 fn carried_away(edit volume: Volume) -> Volume {
@@ -194,7 +196,7 @@ test "a group that was renamed elsewhere isn't a loss, if no drive was given up"
   bring_back(edit volume, elsewhere, [0, 1, 2])
   expect volume.read("/a/steps") fails :not_found
   expect text_at(volume, "/z/steps") == "old" and volume.report([0, 1, 2]).lost == []
-  expect volume.repair() == Repair { lost: [], short: [], may_omit_losses: false }
+  expect volume.repair() == all_clear
 }
 
 test "until its next account, a volume that lost drives keeps even a group that was renamed" {

@@ -1,10 +1,9 @@
 // A drive is retired while it's present, so its copies move to the others.
-import drives { Report, SetAside, Volume }
+import drives { Report, Volume }
 import ./support/helpers {
-  four_procedures, group_counts, images_of, mounted, new_volume, text_at, view_of, with_damage,
+  first_is_old, four_procedures, group_counts, images_of, mounted, new_volume, text_at, view_of,
+  with_damage,
 }
-
-const first_is_old = [SetAside { position: 0, reason: :out_of_date }]
 
 test "a retired drive's copies move, and the others are a whole volume" {
   var volume = four_procedures()

@@ -1,31 +1,15 @@
 // A replacement is unsettled until a repair has given its account.
 import drives { Repair, Report, Volume }
-import ./support/helpers { mounted, new_volume, text_at }
-
-const warning = Repair { lost: [], short: [], may_omit_losses: true }
-const all_clear = Repair { lost: [], short: [], may_omit_losses: false }
-
-// /a, /b and /c are on drives 0, 1 and 2.
-fn three_groups() -> Volume {
-  var volume = new_volume(3)
-  for group in ["/a", "/b", "/c"] {
-    volume.declare(group)
-    volume.write("{group}/steps", "steps of {group}")
-  }
-
-  volume
-}
+import ./support/helpers { all_clear, mounted, remounted, text_at, three_procedures, warning }
 
 // Drive 0 is replaced while drive 1 is loose, and then all three are mounted.
 fn unsettled() -> Volume {
-  var volume = three_groups()
+  var volume = three_procedures()
   volume.unplug(0)
   loose = volume.unplug(1)
   expect volume.replace(0, 10_000) is none
   Volume.mount(volume.unmount() + [loose])
 }
-
-fn remounted(take volume: Volume) -> Volume { Volume.mount(volume.unmount()) }
 
 fn expect_warning(volume: Volume, served: List<Text>) {
   expect volume.set_aside == []
@@ -71,28 +55,28 @@ test "the warning lasts through changes, compactions and mounts" {
 }
 
 test "a replacement beside a lone drive is unsettled too" {
-  images = three_groups().unmount()
+  images = three_procedures().unmount()
   var alone = Volume.mount([images[2]])
   expect alone.replace(0, 10_000) is none
   expect_warning(Volume.mount(alone.unmount() + [images[1]]), ["/b", "/c"])
 }
 
 test "a drive that was replaced twice, by drives that never met, still leaves a warning" {
-  var first = mounted(three_groups(), [2]), second = mounted(three_groups(), [1])
+  var first = mounted(three_procedures(), [2]), second = mounted(three_procedures(), [1])
   expect first.replace(0, 10_000) is none and second.replace(0, 10_000) is none
   expect_warning(Volume.mount(second.unmount() + [copy first.image(2)]), ["/b", "/c"])
 
   // Now drive 2 knows of a later drive 0 than the one that's mounted.
   first.unplug(0)
   expect first.replace(0, 10_000) is none
-  second = mounted(three_groups(), [1])
+  second = mounted(three_procedures(), [1])
   expect second.replace(0, 10_000) is none
   var volume = Volume.mount(second.unmount() + [copy first.image(2)])
   expect volume.missing_drives() == [0] and volume.replace(0, 10_000) == warning
 }
 
 test "a volume that kept running names its losses, which settles them" {
-  var volume = three_groups()
+  var volume = three_procedures()
   for number in [0, 1] { volume.unplug(number) }
   expect volume.replace(0, 10_000) is none
   expect volume.report([0, 2])
@@ -102,7 +86,7 @@ test "a volume that kept running names its losses, which settles them" {
 }
 
 test "drives that were only unplugged leave nothing to settle" {
-  var volume = three_groups()
+  var volume = three_procedures()
   loose = [volume.unplug(0), volume.unplug(1)]
   volume = Volume.mount(volume.unmount() + loose)
   expect volume.report([0, 1, 2])
@@ -133,7 +117,7 @@ test "a lost group's path can be used again, and the warning stays" {
 }
 
 // These were saved before a header could say that it's unsettled, so don't make them again. They're
-// `three_groups` as it starts, after drive 0 is replaced while 1 is loose, and after 1 is too.
+// `three_procedures` as it starts, after drive 0 is replaced while 1 is loose, and after 1 is too.
 const old_whole = embed "old_images/whole/"
 const old_unsettled = embed "old_images/unsettled/"
 const old_settled = embed "old_images/settled/"
@@ -144,7 +128,7 @@ test "old images with nothing to settle mount as they did" {
   expect whole.read("/z") fails :not_found
 
   // They're what it writes today, but that drive 0's header now hears of the others' changes.
-  (images, today) = (whole.unmount(), three_groups().unmount())
+  (images, today) = (whole.unmount(), three_procedures().unmount())
   expect images == old_whole.map(((_, image)) => copy image) and images[1..] == today[1..]
   expect images[0][12..64] == today[0][12..64] and images[0][96..] == today[0][96..]
   expect_settled(Volume.mount(old_settled.map(((_, image)) => copy image)), ["/c"])

@@ -1,6 +1,6 @@
 import drives { Error, Repair, Report, Volume }
 import ./support/helpers {
-  damage_file, four_procedures, images_of, mounted, new_volume, text_at, view_of,
+  four_procedures, images_of, mounted, new_volume, remounted, text_at, view_of,
 }
 
 const all_four: List<Text> = ["/a", "/b", "/c", "/v"]
@@ -49,7 +49,7 @@ test "a drive brings back what was written to it elsewhere" {
   expect volume.plug_in(elsewhere.unplug(0)) == 0
   expect text_at(volume, "/a/steps") == "new"
 
-  again = Volume.mount(volume.unmount())
+  again = remounted(volume)
   expect text_at(again, "/a/steps") == "new" and again.set_aside == []
 }
 

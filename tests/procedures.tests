@@ -1,17 +1,6 @@
 // A procedure is corrected, and an image from before that is mounted with the other drives.
 import drives { SetAside, Volume }
-import ./support/helpers { images_of, mounted, new_volume, text_at }
-
-// /a, /b and /c are on drives 0, 1 and 2.
-fn old_procedures() -> Volume {
-  var volume = new_volume(3)
-  for group in ["/a", "/b", "/c"] {
-    volume.declare(group)
-    volume.write("{group}/steps", "old")
-  }
-
-  volume
-}
+import ./support/helpers { first_is_old, images_of, mounted, text_at, three_procedures }
 
 fn correct_c_and_b(edit volume: Volume) {
   volume.write("/c/steps", "new")
@@ -26,33 +15,33 @@ fn with_notes(take volume: Volume, count: Int) -> List<u8> {
 
 fn expect_c_out_of_date(take image: List<u8>, take others: List<List<u8>>) {
   volume = Volume.mount([image] + others)
-  expect volume.set_aside == [SetAside { position: 0, reason: :out_of_date }]
+  expect volume.set_aside == first_is_old
   expect volume.read("/c/steps") fails :unavailable
 }
 
 test "an image that lacks a correction is out of date, though no other drive has changed" {
-  var volume = old_procedures()
+  var volume = three_procedures()
   saved = copy volume.image(2)
   volume.write("/c/steps", "new")
   expect_c_out_of_date(saved, images_of(volume, [0, 1]))
-  expect text_at(Volume.mount(images_of(volume, [0, 1]) + [saved]), "/a/steps") == "old"
-  expect text_at(Volume.mount([saved]), "/c/steps") == "old"
+  expect text_at(Volume.mount(images_of(volume, [0, 1]) + [saved]), "/a/steps") == "steps of /a"
+  expect text_at(Volume.mount([saved]), "/c/steps") == "steps of /c"
 }
 
 test "an image that lacks a newer group is out of date, though no other drive has changed" {
-  var volume = old_procedures()
+  var volume = three_procedures()
   saved = copy volume.image(0)
   volume.declare("/d")
   volume.write("/d/steps", "new")
   expect volume.holders("/d") == [0]
 
   again = Volume.mount([saved] + images_of(volume, [1, 2]))
-  expect again.set_aside == [SetAside { position: 0, reason: :out_of_date }]
+  expect again.set_aside == first_is_old
   expect again.read("/d/steps") fails :unavailable
 }
 
 test "changes made alone don't make up for one made while only another drive was missing" {
-  var volume = old_procedures()
+  var volume = three_procedures()
   var alone = mounted(volume, if each(false, true) { [0, 1, 2] } else { [2] })
   for number in alone.present_drives() {
     if number != 2 { alone.unplug(number) }
@@ -65,12 +54,12 @@ test "changes made alone don't make up for one made while only another drive was
   expect_c_out_of_date(noted, [loose] + images_of(volume, [1]))
 
   both = Volume.mount([noted, loose] + volume.unmount())
-  expect both.set_aside == [SetAside { position: 0, reason: :out_of_date }]
+  expect both.set_aside == first_is_old
   expect text_at(both, "/c/steps") == "new"
 }
 
 test "changes made after an unplug don't make up for one made with every drive" {
-  var volume = old_procedures()
+  var volume = three_procedures()
   var second = mounted(volume, [0, 1, 2])
   correct_c_and_b(edit volume)
   second.unplug(0)
@@ -78,7 +67,7 @@ test "changes made after an unplug don't make up for one made with every drive" 
 }
 
 test "a change to an unsettled volume is still one made with every drive" {
-  var volume = old_procedures()
+  var volume = three_procedures()
   volume.unplug(0)
   loose = volume.unplug(1)
   expect volume.replace(0, 10_000) is none
@@ -90,7 +79,7 @@ test "a change to an unsettled volume is still one made with every drive" {
 }
 
 test "a change doesn't outdate the drives that it left alone, even if it's made alone" {
-  var volume = old_procedures()
+  var volume = three_procedures()
   saved = images_of(volume, [0, 1])
   volume.write("/c/steps", "new")
   again = Volume.mount(saved + images_of(volume, [2]))

@@ -1,6 +1,8 @@
 // A group with no whole copy is rebuilt if each of its files is whole in some copy.
-import drives { Repair, SetAside, Volume }
-import ./support/helpers { images_of, mounted, new_volume, text_at, with_damage }
+import drives { Repair, Volume }
+import ./support/helpers {
+  all_clear, first_is_old, images_of, mounted, new_volume, text_at, with_damage,
+}
 
 const filler = "x".repeat(8603)
 
@@ -18,7 +20,7 @@ fn full_pair() -> Volume {
 test "copies with different damaged files are rebuilt, even on full drives" {
   var volume = with_damage(with_damage(full_pair(), 0, "first"), 1, "second")
   expect volume.read("/g/one") fails :unavailable
-  expect volume.repair() == Repair { lost: [], short: [], may_omit_losses: false }
+  expect volume.repair() == all_clear
 
   alone = mounted(volume, [each(0, 1)])
   expect text_at(alone, "/g/one") == "first" and text_at(alone, "/g/two") == "second"
@@ -54,5 +56,5 @@ test "a rebuilt group waits its turn for a second copy, and its one copy is save
   expect text_at(mounted(volume, [0]), "/g/one") == "first".pad_end(700)
 
   again = Volume.mount([damaged] + images_of(volume, [1, 2, 3, 4]))
-  expect again.set_aside == [SetAside { position: 0, reason: :out_of_date }]
+  expect again.set_aside == first_is_old
 }

@@ -1,5 +1,7 @@
 import drives { Repair, SetAside, Volume }
-import ./support/helpers { control_room, mounted, names_in, new_volume, text_at }
+import ./support/helpers {
+  control_room, first_is_old, mounted, names_in, new_volume, text_at, warning,
+}
 
 test "replacing drives restores the copies, and gives up what had none" {
   var volume = control_room()
@@ -21,7 +23,7 @@ test "replacing drives restores the copies, and gives up what had none" {
 test "a whole volume can be rebuilt around one survivor" {
   var volume = mounted(control_room(), [1])
   for number in [0, 2] { expect volume.replace(number, 10_000) is none }
-  expect volume.replace(3, 10_000) == Repair { lost: [], short: [], may_omit_losses: true }
+  expect volume.replace(3, 10_000) == warning
   expect volume.holders("/north/black-start").size == 2
   expect volume.read("/south/fans/steps") fails :not_found
 }
@@ -33,7 +35,7 @@ test "a drive that was replaced can't rejoin, however much it did alone" {
   for n in 0..20 { alone.write("/south/fans/steps", "{n}") }
 
   again = Volume.mount(alone.unmount() + [copy volume.image(each(0..4))])
-  expect again.set_aside == [SetAside { position: 0, reason: :out_of_date }]
+  expect again.set_aside == first_is_old
 }
 
 test "a group with no room for its copy stays short until there is some" {

@@ -1,4 +1,4 @@
-import drives { DriveUsage, Report, Volume }
+import drives { DriveUsage, Report }
 import random
 import ./support/helpers { control_room, mounted, new_volume }
 

@@ -1,11 +1,8 @@
-import drives { Repair, Report, SetAside, Volume }
-import ./support/helpers { four_procedures, images_of, mounted, new_volume, text_at }
-
-const warning = Repair { lost: [], short: [], may_omit_losses: true }
-const all_clear = Repair { lost: [], short: [], may_omit_losses: false }
-const first_is_old = [SetAside { position: 0, reason: :out_of_date }]
-
-fn remounted(take volume: Volume) -> Volume { Volume.mount(volume.unmount()) }
+import drives { Repair, Report, Volume }
+import ./support/helpers {
+  all_clear, first_is_old, four_procedures, images_of, mounted, new_volume, remounted, text_at,
+  warning,
+}
 
 test "retiring the one missing drive repairs the volume on those that are left" {
   var volume = four_procedures()

@@ -1,8 +1,6 @@
 // A drive is plugged back in after another was replaced or retired, so a repair is still owed.
 import drives { Repair, Report, Volume }
-import ./support/helpers { four_procedures, mounted, names_in, text_at }
-
-const all_clear = Repair { lost: [], short: [], may_omit_losses: false }
+import ./support/helpers { all_clear, four_procedures, mounted, names_in, text_at, warning }
 
 // Drive 0 is given up while drive 1 is loose, and then 1 is plugged back in.
 fn without_drive_0(take volume: Volume, is_retired: Bool) -> Volume {
@@ -33,7 +31,7 @@ test "a volume that can't name what was lost keeps warning with every drive back
     expect volume.read("/a/steps") fails :unavailable
   }
 
-  expect volume.repair() == Repair { ..all_clear, may_omit_losses: true }
+  expect volume.repair() == warning
 }
 
 test "drives can be added, retired and evened out around a lost group" {

@@ -1,8 +1,6 @@
 // An account names the groups that still have a copy, but no whole one.
 import drives { Repair, Volume }
-import ./support/helpers { four_procedures, mounted, text_at }
-
-const all_clear = Repair { lost: [], short: [], may_omit_losses: false }
+import ./support/helpers { all_clear, four_procedures, mounted, text_at }
 
 // Damages the last file in a drive's log that has this text.
 fn damage(edit volume: Volume, number: Int, text: Str) {

@@ -1,6 +1,6 @@
 // The two procedures that README.md shows, on 600 groups.
 import drives { Volume }
-import ./support/helpers { group_counts, new_volume, view_of }
+import ./support/helpers { group_counts, new_volume, remounted, view_of }
 
 // Every fifth group has three copies.
 fn six_drives() -> Volume {
@@ -20,7 +20,7 @@ test "swapping a healthy drive loses nothing, and gives the new one its share" {
   expect volume.add_drive(400_000) == 6 and volume.retire(0) is none
   _ = volume.even_out()
 
-  volume = Volume.mount(volume.unmount())
+  volume = remounted(volume)
   expect view_of(volume) == before and volume.short_groups() == []
   expect group_counts(volume) == List.filled(6, 140)
 }

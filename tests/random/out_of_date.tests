@@ -1,9 +1,11 @@
 // Saves images at random moments in a volume's life, and puts one back beside the current drives.
 // What an image has missed is worked out from the calls and their answers, and never from a header.
-import drives { SetAside, Volume }
+import drives { Volume }
 import random { Rng }
 import ../models/files { is_within }
-import ../support/helpers { changed_apart, check_nothing_went_back, mount_shuffled, new_volume }
+import ../support/helpers {
+  changed_apart, check_nothing_went_back, first_is_old, mount_shuffled, new_volume,
+}
 
 type DriveCount = Int where 2 <= it <= 5
 
@@ -69,7 +71,7 @@ fn World.check(self, edit rng: Rng, backup: Backup) {
     beside = others.filter(number => company.has(number) or rng.chance(0.2))
     mixed = Volume.mount([image] + @images(beside))
     check_nothing_went_back(mixed, Volume.mount(@images(@all_drives())))
-    expect mixed.set_aside == [SetAside { position: 0, reason: :out_of_date }]
+    expect mixed.set_aside == first_is_old
   }
 
   // Given both, a mount takes the drive itself.

@@ -1,9 +1,9 @@
 // Adds, retires and evens out crowded drives at random, beside a model that counts their bytes.
-import drives { Error, SetAside, Volume }
+import drives { Error, Volume }
 import random { Rng }
 import ../models/bytes { Drive, carriers, size_of, whole_copies }
 import ../models/files { Model, is_within }
-import ../support/helpers { damage_file, images_of, mounted, view_of }
+import ../support/helpers { damage_file, first_is_old, images_of, mounted, view_of }
 
 // On roomy drives nothing is damaged, so nothing is in the way of evening out.
 type World { volume: Volume, is_roomy: Bool, capacities: List<Size>, model: Model = Model {} }
@@ -105,8 +105,7 @@ fn World.check_nothing_was_lost(self, before: [Drive]) -> List<Drive> {
 fn World.check_outdated(self, earlier: [List<u8>]) {
   for image in earlier {
     for current in @images() {
-      expect Volume.mount([image, current]).set_aside
-        == [SetAside { position: 0, reason: :out_of_date }]
+      expect Volume.mount([image, current]).set_aside == first_is_old
     }
   }
 }

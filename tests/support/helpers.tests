@@ -1,5 +1,10 @@
-import drives { Volume }
+// The volumes that tests start from, the answers that they often expect, and ways to look at both.
+import drives { Repair, SetAside, Volume }
 import random { Rng }
+
+pub const all_clear = Repair { lost: [], short: [], may_omit_losses: false }
+pub const warning = Repair { lost: [], short: [], may_omit_losses: true }
+pub const first_is_old = [SetAside { position: 0, reason: :out_of_date }]
 
 pub fn new_volume(drive_count: Size, capacity: Size = 10_000) -> Volume {
   Volume.format(7, List.filled(drive_count, capacity))
@@ -15,6 +20,17 @@ pub fn control_room() -> Volume {
   volume.write("/north/black-start/maps/yard", "a map")
   volume.write("/north/plant/pumps/steps", "prime")
   volume.write("/south/fans/steps", "spin")
+  volume
+}
+
+// /a, /b and /c are on drives 0, 1 and 2.
+pub fn three_procedures() -> Volume {
+  var volume = new_volume(3)
+  for group in ["/a", "/b", "/c"] {
+    volume.declare(group)
+    volume.write("{group}/steps", "steps of {group}")
+  }
+
   volume
 }
 
@@ -47,6 +63,8 @@ pub fn images_of(volume: Volume, numbers: [Int]) -> List<List<u8>> {
 pub fn mounted(volume: Volume, numbers: [Int]) -> Volume {
   Volume.mount(images_of(volume, numbers))
 }
+
+pub fn remounted(take volume: Volume) -> Volume { Volume.mount(volume.unmount()) }
 
 // Flips a bit of a file's contents, and of any earlier copy of them in the drive's log.
 pub fn damage_file(edit image: [u8], contents: Str, at: Size) {
