@@ -34,7 +34,7 @@ test "a damaged copy doesn't hide that two whole ones differ" {
   var start = four_procedures()
   start.set_copies("/v", 3)
   var ours = with_steps(start, open).unmount()
-  damage_file(edit ours[0], "open 12", at: 0)
+  damage_file(edit ours[0], "open 12")
   mixed = ours[..2] + images_of(with_steps(start, shut), [2])
   order = each([0, 1, 2], [0, 2, 1], [1, 0, 2], [1, 2, 0], [2, 0, 1], [2, 1, 0])
   expect Volume.mount(order.map(number => copy mixed[number])) fails :diverged

@@ -1,19 +1,13 @@
 // An account names the groups that still have a copy, but no whole one.
-import drives { Repair, Volume }
-import ./support/helpers { all_clear, four_procedures, mounted, text_at }
-
-// Damages the last file in a drive's log that has this text.
-fn damage(edit volume: Volume, number: Int, text: Str) {
-  var image = volume.unplug(number)
-  var at = image.size
-  while not image[at..].starts_with(text) { at -= 1 }
-  image[at] ^= 1
-  expect volume.plug_in(image) == number
-}
+import drives { Repair }
+import ./support/helpers { all_clear, damage_file, four_procedures, remounted, text_at }
 
 test "a group whose only copy left is damaged is named as unreadable, until it's restored" {
   var volume = four_procedures()
-  damage(edit volume, 0, "old")
+  volume.write("/v/steps", "vital")
+  var image = volume.unplug(0)
+  damage_file(edit image, "vital")
+  expect volume.plug_in(image) == 0
   volume.unplug(1)
   account = if each(false, true) { volume.retire(1) } else { volume.replace(1, 10_000) }
   expect account == Repair { ..all_clear, lost: ["/b"], short: ["/v"], unreadable: ["/v"] }
@@ -36,10 +30,15 @@ test "a short group that has a whole copy isn't unreadable" {
 
 test "a group that the repair rebuilds isn't unreadable" {
   var volume = four_procedures()
+  volume.write("/v/steps", "vital")
   volume.write("/v/note", "a note")
-  damage(edit volume, 0, "old")
-  damage(edit volume, 1, "a note")
-  volume = mounted(volume, [0, 1, 2])
+  for (number, text) in [(0, "vital"), (1, "a note")] {
+    var image = volume.unplug(number)
+    damage_file(edit image, text)
+    expect volume.plug_in(image) == number
+  }
+
+  volume = remounted(volume)
   expect volume.holders("/v") == [] and volume.repair() == all_clear
-  expect text_at(volume, "/v/steps") == "old" and text_at(volume, "/v/note") == "a note"
+  expect text_at(volume, "/v/steps") == "vital" and text_at(volume, "/v/note") == "a note"
 }

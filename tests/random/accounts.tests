@@ -137,7 +137,7 @@ fn World.remount(edit self, leave_out: [Int]) {
 fn World.damage(edit self, number: Int) {
   missing = @volume.missing_drives().filter(other => other != number)
   @unplug(number)
-  damage_file(edit @shelf[number], marker, at: 0)
+  damage_file(edit @shelf[number], marker)
   @remount(leave_out: missing)
 }
 

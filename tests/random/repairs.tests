@@ -60,7 +60,7 @@ fn World.damage(edit self, edit rng: Rng, chance: F64) {
   for number in 0..images.size {
     for path, node in @model.nodes {
       if node is :file(_) and rng.chance(chance) {
-        damage_file(edit images[number], "<{path}>", at: 0)
+        damage_file(edit images[number], "<{path}>")
         @damaged.push((number, path))
       }
     }

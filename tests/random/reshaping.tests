@@ -57,7 +57,7 @@ fn World.damage(edit self, edit rng: Rng) {
   group = rng.choice(@model.groups()) else return
   some(:file(contents)) = @model.nodes.get("{group}/f") else return
   var images = @images()
-  damage_file(edit images[rng.below(images.size)], contents, at: 0)
+  damage_file(edit images[rng.below(images.size)], contents)
   @volume = Volume.mount(images)
 }
 

@@ -47,7 +47,7 @@ fn run_world(take rng: Rng) {
       2 => for one in present { world.shelf[one] = volume.unplug(one) }
       3 | 4 | 5 => world.travel(edit rng)
       6 => if rng.choice(world.shelf.keys()) is some(one) and rng.chance(0.3) {
-        damage_file(edit world.shelf[one], marker, at: 0)
+        damage_file(edit world.shelf[one], marker)
       }
       7 => if not present.is_empty() {
         volume = mounted(volume, present)

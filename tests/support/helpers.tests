@@ -66,16 +66,23 @@ pub fn mounted(volume: Volume, numbers: [Int]) -> Volume {
 
 pub fn remounted(take volume: Volume) -> Volume { Volume.mount(volume.unmount()) }
 
-// Flips a bit of a file's contents, and of any earlier copy of them in the drive's log.
-pub fn damage_file(edit image: [u8], contents: Str, at: Size) {
-  while image.find_bytes(contents) is some(start) { image[start + at] ^= 0x80 }
+// Flips a bit of each file that has this text, `at` bytes into the text. Any earlier contents that
+// are still in the drive's log get the same.
+pub fn damage_file(edit image: [u8], text: Str, at: Size = 0) {
+  require at < text.size
+
+  var start = 0
+  while image[start..].find_bytes(text) is some(offset) {
+    image[start + offset + at] ^= 0x80
+    start += offset + 1
+  }
 }
 
-// Mounts a volume again, after flipping a bit of some text on one drive.
+// Mounts a volume again, after damaging a file on one drive.
 pub fn with_damage(take volume: Volume, number: Int, text: Str) -> Volume {
   var images = volume.unmount()
-  at = images[number].find_bytes(text) else panic("the drive lacks the text")
-  images[number][at] ^= 1
+  expect images[number].contains(text)
+  damage_file(edit images[number], text)
   Volume.mount(images)
 }
 
