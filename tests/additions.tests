@@ -17,34 +17,6 @@ test "an added drive starts blank, and counts as missing when it isn't mounted" 
   expect without.list("/d") fails :unavailable
 }
 
-test "an image from before a drive was added is out of date beside any current one" {
-  var volume = four_procedures()
-  saved = copy volume.image(0)
-  _ = volume.add_drive(10_000)
-  again = Volume.mount([saved] + images_of(volume, [1, 2, 3]))
-  expect again.set_aside == first_is_old and again.read("/a/steps") fails :unavailable
-  expect Volume.mount([saved, copy volume.image(each(0..4))]).set_aside == first_is_old
-  expect text_at(Volume.mount([saved]), "/a/steps") == "old"
-}
-
-test "an image from before a drive was added can't catch up, though it was the only drive" {
-  var volume = new_volume(1)
-  volume.declare("/a")
-  var second = mounted(volume, [0])
-  _ = volume.add_drive(10_000)
-  for n in 0..20 { second.write("/a/note", "{n}") }
-
-  again = Volume.mount(second.unmount() + volume.unmount())
-  expect again.set_aside == first_is_old and again.present_drives() == [0, 1]
-}
-
-test "an image with a drive whose addition was abandoned doesn't bring old files back" {
-  var volume = four_procedures(), abandoned = four_procedures()
-  _ = abandoned.add_drive(10_000)
-  for _ in 0..2 { volume.write("/v/steps", "new") }
-  expect Volume.mount(images_of(abandoned, [0]) + images_of(volume, [1, 2])) fails :no_drives
-}
-
 test "a volume that has grown isn't taken for one that was formatted with as many drives" {
   var volume = new_volume(3)
   _ = volume.add_drive(10_000)

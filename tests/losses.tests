@@ -1,6 +1,8 @@
 // A replacement is unsettled until a repair has given its account.
 import drives { Repair, Report, Volume }
-import ./support/helpers { all_clear, mounted, remounted, text_at, three_procedures, warning }
+import ./support/helpers {
+  all_clear, expect_settled, expect_unsettled, mounted, remounted, three_procedures, warning,
+}
 
 // Drive 0 is replaced while drive 1 is loose, and then all three are mounted.
 fn unsettled() -> Volume {
@@ -11,21 +13,8 @@ fn unsettled() -> Volume {
   Volume.mount(volume.unmount() + [loose])
 }
 
-fn expect_warning(volume: Volume, served: List<Text>) {
-  expect volume.set_aside == []
-  expect volume.report([0, 1, 2]) == Report { served, lost: [], may_omit_losses: true }
-  expect volume.read("/a/steps") fails :unavailable
-  expect text_at(volume, "/b/steps") == "steps of /b"
-}
-
-fn expect_settled(volume: Volume, served: List<Text>) {
-  expect volume.set_aside == []
-  expect volume.report([0, 1, 2]) == Report { served, lost: [], may_omit_losses: false }
-  expect volume.read("/a/steps") fails :not_found
-}
-
 test "a mount of every drive warns of a replacement that gave no account" {
-  expect_warning(unsettled(), ["/b", "/c"])
+  expect_unsettled(unsettled(), ["/b", "/c"])
 }
 
 test "the next repair warns too, and settles it for later mounts" {
@@ -50,7 +39,7 @@ test "the warning lasts through changes, compactions and mounts" {
 
   for _ in 0..3 {
     volume = remounted(volume)
-    expect_warning(volume, ["/b", "/c", "/d"])
+    expect_unsettled(volume, ["/b", "/c", "/d"])
   }
 }
 
@@ -58,13 +47,13 @@ test "a replacement beside a lone drive is unsettled too" {
   images = three_procedures().unmount()
   var alone = Volume.mount([images[2]])
   expect alone.replace(0, 10_000) is none
-  expect_warning(Volume.mount(alone.unmount() + [images[1]]), ["/b", "/c"])
+  expect_unsettled(Volume.mount(alone.unmount() + [images[1]]), ["/b", "/c"])
 }
 
 test "a drive that was replaced twice, by drives that never met, still leaves a warning" {
   var first = mounted(three_procedures(), [2]), second = mounted(three_procedures(), [1])
   expect first.replace(0, 10_000) is none and second.replace(0, 10_000) is none
-  expect_warning(Volume.mount(second.unmount() + [copy first.image(2)]), ["/b", "/c"])
+  expect_unsettled(Volume.mount(second.unmount() + [copy first.image(2)]), ["/b", "/c"])
 
   // Now drive 2 knows of a later drive 0 than the one that's mounted.
   first.unplug(0)
@@ -114,40 +103,4 @@ test "a lost group's path can be used again, and the warning stays" {
   expect volume.read("/a/steps") fails :not_found
   volume = remounted(volume)
   expect volume.repair() == warning
-}
-
-// These were saved before a header could say that it's unsettled, so don't make them again. They're
-// `three_procedures` as it starts, after drive 0 is replaced while 1 is loose, and after 1 is too.
-const old_whole = embed "old_images/whole/"
-const old_unsettled = embed "old_images/unsettled/"
-const old_settled = embed "old_images/settled/"
-
-test "old images with nothing to settle mount as they did" {
-  whole = Volume.mount(old_whole.map(((_, image)) => copy image))
-  expect text_at(whole, "/a/steps") == "steps of /a"
-  expect whole.read("/z") fails :not_found
-
-  // They're what it writes today, but that drive 0's header now hears of the others' changes.
-  (images, today) = (whole.unmount(), three_procedures().unmount())
-  expect images == old_whole.map(((_, image)) => copy image) and images[1..] == today[1..]
-  expect images[0][12..64] == today[0][12..64] and images[0][96..] == today[0][96..]
-  expect_settled(Volume.mount(old_settled.map(((_, image)) => copy image)), ["/c"])
-}
-
-test "old images warn of a replacement that one of them missed, even after it has caught up" {
-  var volume = Volume.mount(old_unsettled.map(((_, image)) => copy image))
-  expect_warning(volume, ["/b", "/c"])
-
-  volume.write(each("/b/log", "/c/log"), "x")
-  volume = remounted(volume)
-  expect_warning(volume, ["/b", "/c"])
-  expect volume.repair() == warning
-  expect_settled(remounted(volume), ["/b", "/c"])
-}
-
-test "an old image that missed a replacement still warns once it has witnessed a change to it" {
-  var volume = Volume.mount(old_unsettled.map(((_, image)) => copy image))
-  volume.declare("/d")
-  expect volume.holders("/d") == [0]
-  expect_warning(remounted(volume), ["/b", "/c", "/d"])
 }

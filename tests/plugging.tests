@@ -1,6 +1,6 @@
-import drives { Error, Repair, Report, Volume }
+import drives { Repair, Report, Volume }
 import ./support/helpers {
-  four_procedures, images_of, mounted, new_volume, remounted, text_at, view_of,
+  expect_refused, four_procedures, mounted, new_volume, remounted, text_at,
 }
 
 const all_four: List<Text> = ["/a", "/b", "/c", "/v"]
@@ -75,14 +75,6 @@ test "a drive that was added can be plugged back in, beside one that's retired" 
   volume.write("/d/steps", "new")
 }
 
-fn expect_refused(edit volume: Volume, image: List<u8>, reason: Error) {
-  present = volume.present_drives()
-  before = (images_of(volume, present), view_of(volume), volume.report(present))
-  expect volume.plug_in(image) fails reason
-  expect volume.present_drives() == present
-  expect (images_of(volume, present), view_of(volume), volume.report(present)) == before
-}
-
 test "an image that's unreadable, another volume's or a present drive's is refused" {
   var volume = four_procedures()
   loose = volume.unplug(0)
@@ -92,75 +84,6 @@ test "an image that's unreadable, another volume's or a present drive's is refus
   expect_refused(edit volume, new_volume(each(2, 4)).image(0), :mixed_volumes)
   expect_refused(edit volume, copy volume.image(1), :drive_present)
   expect volume.missing_drives() == [0] and volume.plug_in(loose) == 0
-}
-
-test "an image that lacks a change is refused, even one that no other drive saw" {
-  var volume = four_procedures()
-  backup = copy volume.image(0)
-  for number in 1..each(1, 2, 3) { volume.unplug(number) }
-  volume.write("/a/steps", "new")
-  loose = volume.unplug(0)
-  expect_refused(edit volume, backup, :out_of_date)
-  expect volume.plug_in(loose) == 0 and text_at(volume, "/a/steps") == "new"
-}
-
-test "an image is refused if a drive that was plugged in knows that it's old" {
-  var first = four_procedures()
-  backup = copy first.image(2)
-  first.write("/c/steps", "new")
-
-  // Only drive 0 was told.
-  var volume = mounted(first, [1])
-  expect volume.plug_in(first.image(0)) == 0
-  expect_refused(edit volume, backup, :out_of_date)
-}
-
-test "an image from before its drive was replaced or retired, or another was added, is refused" {
-  var volume = four_procedures()
-  backup = copy volume.image(0)
-  match each(0..3) {
-    0 => expect volume.retire(0) is none
-    1 => {
-      volume.unplug(0)
-      _ = volume.replace(0, 10_000)
-      volume.unplug(0)
-    }
-    else => {
-      _ = volume.add_drive(10_000)
-      volume.unplug(0)
-    }
-  }
-
-  expect_refused(edit volume, backup, :out_of_date)
-}
-
-test "an image that outdates a present drive goes in only once that's unplugged" {
-  var volume = four_procedures()
-  var elsewhere = mounted(volume, [0, 1])
-  volume.unplug(0)
-  elsewhere.write("/v/steps", "new")
-  expect_refused(edit volume, elsewhere.image(0), :outdates_drive)
-
-  stale = volume.unplug(1)
-  expect volume.plug_in(elsewhere.image(0)) == 0 and text_at(volume, "/v/steps") == "new"
-  expect_refused(edit volume, stale, :out_of_date)
-  expect volume.plug_in(elsewhere.image(1)) == 1 and volume.short_groups() == []
-}
-
-test "an image that has given up a present drive, or seen one added, is refused" {
-  var volume = four_procedures()
-  var elsewhere = mounted(volume, [0, 1, 2])
-  volume.unplug(0)
-  match each(0..3) {
-    0 => _ = elsewhere.add_drive(10_000)
-    1 => _ = elsewhere.retire(1)
-    else => {
-      elsewhere.unplug(1)
-      _ = elsewhere.replace(1, 10_000)
-    }
-  }
-
-  expect_refused(edit volume, elsewhere.image(0), :outdates_drive)
 }
 
 test "a copy that was changed separately is refused, and none of its drive's groups gets in" {

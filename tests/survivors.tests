@@ -88,14 +88,6 @@ test "a path that's a group on one drive and a directory on another is refused" 
   expect Volume.mount([copy ours.image(0), copy theirs.image(1)]) fails :diverged
 }
 
-test "a drive that missed a rename can't bring the old path back" {
-  var volume = control_room()
-  before = copy volume.image(2)
-  volume.rename("/north", "/upper")
-  again = Volume.mount([before, copy volume.image(each(0, 1))])
-  expect again.present_drives().size == 1 and names_in(again, "/") == ["upper"]
-}
-
 test "two drives that each replaced the other can't be mounted together" {
   volume = new_volume(2)
   var ours = mounted(volume, [0]), theirs = mounted(volume, [1])

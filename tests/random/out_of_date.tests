@@ -2,10 +2,9 @@
 // What an image has missed is worked out from the calls and their answers, and never from a header.
 import drives { Volume }
 import random { Rng }
+import /src/format { Label, Version }
 import ../models/files { is_within }
-import ../support/helpers {
-  changed_apart, check_nothing_went_back, first_is_old, mount_shuffled, new_volume,
-}
+import ../support/helpers { first_is_old, images_of, new_volume, view_of }
 
 type DriveCount = Int where 2 <= it <= 5
 
@@ -196,4 +195,92 @@ fn World.change(edit self, edit rng: Rng, name: Str) {
   }
 
   @note_change(before + @carriers(to))
+}
+
+const four_drives: List<Int> = [0, 1, 2, 3]
+
+test "changes made apart never make up for one that an image missed" (seed: u64) {
+  set_time_limit(120s)
+  for run in 0..8 { check_backups(random.stream(seed, run)) }
+}
+
+fn check_backups(take rng: Rng) {
+  var volume = new_volume(four_drives.size, capacity)
+  volume.declare("/diary")
+  change_at_random(edit rng, edit volume, rng.below(30))
+  backups = images_of(volume, four_drives)
+  change_at_random(edit rng, edit volume, rng.below(8))
+
+  // Drive 0 changes last, so it knows how far the others have got.
+  volume.write("/diary/f", "") catch :no_room { return }
+  if volume.holders("/diary") != [0] { return }
+
+  restored = rng.sample(four_drives[1..], rng.between(1, 3))
+  changed = changed_apart(edit rng, restored.map(number => copy backups[number]))
+  old = restored.filter(number => own_part(backups[number]) != own_part(volume.image(number)))
+
+  // With the restored images in their drives' places, the old ones are left out, and no others.
+  others = images_of(volume, four_drives.filter(number => not restored.has(number)))
+  mixed = mount_shuffled(edit rng, others + images_of(changed, restored))
+  check_nothing_went_back(mixed, volume)
+  expect mixed.missing_drives() == old.sorted()
+
+  // Given both, a mount takes the drive itself, and not its old image.
+  both = mount_shuffled(edit rng, images_of(volume, four_drives) + images_of(changed, old))
+  expect images_of(both, old) == images_of(volume, old)
+}
+
+// An image without what it says of the other drives, which it may learn without being changed.
+fn own_part(image: [u8]) -> (Label, Version, List<u8>) {
+  header = format.read_header(image)
+  log = image[format.header_size(u32(four_drives.size))..]
+  (header.label, header.versions[header.label.number], log)
+}
+
+fn change_at_random(edit rng: Rng, edit volume: Volume, count: Int) {
+  for _ in 0..count {
+    fresh = "/area{rng.below(3)}/group{rng.below(1000)}"
+    groups = volume.report(four_drives).served.filter(path => path != "/diary")
+    group = rng.choice(groups) else ""
+    {
+      match if group.is_empty() { 0 } else { rng.below(9) } {
+        0 | 1 => volume.declare(fresh, copies: rng.between(1, 2))
+        2 => volume.rename(group, fresh)
+        3 => volume.rename(group.cut_last('/').0, "/area{rng.below(1000)}")
+        4 => volume.remove_tree(group)
+        5 => volume.set_copies(group, rng.between(1, 3))
+        else => volume.write("{group}/f{rng.below(3)}", "{rng.below(1000)}".repeat(rng.below(150)))
+      }
+    } catch error {
+      expect error is :no_room | :already_exists
+    }
+  }
+}
+
+fn mount_shuffled(edit rng: Rng, take images: List<List<u8>>) -> Volume {
+  rng.shuffle(edit images)
+  Volume.mount(images)
+}
+
+// The harm: apart from the notes, all that's shown is current, and all that isn't is unavailable.
+fn check_nothing_went_back(mixed: Volume, current: Volume) {
+  shown = view_of(mixed).filter((path, _) => not path.ends_with("/note"))
+  wanted = view_of(current)
+  expect shown.all((path, contents) => wanted.get(path) == contents)
+  for path, _ in wanted {
+    if not shown.has(path) { expect mixed.read(path) fails :unavailable }
+  }
+}
+
+// Writes notes over a few mounts. They're small, so that none moves its group.
+fn changed_apart(edit rng: Rng, take images: List<List<u8>>) -> Volume {
+  var volume = Volume.mount(images)
+  for _ in 0..rng.below(30) {
+    if rng.chance(0.1) { volume = Volume.mount(volume.unmount()) }
+    if volume.usage().drives.any(drive => drive.room < 20) { break }
+    group = rng.choice(volume.report(volume.present_drives()).served) else break
+    volume.write("{group}/note", "x") catch :drive_missing {}
+  }
+
+  volume
 }

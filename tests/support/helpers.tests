@@ -1,6 +1,5 @@
 // The volumes that tests start from, the answers that they often expect, and ways to look at both.
-import drives { Repair, SetAside, Volume }
-import random { Rng }
+import drives { Error, Repair, Report, SetAside, Volume }
 
 pub const all_clear = Repair { lost: [], short: [], may_omit_losses: false }
 pub const warning = Repair { lost: [], short: [], may_omit_losses: true }
@@ -106,30 +105,26 @@ pub fn view_of(volume: Volume) -> Map<Text, Text> {
   view
 }
 
-pub fn mount_shuffled(edit rng: Rng, take images: List<List<u8>>) -> Volume {
-  rng.shuffle(edit images)
-  Volume.mount(images)
+// What a mount of `three_procedures` says after drive 0 was replaced, until a repair settles that.
+pub fn expect_unsettled(volume: Volume, served: List<Text>) {
+  expect volume.set_aside == []
+  expect volume.report([0, 1, 2]) == Report { served, lost: [], may_omit_losses: true }
+  expect volume.read("/a/steps") fails :unavailable
+  expect text_at(volume, "/b/steps") == "steps of /b"
 }
 
-// The harm: apart from the notes, all that's shown is current, and all that isn't is unavailable.
-pub fn check_nothing_went_back(mixed: Volume, current: Volume) {
-  shown = view_of(mixed).filter((path, _) => not path.ends_with("/note"))
-  wanted = view_of(current)
-  expect shown.all((path, contents) => wanted.get(path) == contents)
-  for path, _ in wanted {
-    if not shown.has(path) { expect mixed.read(path) fails :unavailable }
-  }
+// What it says after that repair.
+pub fn expect_settled(volume: Volume, served: List<Text>) {
+  expect volume.set_aside == []
+  expect volume.report([0, 1, 2]) == Report { served, lost: [], may_omit_losses: false }
+  expect volume.read("/a/steps") fails :not_found
 }
 
-// Writes notes over a few mounts. They're small, so that none moves its group.
-pub fn changed_apart(edit rng: Rng, take images: List<List<u8>>) -> Volume {
-  var volume = Volume.mount(images)
-  for _ in 0..rng.below(30) {
-    if rng.chance(0.1) { volume = Volume.mount(volume.unmount()) }
-    if volume.usage().drives.any(drive => drive.room < 20) { break }
-    group = rng.choice(volume.report(volume.present_drives()).served) else break
-    volume.write("{group}/note", "x") catch :drive_missing {}
-  }
-
-  volume
+// Plugs in an image that has to be refused, and checks that nothing has changed.
+pub fn expect_refused(edit volume: Volume, image: List<u8>, reason: Error) {
+  present = volume.present_drives()
+  before = (images_of(volume, present), view_of(volume), volume.report(present))
+  expect volume.plug_in(image) fails reason
+  expect volume.present_drives() == present
+  expect (images_of(volume, present), view_of(volume), volume.report(present)) == before
 }
