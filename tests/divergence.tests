@@ -1,7 +1,64 @@
-// Copies of a group that were changed separately, in ways that leave their checksums the same.
+// Drives that were changed separately disagree about a group, even if its checksums are the same.
 import crc
-import drives { Volume }
-import ./support/helpers { damage_file, four_procedures, images_of, mounted, new_volume }
+import drives { Report, Volume }
+import ./support/helpers {
+  control_room, damage_file, expect_refused, four_procedures, images_of, mounted, new_volume,
+}
+
+test "copies of a group that were changed separately are refused" {
+  var ours = control_room(), theirs = control_room()
+  ours.write("/north/black-start/steps", "ours")
+  theirs.write(each("/north/black-start/steps", "/north/black-start/more"), "them")
+  expect Volume.mount([copy ours.image(0), copy theirs.image(1)]) fails :diverged
+}
+
+test "a copy with a file that the other lacks is refused, whichever is mounted first" {
+  var ours = control_room(), theirs = control_room()
+  ours.write("/north/black-start/steps", "start the diesel")
+  theirs.write("/north/black-start/more", "more")
+  (first, second) = each((0, 1), (1, 0))
+  expect Volume.mount([copy ours.image(first), copy theirs.image(second)]) fails :diverged
+}
+
+test "a path that's a group on one drive and a directory on another is refused" {
+  var ours = new_volume(2), theirs = new_volume(2)
+  (first, second) = each(("/a", "/a/b"), ("/a/b", "/a"))
+  ours.declare(first, copies: 2)
+  theirs.declare(second, copies: 2)
+  expect Volume.mount([copy ours.image(0), copy theirs.image(1)]) fails :diverged
+}
+
+test "more copies of a group than were asked for are refused, even if they agree" {
+  var ours = new_volume(2), theirs = new_volume(2)
+  ours.declare("/a")
+  theirs.declare("/b")
+  theirs.declare("/a")
+  expect ours.holders("/a") == [0] and theirs.holders("/a") == [1]
+  expect Volume.mount([copy ours.image(0), copy theirs.image(1)]) fails :diverged
+}
+
+test "a copy that was changed separately is refused, and none of its drive's groups gets in" {
+  var ours = four_procedures(), theirs = four_procedures()
+  ours.write("/v/steps", "ours")
+  theirs.write("/v/steps", "them")
+  var volume = mounted(ours, [1])
+  expect_refused(edit volume, theirs.image(0), :diverged)
+  expect volume.plug_in(ours.image(0)) == 0
+}
+
+test "a group can't take the place of one that a present drive has" {
+  var ours = new_volume(2), theirs = new_volume(2)
+  (first, second) = each(("/a", "/a/b"), ("/a/b", "/a"))
+  ours.declare(first, copies: 2)
+  theirs.declare(second, copies: 2)
+  ours.unplug(1)
+  expect ours.plug_in(theirs.image(1)) fails :diverged
+
+  // No version shows that these drives were elsewhere, but the volume has had to forget a group.
+  ours.unplug(0)
+  expect ours.plug_in(theirs.image(1)) == 1
+  expect ours.report([1]) == Report { served: [second], lost: [], may_omit_losses: true }
+}
 
 // "open 12" and "shut 47", each followed by its own CRC-32C.
 const open: [u8] = [0x6f, 0x70, 0x65, 0x6e, 0x20, 0x31, 0x32, 0x93, 0xa2, 0xb9, 0x3d]

@@ -66,20 +66,6 @@ test "a group takes the place of remembered ones above or inside its path" {
   expect names_in(volume, "/p") == ["one", "two"] and names_in(volume, "/q") == []
 }
 
-test "a group can't take the place of one that a present drive has" {
-  var ours = new_volume(2), theirs = new_volume(2)
-  (first, second) = each(("/a", "/a/b"), ("/a/b", "/a"))
-  ours.declare(first, copies: 2)
-  theirs.declare(second, copies: 2)
-  ours.unplug(1)
-  expect ours.plug_in(theirs.image(1)) fails :diverged
-
-  // No version shows that these drives were elsewhere, but the volume has had to forget a group.
-  ours.unplug(0)
-  expect ours.plug_in(theirs.image(1)) == 1
-  expect ours.report([1]) == Report { served: [second], lost: [], may_omit_losses: true }
-}
-
 test "a volume learns of drives that were added and retired elsewhere" {
   var volume = four_procedures()
   var elsewhere = carried_away(edit volume)

@@ -85,12 +85,3 @@ test "an image that's unreadable, another volume's or a present drive's is refus
   expect_refused(edit volume, copy volume.image(1), :drive_present)
   expect volume.missing_drives() == [0] and volume.plug_in(loose) == 0
 }
-
-test "a copy that was changed separately is refused, and none of its drive's groups gets in" {
-  var ours = four_procedures(), theirs = four_procedures()
-  ours.write("/v/steps", "ours")
-  theirs.write("/v/steps", "them")
-  var volume = mounted(ours, [1])
-  expect_refused(edit volume, theirs.image(0), :diverged)
-  expect volume.plug_in(ours.image(0)) == 0
-}

@@ -73,42 +73,10 @@ test "images that don't belong together are refused" {
   expect Volume.mount([copy volume.image(0), copy other.image(1)]) fails :mixed_volumes
 }
 
-test "copies of a group that were changed separately are refused" {
-  var ours = control_room(), theirs = control_room()
-  ours.write("/north/black-start/steps", "ours")
-  theirs.write(each("/north/black-start/steps", "/north/black-start/more"), "them")
-  expect Volume.mount([copy ours.image(0), copy theirs.image(1)]) fails :diverged
-}
-
-test "a path that's a group on one drive and a directory on another is refused" {
-  var ours = new_volume(2), theirs = new_volume(2)
-  (first, second) = each(("/a", "/a/b"), ("/a/b", "/a"))
-  ours.declare(first, copies: 2)
-  theirs.declare(second, copies: 2)
-  expect Volume.mount([copy ours.image(0), copy theirs.image(1)]) fails :diverged
-}
-
 test "two drives that each replaced the other can't be mounted together" {
   volume = new_volume(2)
   var ours = mounted(volume, [0]), theirs = mounted(volume, [1])
   _ = ours.replace(1, 1000)
   _ = theirs.replace(0, 1000)
   expect Volume.mount([copy ours.image(0), copy theirs.image(1)]) fails :no_drives
-}
-
-test "a copy with a file that the other lacks is refused, whichever is mounted first" {
-  var ours = control_room(), theirs = control_room()
-  ours.write("/north/black-start/steps", "start the diesel")
-  theirs.write("/north/black-start/more", "more")
-  (first, second) = each((0, 1), (1, 0))
-  expect Volume.mount([copy ours.image(first), copy theirs.image(second)]) fails :diverged
-}
-
-test "more copies of a group than were asked for are refused, even if they agree" {
-  var ours = new_volume(2), theirs = new_volume(2)
-  ours.declare("/a")
-  theirs.declare("/b")
-  theirs.declare("/a")
-  expect ours.holders("/a") == [0] and theirs.holders("/a") == [1]
-  expect Volume.mount([copy ours.image(0), copy theirs.image(1)]) fails :diverged
 }
