@@ -1,3 +1,4 @@
+// A drive is added to a volume that's in service.
 import drives { Volume }
 import ./support/helpers {
   first_is_old, four_procedures, group_counts, images_of, mounted, new_volume, text_at, view_of,

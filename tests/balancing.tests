@@ -1,3 +1,4 @@
+// `even_out` moves copies to the drives that have fewer groups.
 import drives { Volume }
 import ./support/helpers {
   first_is_old, four_procedures, group_counts, images_of, mounted, new_volume, view_of, with_damage,

@@ -1,3 +1,4 @@
+// A group gets more copies or fewer, and moves whole when it outgrows a drive.
 import drives { Volume }
 import ./support/helpers { control_room, mounted, names_in, text_at }
 

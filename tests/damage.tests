@@ -1,3 +1,4 @@
+// A damaged file costs one copy of its group.
 import drives { Volume }
 import ./support/helpers {
   all_clear, control_room, mounted, names_in, new_volume, text_at, with_damage,

@@ -1,5 +1,6 @@
+// Files and groups are written, read, listed and removed.
 import drives { Entry, Error, Volume }
-import ./support/helpers { control_room, names_in, new_volume, text_at }
+import ./support/helpers { control_room, mounted, names_in, new_volume, text_at }
 
 test "a file reads back as it was last written" {
   var volume = control_room()
@@ -79,3 +80,14 @@ expect Volume.format(7, []) fails :no_drives
 expect Volume.format(7, [1000, 80]) fails :drive_too_small
 expect new_volume(3).drive_count() == 3
 expect "{Error.not_found}" == "there's nothing at that path"
+
+test "removing the last group of a directory removes the directory" {
+  var volume = control_room()
+  expect volume.remove("/south/fans") fails :not_empty
+  expect volume.remove_tree("/south") fails :outside_group
+  volume.remove("/south/fans/steps")
+  volume.remove("/south/fans")
+  volume.remove_tree("/north/black-start")
+  expect names_in(volume, "/") == ["north"]
+  expect names_in(mounted(volume, [0, 1, 3]), "/") == []
+}

@@ -1,3 +1,4 @@
+// A missing drive is plugged back in.
 import drives { Repair, Report, Volume }
 import ./support/helpers {
   expect_refused, four_procedures, mounted, new_volume, remounted, text_at,

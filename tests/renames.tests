@@ -1,3 +1,4 @@
+// A rename reaches every drive that carries its path, or none of them.
 import ./support/helpers { control_room, mounted, names_in, new_volume, text_at }
 
 test "renaming a directory updates every drive that carries it, and no other" {
@@ -61,17 +62,6 @@ test "a rename says why it's refused" {
   expect volume.rename("/north", "/south/fans/north") fails :inside_group
   expect volume.rename("/south/fans/steps", "/south/steps") fails :outside_group
   expect volume.rename(each("/west", "/south/fans/x"), "/south/fans/y") fails :not_found
-}
-
-test "removing the last group of a directory removes the directory" {
-  var volume = control_room()
-  expect volume.remove("/south/fans") fails :not_empty
-  expect volume.remove_tree("/south") fails :outside_group
-  volume.remove("/south/fans/steps")
-  volume.remove("/south/fans")
-  volume.remove_tree("/north/black-start")
-  expect names_in(volume, "/") == ["north"]
-  expect names_in(mounted(volume, [0, 1, 3]), "/") == []
 }
 
 test "a path may be very deep" {

@@ -1,3 +1,4 @@
+// Missing drives are replaced, and a repair restores the copies.
 import drives { Repair, SetAside, Volume }
 import ./support/helpers {
   control_room, first_is_old, mounted, names_in, new_volume, text_at, warning,

@@ -1,3 +1,4 @@
+// What `report` and `usage` say.
 import drives { DriveUsage, Report }
 import random
 import ./support/helpers { control_room, mounted, new_volume }

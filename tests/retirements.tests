@@ -1,3 +1,4 @@
+// A drive is retired while it's missing. evacuations.tests retires those that are present.
 import drives { Repair, Report, Volume }
 import ./support/helpers {
   all_clear, first_is_old, four_procedures, images_of, mounted, new_volume, remounted, text_at,

@@ -1,3 +1,4 @@
+// A volume carries on when drives fail, and any of its drives can be mounted.
 import drives { SetAside, Volume }
 import ./support/helpers { control_room, mounted, names_in, new_volume, text_at }
 

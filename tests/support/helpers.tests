@@ -65,6 +65,17 @@ pub fn mounted(volume: Volume, numbers: [Int]) -> Volume {
 
 pub fn remounted(take volume: Volume) -> Volume { Volume.mount(volume.unmount()) }
 
+// Unplugs every drive, and mounts them as a second volume.
+pub fn carried_away(edit volume: Volume) -> Volume {
+  var images = List<List<u8>>()
+  for number in volume.present_drives() { images.push(volume.unplug(number)) }
+  Volume.mount(images)
+}
+
+pub fn bring_back(edit volume: Volume, elsewhere: Volume, numbers: [Int]) {
+  for number in numbers { expect volume.plug_in(elsewhere.image(number)) == number }
+}
+
 // Flips a bit of each file that has this text, `at` bytes into the text. Any earlier contents that
 // are still in the drive's log get the same.
 pub fn damage_file(edit image: [u8], text: Str, at: Size = 0) {

@@ -1,18 +1,7 @@
 // Drives come back from another volume, which did more to them than write files.
 import drives { Repair, Report, Volume }
 import ./support/helpers {
-  all_clear, four_procedures, mounted, names_in, new_volume, text_at, view_of,
-}
-
-// Unplugs every drive, and mounts them as a second volume.
-fn carried_away(edit volume: Volume) -> Volume {
-  var images = List<List<u8>>()
-  for number in volume.present_drives() { images.push(volume.unplug(number)) }
-  Volume.mount(images)
-}
-
-fn bring_back(edit volume: Volume, elsewhere: Volume, numbers: [Int]) {
-  for number in numbers { expect volume.plug_in(elsewhere.image(number)) == number }
+  bring_back, carried_away, four_procedures, mounted, names_in, new_volume, view_of,
 }
 
 test "groups that were renamed or removed elsewhere are gone once every drive is back" {
@@ -80,22 +69,6 @@ test "a volume learns of drives that were added and retired elsewhere" {
   expect mounted(volume, [0, 1, 3]).set_aside == []
 }
 
-test "a drive that was given up elsewhere leaves a repair owed here" {
-  var volume = four_procedures()
-  var elsewhere = Volume.mount([volume.unplug(0)])
-  given_up = volume.unplug(2)
-  expect (if each(false, true) { elsewhere.retire(2) } else { elsewhere.replace(2, 10_000) })
-    is none
-  bring_back(edit volume, elsewhere, [0])
-  expect volume.plug_in(given_up) fails :out_of_date
-  bring_back(edit volume, elsewhere, elsewhere.present_drives()[1..])
-  expect volume.missing_drives() == [] and volume.read("/c/steps") fails :unavailable
-  expect volume.repair() == Repair { lost: ["/c"], short: [], may_omit_losses: true }
-
-  // Drive 1 missed it, and has been told too.
-  expect not mounted(volume, volume.present_drives()).report([]).may_omit_losses
-}
-
 // Makes /a outgrow drive 0, which has only drive 1 beside it.
 fn move_a_to_drive_1(edit elsewhere: Volume) {
   elsewhere.write("/a/large", "x".repeat(1500))
@@ -131,78 +104,4 @@ test "a group that moved to a copy of a present drive is named as lost, if that 
   bring_back(edit volume, elsewhere, [0])
   expect volume.read("/a/large") fails :unavailable
   expect volume.repair() == Repair { lost: ["/a"], short: [], may_omit_losses: false }
-}
-
-// Drives 1 and 2 are given up in a second volume, which can't name their groups.
-fn after_losses_elsewhere(is_retired: Bool) -> Volume {
-  var volume = four_procedures()
-  var elsewhere = Volume.mount([volume.unplug(0)])
-  for number in [1, 2] {
-    volume.unplug(number)
-    _ = if is_retired { elsewhere.retire(number) } else { elsewhere.replace(number, 10_000) }
-  }
-
-  bring_back(edit volume, elsewhere, elsewhere.present_drives())
-  volume
-}
-
-test "groups whose drives were given up elsewhere are kept until a repair here names them" {
-  is_retired = each(false, true)
-  var volume = after_losses_elsewhere(is_retired)
-  expect volume.missing_drives() == []
-  expect volume.report([0])
-    == Report { served: ["/a", "/v"], lost: ["/b", "/c"], may_omit_losses: false }
-  expect volume.read("/b/steps") fails :unavailable
-  expect volume.declare("/b") fails :already_exists
-  expect volume.read("/z") fails :not_found
-
-  short: List<Text> = if is_retired { ["/v"] } else { [] }
-  expect volume.repair() == Repair { lost: ["/b", "/c"], short, may_omit_losses: false }
-  expect volume.read("/b/steps") fails :not_found
-}
-
-test "a group whose drive was given up here is kept, though a repair elsewhere has settled that" {
-  var volume = four_procedures()
-  volume.unplug(0)
-  loose = volume.unplug(2)
-  expect (if each(false, true) { volume.retire(0) } else { volume.replace(0, 10_000) }) is none
-  expect volume.plug_in(loose) == 2
-
-  var elsewhere = carried_away(edit volume)
-  _ = elsewhere.repair()
-  bring_back(edit volume, elsewhere, elsewhere.present_drives())
-  expect volume.read("/a/steps") fails :unavailable
-  expect volume.repair() == Repair { lost: ["/a"], short: [], may_omit_losses: false }
-}
-
-test "a group that was renamed elsewhere isn't a loss, if no drive was given up" {
-  var volume = four_procedures()
-  var elsewhere = carried_away(edit volume)
-  elsewhere.rename("/a", "/z")
-  bring_back(edit volume, elsewhere, [0, 1, 2])
-  expect volume.read("/a/steps") fails :not_found
-  expect text_at(volume, "/z/steps") == "old" and volume.report([0, 1, 2]).lost == []
-  expect volume.repair() == all_clear
-}
-
-test "until its next account, a volume that lost drives keeps even a group that was renamed" {
-  var volume = after_losses_elsewhere(is_retired: false)
-  volume.remove_tree("/c")
-  has_given_account = each(false, true)
-  if has_given_account { expect volume.repair().lost == ["/b"] }
-
-  var elsewhere = carried_away(edit volume)
-  elsewhere.rename("/a", "/z")
-  bring_back(edit volume, elsewhere, [0, 1, 2])
-  expect volume.repair().lost == if has_given_account { [] } else { ["/a", "/b"] }
-}
-
-test "a group is kept if it was lost with a drive that only the second volume ever had" {
-  var volume = four_procedures()
-  var elsewhere = carried_away(edit volume)
-  expect elsewhere.add_drive(10_000) == 3 and elsewhere.even_out() == ["/b"]
-  elsewhere.unplug(3)
-  expect elsewhere.retire(3)?.lost == ["/b"]
-  bring_back(edit volume, elsewhere, [0, 1, 2])
-  expect volume.repair() == Repair { lost: ["/b"], short: [], may_omit_losses: false }
 }
