@@ -37,6 +37,18 @@ test "more copies of a group than were asked for are refused, even if they agree
   expect Volume.mount([copy ours.image(0), copy theirs.image(1)]) fails :diverged
 }
 
+test "a drive that would give a group more copies than were asked for can't be plugged in" {
+  var volume = new_volume(2)
+  var second = mounted(volume, [0, 1])
+  volume.declare("/a")
+  for group in ["/b", "/a"] { second.declare(group) }
+  expect volume.holders("/a") == [0] and second.holders("/a") == [1]
+
+  loose = volume.unplug(1)
+  expect_refused(edit volume, second.image(1), :diverged)
+  expect volume.plug_in(loose) == 1 and volume.holders("/a") == [0]
+}
+
 test "a copy that was changed separately is refused, and none of its drive's groups gets in" {
   var ours = four_procedures(), theirs = four_procedures()
   ours.write("/v/steps", "ours")

@@ -146,3 +146,20 @@ test "a group is kept if it was lost with a drive that only the second volume ev
   bring_back(edit volume, elsewhere, [0, 1, 2])
   expect volume.repair() == Repair { lost: ["/b"], short: [], may_omit_losses: false }
 }
+
+test "a renamed group is named as lost if a present drive was retired elsewhere, but only here" {
+  var volume = four_procedures()
+  var elsewhere = carried_away(edit volume)
+  elsewhere.rename("/a", "/z")
+  expect elsewhere.retire(2) is none
+  bring_back(edit volume, elsewhere, [0, 1])
+  served: List<Text> = ["/b", "/c", "/v", "/z"]
+  expect volume.report([0, 1]) == Report { served, lost: ["/a"], may_omit_losses: false }
+  expect volume.read("/a/steps") fails :unavailable
+  expect text_at(volume, "/z/steps") == "old"
+
+  fresh = mounted(volume, [0, 1])
+  expect fresh.report([0, 1]) == Report { served, lost: [], may_omit_losses: false }
+  expect fresh.read("/a/steps") fails :not_found
+  expect volume.repair() == Repair { ..all_clear, lost: ["/a"] }
+}

@@ -162,6 +162,18 @@ test "an image from before a drive was added can't catch up, though it was the o
   expect again.set_aside == first_is_old and again.present_drives() == [0, 1]
 }
 
+test "an added drive hears of a change to the only other one, with no mount in between" {
+  var volume = new_volume(1)
+  volume.declare("/a")
+  _ = volume.add_drive(10_000)
+  saved = copy volume.image(0)
+  volume.write("/a/steps", "new")
+
+  again = Volume.mount([saved] + images_of(volume, [1]))
+  expect again.set_aside == first_is_old
+  expect again.read("/a/steps") fails :unavailable
+}
+
 test "an image with a drive whose addition was abandoned doesn't bring old files back" {
   var volume = four_procedures(), abandoned = four_procedures()
   _ = abandoned.add_drive(10_000)
@@ -236,4 +248,31 @@ test "an image that has given up a present drive, or seen one added, is refused"
   }
 
   expect_refused(edit volume, elsewhere.image(0), :outdates_drive)
+}
+
+test "an image that has seen a drive added is refused, however far the present drives have got" {
+  var volume = four_procedures()
+  var second = mounted(volume, [0, 1, 2])
+  _ = second.add_drive(10_000)
+  for group in ["/b", "/c"] {
+    for _ in 0..3 { volume.write("{group}/steps", "new") }
+  }
+
+  loose = volume.unplug(0)
+  expect_refused(edit volume, second.image(0), :outdates_drive)
+  expect volume.drive_count() == 3 and volume.plug_in(loose) == 0
+}
+
+// This is a limit that README.md gives, under "Old images".
+test "an image that lacks a change gets in unnoticed once it has caught up" {
+  var volume = four_procedures()
+  saved = images_of(volume, [0, 1, 2])
+  volume.write("/a/steps", "new")
+  volume.unplug(0)
+  expect_refused(edit volume, saved[0], :out_of_date)
+
+  var second = Volume.mount(saved)
+  for _ in 0..2 { second.write("/a/note", "x") }
+  expect volume.plug_in(second.image(0)) == 0
+  expect text_at(volume, "/a/steps") == "old" and not volume.report([0, 1, 2]).may_omit_losses
 }

@@ -86,3 +86,17 @@ test "an image that's unreadable, another volume's or a present drive's is refus
   expect_refused(edit volume, copy volume.image(1), :drive_present)
   expect volume.missing_drives() == [0] and volume.plug_in(loose) == 0
 }
+
+test "an image that could be refused for two reasons is refused for the first" {
+  var volume = four_procedures()
+  var second = mounted(volume, [0, 1, 2])
+  second.write("/b/steps", "new")
+  for _ in 0..2 { volume.write("/a/steps", "new") }
+  expect_refused(edit volume, Volume.format(8, List.filled(3, 10_000)).image(0), :mixed_volumes)
+  expect_refused(edit volume, second.image(0), :drive_present)
+
+  // It outdates drive 1 too.
+  loose = volume.unplug(0)
+  expect_refused(edit volume, second.image(0), :out_of_date)
+  expect volume.plug_in(loose) == 0
+}

@@ -42,3 +42,16 @@ test "a group that the repair rebuilds isn't unreadable" {
   expect volume.holders("/v") == [] and volume.repair() == all_clear
   expect text_at(volume, "/v/steps") == "vital" and text_at(volume, "/v/note") == "a note"
 }
+
+test "an unreadable group keeps its drive from being retired, until its whole tree is removed" {
+  var volume = four_procedures()
+  var image = volume.unplug(2)
+  damage_file(edit image, "old")
+  expect volume.plug_in(image) == 2
+  expect volume.repair() == Repair { ..all_clear, short: ["/c"], unreadable: ["/c"] }
+  expect volume.retire(2) fails :needs_repair
+  expect volume.remove("/c") fails :unavailable
+
+  volume.remove_tree("/c")
+  expect volume.retire(2) is none and volume.repair() == all_clear
+}
