@@ -1,7 +1,8 @@
 // Loses, replaces and mounts drives at random, beside a ledger of what the user has been told.
 import drives { Error, Repair, Volume }
 import random { Rng }
-import ../support/helpers { damage_file, new_volume }
+import ../support/helpers { damage_file, in_service, new_volume }
+import ../support/shelf { Shelf, check_mounted }
 
 type DriveCount = Int where 2 <= it <= 4
 
@@ -20,9 +21,7 @@ type World {
 
   // Whether files get damaged and drives fill up, which are reasons to refuse a change.
   is_harsh: Bool,
-
-  // The images of the drives that are missing.
-  shelf: Map<Int, List<u8>> = Map(),
+  shelf: Shelf = Shelf {},
 
   // The groups that haven't been removed, and that no repair has accounted for.
   owed: Set<Text> = Set(),
@@ -46,7 +45,7 @@ fn run_world(take rng: Rng, count: DriveCount, is_harsh: Bool) {
   var world = World { volume: new_volume(count, capacity), is_harsh }
   for step in 0..80 {
     match rng.below(if is_harsh { 24 } else { 12 }) {
-      0 | 1 | 2 => world.unplug(rng.below(count))
+      0 | 1 | 2 => world.shelf.unplug(edit world.volume, rng.below(count))
       3 | 4 => world.replace(rng.below(count), capacity)
       5 | 6 => world.remount(leave_out: [])
       7 => world.remount(leave_out: List.filled_by(count - 1, _ => rng.below(count)))
@@ -61,7 +60,9 @@ fn run_world(take rng: Rng, count: DriveCount, is_harsh: Bool) {
     if rng.chance(0.2) { world.plug_in(rng.below(count)) }
 
     // The rules hold now, and would if every drive were mounted now.
-    whole = world.mounted(leave_out: [])
+    numbers = in_service(world.volume)
+    whole = Volume.mount(world.shelf.images_of(world.volume, numbers))
+    check_mounted(whole, numbers, world.unsettled)
     check_nothing_vanished(world.volume, world.owed)
     check_nothing_vanished(whole, world.owed)
     check_warning(world.volume, world.should_warn)
@@ -87,62 +88,30 @@ fn check_warning(volume: Volume, should_warn: Bool) {
   }
 }
 
-fn World.images(self) -> List<List<u8>> {
-  List.filled_by(@volume.drive_count(), number => {
-    if @shelf.has(number) { copy @shelf[number] } else { copy @volume.image(number) }
-  })
-}
-
-fn World.unplug(edit self, number: Int) {
-  if not @shelf.has(number) { @shelf[number] = @volume.unplug(number) }
-}
-
 // A drive that's present goes out and straight back in.
 fn World.plug_in(edit self, number: Int) {
-  @unplug(number)
-  _ = @volume.plug_in(@shelf[number]) catch error {
-    twice = @unsettled.filter(drive => @unsettled.count(other => other == drive) > 1)
-    expect (error is :out_of_date and twice.has(number))
-      or (error is :outdates_drive and twice.any(drive => not @shelf.has(drive)))
-    return
-  }
-
-  _ = @shelf.swap_remove(number)
+  @shelf.unplug(edit @volume, number)
+  if not @shelf.plug_in(edit @volume, number, @unsettled) { return }
   if @shelf.is_empty() and @unsettled.is_empty() { @should_warn = false }
 }
 
-// Drives that never met can each replace the same one, and then the later may count as out of date.
-fn World.mounted(self, leave_out: [Int]) -> Volume {
-  var images = List<List<u8>>()
-  for number, image in @images() {
-    if not leave_out.has(number) { images.push(image) }
-  }
-
-  volume = Volume.mount(images)
-  for number in volume.missing_drives() {
-    expect leave_out.has(number) or @unsettled.count(other => other == number) > 1
-  }
-
-  volume
-}
-
 fn World.remount(edit self, leave_out: [Int]) {
-  images = @images()
-  @volume = @mounted(leave_out)
-  @shelf = Map.of(@volume.missing_drives(), number => (number, images[number]))
+  numbers = in_service(@volume).filter(number => not leave_out.has(number))
+  @shelf.mount(edit @volume, numbers)
+  check_mounted(@volume, numbers, @unsettled)
   @should_warn = not @unsettled.is_empty() or not @shelf.is_empty()
 }
 
 // Damages every large file on a drive, and mounts it beside those that are present.
 fn World.damage(edit self, number: Int) {
   missing = @volume.missing_drives().filter(other => other != number)
-  @unplug(number)
-  damage_file(edit @shelf[number], marker)
+  @shelf.unplug(edit @volume, number)
+  damage_file(edit @shelf.images[number], marker)
   @remount(leave_out: missing)
 }
 
 fn World.replace(edit self, number: Int, new_capacity: Size) {
-  if @shelf.swap_remove(number) is none { return }
+  if not @shelf.discard(number) { return }
   @unsettled.push(number)
   repair = @volume.replace(number, new_capacity)
   expect (repair is not none) == @shelf.is_empty()

@@ -4,7 +4,8 @@ import drives { Volume }
 import random { Rng }
 import /src/format { Label, Version }
 import ../models/files { is_within }
-import ../support/helpers { first_is_old, images_of, new_volume, view_of }
+import ../support/helpers { first_is_old, images_of, in_service, new_volume, view_of }
+import ../support/shelf { Shelf, check_mounted }
 
 type DriveCount = Int where 2 <= it <= 5
 
@@ -14,8 +15,7 @@ const capacity = 1200
 // `missed` has the other drives that were present, for each change to this one since it was saved.
 type Backup { number: Int, image: List<u8>, missed: List<List<Int>> = [] }
 
-// `shelf` has the images of the drives that are missing.
-type World { volume: Volume, shelf: Map<Int, List<u8>> = Map(), backups: List<Backup> = [] }
+type World { volume: Volume, shelf: Shelf = Shelf {}, backups: List<Backup> = [] }
 
 test "an image is out of date beside the drives that saw a change that it lacks" (
   seed: u64,
@@ -35,11 +35,11 @@ test "that holds while drives are added, retired and evened out" (seed: u64, cou
 fn run_world(take rng: Rng, count: DriveCount, is_resized: Bool) {
   var world = World { volume: new_volume(count, capacity) }
   for step in 0..80 {
-    numbers = world.all_drives()
+    numbers = in_service(world.volume)
     number = numbers[rng.below(numbers.size)]
-    world.backups.push(Backup { number, image: world.image(number) })
+    world.backups.push(Backup { number, image: world.shelf.image(world.volume, number) })
     match rng.below(if is_resized { 26 } else { 20 }) {
-      0 | 1 => world.unplug(number)
+      0 | 1 => world.shelf.unplug(edit world.volume, number)
       2 | 3 => world.mount(rng.sample(numbers, rng.between(1, numbers.size)))
       4 | 5 | 6 => world.mount(numbers)
       7 => world.replace(number, loose: numbers[rng.below(numbers.size)])
@@ -55,7 +55,7 @@ fn run_world(take rng: Rng, count: DriveCount, is_resized: Bool) {
 }
 
 fn World.check(self, edit rng: Rng, backup: Backup) {
-  others = @all_drives().filter(number => number != backup.number)
+  others = in_service(@volume).filter(number => number != backup.number)
   if backup.missed.is_empty() {
     expect mount_shuffled(edit rng, @images(others) + [backup.image]).set_aside == []
     return
@@ -69,28 +69,17 @@ fn World.check(self, edit rng: Rng, backup: Backup) {
     image = changed_apart(edit rng, [image]).image(backup.number)
     beside = others.filter(number => company.has(number) or rng.chance(0.2))
     mixed = Volume.mount([image] + @images(beside))
-    check_nothing_went_back(mixed, Volume.mount(@images(@all_drives())))
+    check_nothing_went_back(mixed, Volume.mount(@images(in_service(@volume))))
     expect mixed.set_aside == first_is_old
   }
 
   // Given both, a mount takes the drive itself.
-  both = mount_shuffled(edit rng, [image] + @images(@all_drives()))
-  expect both.set_aside.size == 1 and both.image(backup.number) == @image(backup.number)
+  both = mount_shuffled(edit rng, [image] + @images(in_service(@volume)))
+  expect both.set_aside.size == 1
+  expect both.image(backup.number) == @shelf.image(@volume, backup.number)
 }
 
-fn World.all_drives(self) -> List<Int> {
-  (@volume.present_drives() + @volume.missing_drives()).sorted()
-}
-
-fn World.image(self, number: Int) -> List<u8> {
-  if @shelf.has(number) { copy @shelf[number] } else { copy @volume.image(number) }
-}
-
-fn World.images(self, numbers: [Int]) -> List<List<u8>> { numbers.map(number => @image(number)) }
-
-fn World.unplug(edit self, number: Int) {
-  if not @shelf.has(number) { @shelf[number] = @volume.unplug(number) }
-}
+fn World.images(self, numbers: [Int]) -> List<List<u8>> { @shelf.images_of(@volume, numbers) }
 
 // A volume that has had a drive knows of all its changes, whichever others were there.
 fn World.plug_in(edit self, edit rng: Rng) {
@@ -103,16 +92,13 @@ fn World.plug_in(edit self, edit rng: Rng) {
 
     expect @volume.plug_in(image) == number
   } else if rng.choice(@volume.missing_drives()) is some(number) {
-    expect @volume.plug_in(@shelf[number]) == number
-    _ = @shelf.swap_remove(number)
+    @shelf.plug_in(edit @volume, number)
   }
 }
 
 fn World.mount(edit self, numbers: [Int]) {
-  images = Map.of(@all_drives(), number => (number, @image(number)))
-  @volume = Volume.mount(@images(numbers))
-  expect @volume.set_aside == []
-  @shelf = Map.of(@volume.missing_drives(), number => (number, images[number]))
+  @shelf.mount(edit @volume, numbers)
+  check_mounted(@volume, numbers)
 }
 
 fn World.note_change(edit self, changed: [Int]) {
@@ -125,16 +111,16 @@ fn World.note_change(edit self, changed: [Int]) {
 
 // A replacement changes every drive that's present. If another is loose, it's left unsettled.
 fn World.replace(edit self, number: Int, loose: Int) {
-  @mount(@all_drives())
-  @unplug(number)
-  @unplug(loose)
-  _ = @shelf.swap_remove(number)
+  @mount(in_service(@volume))
+  @shelf.unplug(edit @volume, number)
+  @shelf.unplug(edit @volume, loose)
+  @shelf.discard(number)
   _ = @volume.replace(number, capacity)
   @note_change(@volume.present_drives())
 }
 
 fn World.add_drive(edit self) {
-  @mount(@all_drives())
+  @mount(in_service(@volume))
   _ = @volume.add_drive(capacity)
   @note_change(@volume.present_drives())
 }
@@ -142,9 +128,9 @@ fn World.add_drive(edit self) {
 // It may be present or missing. Its own images are never current again, as other tests check.
 fn World.retire(edit self, number: Int) {
   is_missing = @shelf.has(number)
-  @mount(@all_drives().filter(other => other != number or not is_missing))
+  @mount(in_service(@volume).filter(other => other != number or not is_missing))
   _ = @volume.retire(number) catch :no_room { return }
-  @shelf.clear()
+  @shelf.discard(number)
   @backups.retain(backup => backup.number != number)
 
   // The drive can no longer speak for the changes that it saw.
@@ -154,10 +140,12 @@ fn World.retire(edit self, number: Int) {
 
 // It changes just the drives that gain or lose a group.
 fn World.even_out(edit self) {
-  @mount(@all_drives())
-  before = Map.of(@all_drives(), number => (number, @volume.report([number]).served))
+  @mount(in_service(@volume))
+  before = Map.of(in_service(@volume), number => (number, @volume.report([number]).served))
   _ = @volume.even_out()
-  @note_change(@all_drives().filter(number => @volume.report([number]).served != before[number]))
+  @note_change(
+    in_service(@volume).filter(number => @volume.report([number]).served != before[number])
+  )
 }
 
 fn World.groups(self) -> List<Text> { @volume.report(@volume.present_drives()).served }

@@ -2,15 +2,14 @@
 // been told. Any few of them may be mounted, so some learn of a retirement late, or never.
 import drives { Repair, Volume }
 import random { Rng }
-import ../support/helpers { new_volume, text_at }
+import ../support/helpers { mounted, new_volume, text_at }
+import ../support/shelf { Shelf }
 
 const capacity = 100_000
 
 type World {
   volume: Volume,
-
-  // The last image of each drive that isn't mounted, and hasn't been retired or replaced.
-  shelf: Map<Int, List<u8>> = Map(),
+  shelf: Shelf = Shelf {},
 
   // The groups that no repair has accounted for, and what was last written in each.
   owed: Map<Text, Text> = Map(),
@@ -26,11 +25,12 @@ fn run_world(take rng: Rng) {
   for step in 0..80 {
     present = world.volume.present_drives()
     one = present[rng.below(present.size)]
+    numbers = world.all_drives()
     match rng.below(20) {
-      0 | 1 | 2 => if present.size > 1 { world.shelf[one] = world.volume.unplug(one) }
+      0 | 1 | 2 => if present.size > 1 { world.shelf.unplug(edit world.volume, one) }
       3 | 4 | 5 => world.give_up_a_drive(edit rng)
-      6 => world.mount(rng.sample(world.images().keys(), rng.between(1, world.images().size)))
-      7 | 8 | 9 => world.mount(world.images().keys())
+      6 => world.mount(rng.sample(numbers, rng.between(1, numbers.size)))
+      7 | 8 | 9 => world.mount(numbers)
       10 | 11 => world.write(edit rng, "{step}")
       else => if world.volume.missing_drives().is_empty() {
         world.change_whole(edit rng, one, step)
@@ -38,7 +38,7 @@ fn run_world(take rng: Rng) {
     }
 
     world.check(world.volume)
-    world.check(Volume.mount(world.images().values()))
+    world.check(Volume.mount(world.shelf.images_of(world.volume, world.all_drives())))
   }
 }
 
@@ -55,22 +55,18 @@ fn World.check(self, volume: Volume) {
   }
 }
 
-fn World.images(self) -> Map<Int, List<u8>> {
-  var images = copy @shelf
-  for number in @volume.present_drives() { images[number] = @volume.image(number) }
-  images
-}
+// The volume may count some of those on the shelf as retired.
+fn World.all_drives(self) -> List<Int> { @shelf.numbers() + @volume.present_drives() }
 
 fn World.mount(edit self, numbers: [Int]) {
-  images = @images()
-  @volume = Volume.mount(numbers.map(number => copy images[number]))
-  @shelf = images.filter((number, _) => not numbers.has(number))
+  @shelf.mount(edit @volume, numbers)
+  for image in @volume.set_aside { @shelf.discard(numbers[image.position]) }
 }
 
 fn World.give_up_a_drive(edit self, edit rng: Rng) {
   missing = @volume.missing_drives()
   number = rng.choice(missing) else return
-  _ = @shelf.swap_remove(number)
+  @shelf.discard(number)
   account = if rng.chance(0.7) { @volume.retire(number) } else { @volume.replace(number, capacity) }
   expect (account is not none) == (missing.size == 1)
   if account is some(repair) { @take_account(repair) }
@@ -83,8 +79,8 @@ fn World.take_account(edit self, repair: Repair) {
   })
 
   // What's left on the shelf is of drives that this volume has given up. It's whole without them.
-  @shelf.clear()
-  whole = Volume.mount(@images().values())
+  @shelf = Shelf {}
+  whole = mounted(@volume, @volume.present_drives())
   expect whole.missing_drives() == [] and not whole.report([]).may_omit_losses
 }
 

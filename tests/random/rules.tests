@@ -7,6 +7,7 @@ import ../models/files { Change, Model, is_within }
 import ../models/refusals { may_evict, obstacles }
 import ../models/sharing { check_room_was_shared }
 import ../support/helpers { damage_file, mounted, new_volume, text_at, view_of }
+import ../support/shelf { Shelf, check_mounted }
 
 const drive_count = 3
 const all_drives: List<Int> = [0, 1, 2]
@@ -18,13 +19,13 @@ table Space | capacity: Size {
   tight     | 700
 }
 
-// `shelf` has the images of the drives that are missing. `unsettled` has the drive's number for
-// each replacement since the last repair. `seen` is what each drive had after the last step.
+// `unsettled` has the drive's number for each replacement since the last repair. `seen` is what
+// each drive had after the last step.
 type World {
   space: Space,
   volume: Volume,
   model: Model = Model {},
-  shelf: Map<Int, List<u8>> = Map(),
+  shelf: Shelf = Shelf {},
   unsettled: List<Int> = [],
   seen: List<Drive> = [],
 
@@ -71,7 +72,7 @@ fn run_world(take rng: Rng, take world: World) {
   world.check_each_drive()
   for _ in 0..80 {
     match rng.below(30) {
-      0 => world.unplug(rng.below(drive_count))
+      0 => world.shelf.unplug(edit world.volume, rng.below(drive_count))
       1 | 2 | 3 => world.remount()
       4 | 5 => world.replace(rng.below(drive_count))
       6 => world.replace_beside_loose_drive(rng.below(drive_count))
@@ -187,23 +188,10 @@ fn World.nearly_fill(edit self, edit rng: Rng) {
   @change(:write("{group}/{random_name(edit rng)}", random_text(edit rng, size)))
 }
 
-fn World.unplug(edit self, number: Int) {
-  if not @shelf.has(number) { @shelf[number] = @volume.unplug(number) }
-}
-
-// It's refused only if drives that never met each replaced the same one.
+// A drive that's present goes out and straight back in.
 fn World.plug_in(edit self, number: Int) {
-  @unplug(number)
-  before = @images()
-  answer = @volume.plug_in(before[number]) catch error {
-    twice = all_drives.filter(drive => @unsettled.count(other => other == drive) > 1)
-    expect (error is :out_of_date and twice.has(number))
-      or (error is :outdates_drive and twice.any(drive => not @shelf.has(drive)))
-    return
-  }
-
-  _ = @shelf.swap_remove(number)
-  expect answer == number and @images() == before
+  @shelf.unplug(edit @volume, number)
+  if not @shelf.plug_in(edit @volume, number, @unsettled) { return }
   @unknown.retain(group => not @seen[number].groups.has(group))
 
   // The model has no place for a lost group, which accounts.tests follows until the repair.
@@ -222,24 +210,16 @@ fn World.damage(edit self, edit rng: Rng) {
   })
 
   (path, contents) = rng.choice(files) else return
-  @unplug(number)
-  damage_file(edit @shelf[number], contents, at: rng.below(contents.size))
+  @shelf.unplug(edit @volume, number)
+  damage_file(edit @shelf.images[number], contents, at: rng.below(contents.size))
   @damaged.push((number, path))
   @mount(@volume.present_drives() + [number])
 }
 
-// Drives that never met can each replace the same one, and then the later may count as out of date.
 fn World.mount(edit self, numbers: [Int]) {
-  images = @images()
-  @volume = Volume.mount(numbers.map(number => copy images[number]))
-  @shelf = Map.of(@volume.missing_drives(), number => (number, images[number]))
-  for image in @volume.set_aside {
-    expect image.reason is :out_of_date
-      and @unsettled.count(number => number == numbers[image.position]) > 1
-  }
-
+  @shelf.mount(edit @volume, numbers)
+  check_mounted(@volume, numbers, @unsettled)
   present = @volume.present_drives()
-  expect present.size + @volume.set_aside.size == numbers.size
   @unknown = @model.groups().filter(group => not present.any(n => @seen[n].groups.has(group)))
 }
 
@@ -268,14 +248,14 @@ fn World.check_repair(edit self, repair: Repair) {
 
 // Leaves every drive present with no repair, so that the changes which follow are made unsettled.
 fn World.replace_beside_loose_drive(edit self, number: Int) {
-  @unplug(number)
-  @unplug((number + 1) % drive_count)
+  @shelf.unplug(edit @volume, number)
+  @shelf.unplug(edit @volume, (number + 1) % drive_count)
   @replace(number)
   @mount(all_drives.reversed())
 }
 
 fn World.replace(edit self, number: Int) {
-  if @shelf.swap_remove(number) is none { return }
+  if not @shelf.discard(number) { return }
   @unsettled.push(number)
   @seen[number] = Drive { ..@seen[number], groups: [], damaged: [] }
   @damaged.retain(((holder, _)) => holder != number)
@@ -288,11 +268,7 @@ fn World.replace(edit self, number: Int) {
   if @volume.replace(number, @space.capacity) is some(repair) { @check_repair(repair) }
 }
 
-fn World.images(self) -> List<List<u8>> {
-  List.filled_by(drive_count, number => {
-    if @shelf.has(number) { copy @shelf[number] } else { copy @volume.image(number) }
-  })
-}
+fn World.images(self) -> List<List<u8>> { @shelf.images_of(@volume, all_drives) }
 
 // The groups that have a damaged file on any of these drives, sorted.
 fn World.damaged_groups(self, numbers: [Int]) -> List<Text> {

@@ -3,7 +3,8 @@
 import drives { Repair, Volume }
 import random { Rng }
 import ../models/files { is_within }
-import ../support/helpers { damage_file, images_of, mounted, new_volume, text_at, view_of }
+import ../support/helpers { damage_file, mounted, new_volume, text_at, view_of }
+import ../support/shelf { Shelf }
 
 // It's small, so that groups move and logs are compacted.
 const capacity = 1500
@@ -20,8 +21,7 @@ type Loss = no | yes | before_mount
 
 // All that's outside the volume in hand, whether that's the first or a second.
 type World {
-  // The last image of each drive that's in no volume, and hasn't been given up.
-  shelf: Map<Int, List<u8>> = Map(),
+  shelf: Shelf = Shelf {},
 
   // The groups that haven't been removed or accounted for, and what was last written in each.
   owed: Map<Text, Text> = Map(),
@@ -43,17 +43,19 @@ fn run_world(take rng: Rng) {
   for _ in 0..100 {
     present = volume.present_drives()
     match rng.below(20) {
-      0 | 1 => if rng.choice(present) is some(one) { world.shelf[one] = volume.unplug(one) }
-      2 => for one in present { world.shelf[one] = volume.unplug(one) }
+      0 | 1 => if rng.choice(present) is some(one) { world.shelf.unplug(edit volume, one) }
+      2 => for one in present { world.shelf.unplug(edit volume, one) }
       3 | 4 | 5 => world.travel(edit rng)
-      6 => if rng.choice(world.shelf.keys()) is some(one) and rng.chance(0.3) {
-        damage_file(edit world.shelf[one], marker)
+      6 => if rng.choice(world.shelf.numbers()) is some(one) and rng.chance(0.3) {
+        damage_file(edit world.shelf.images[one], marker)
       }
       7 => if not present.is_empty() {
         volume = mounted(volume, present)
         if world.loss is :yes { world.loss = :before_mount }
       }
-      8..=13 => if rng.choice(world.shelf.keys()) is some(one) { world.plug_in(edit volume, one) }
+      8..=13 => if rng.choice(world.shelf.numbers()) is some(one) {
+        world.plug_in(edit volume, one)
+      }
       else => if not present.is_empty() { world.change(edit rng, edit volume) }
     }
 
@@ -80,14 +82,11 @@ fn all_answers(volume: Volume) -> List<Text> {
 }
 
 fn World.plug_in(edit self, edit volume: Volume, number: Int) {
-  image = @shelf.swap_remove(number) else panic("it's on the shelf")
   others = volume.present_drives()
-  images = images_of(volume, others) + [image]
   before = volume.report(others)
-  expect volume.plug_in(image) == number
-  expect images_of(volume, others + [number]) == images
+  @shelf.plug_in(edit volume, number)
 
-  fresh = Volume.mount(images)
+  fresh = mounted(volume, others + [number])
   present = volume.present_drives()
   (report, wanted) = (volume.report(present), fresh.report(present))
   expect fresh.set_aside == [] and report.served == wanted.served
@@ -129,14 +128,14 @@ fn overlap(path: Str, other: Str) -> Bool { is_within(path, other) or is_within(
 
 // Mounts some of the shelf's drives as a second volume, changes that, and puts them back.
 fn World.travel(edit self, edit rng: Rng) {
-  numbers = @shelf.keys().filter(_ => rng.chance(0.8))
+  numbers = @shelf.numbers().filter(_ => rng.chance(0.8))
   if numbers.is_empty() { return }
-  var elsewhere = Volume.mount(numbers.map(number => copy @shelf[number]))
-  @shelf.retain((number, _) => not numbers.has(number))
+  var elsewhere = Volume.mount(numbers.map(number => copy @shelf.images[number]))
+  @shelf.images.retain((number, _) => not numbers.has(number))
   @is_in_second_volume = true
   for _ in 0..rng.below(8) { @change(edit rng, edit elsewhere) }
   @is_in_second_volume = false
-  for number in elsewhere.present_drives() { @shelf[number] = elsewhere.image(number) }
+  for number in elsewhere.present_drives() { @shelf.unplug(edit elsewhere, number) }
 }
 
 // rules.tests checks each refusal exactly.
@@ -192,7 +191,7 @@ fn World.use_path_again(edit self, path: Str) {
 fn World.give_up_a_drive(edit self, edit rng: Rng, edit volume: Volume) {
   number = rng.choice(volume.missing_drives()) else return
   if not @shelf.has(number) or not @given_up.add(number) { return }
-  _ = @shelf.swap_remove(number)
+  @shelf.discard(number)
 
   // A volume can't answer for a group from elsewhere that it has had no sign of, as NOTES.md says.
   report = volume.report(volume.present_drives())

@@ -54,6 +54,10 @@ pub fn group_counts(volume: Volume) -> List<Int> {
   volume.usage().drives.map(drive => drive.groups)
 }
 
+pub fn in_service(volume: Volume) -> List<Int> {
+  (volume.present_drives() + volume.missing_drives()).sorted()
+}
+
 pub fn images_of(volume: Volume, numbers: [Int]) -> List<List<u8>> {
   numbers.map(number => copy volume.image(number))
 }
