@@ -1,7 +1,8 @@
 // Loses, replaces and mounts drives at random, beside a ledger of what the user has been told.
 import drives { Error, Repair, Volume }
 import random { Rng }
-import ../support/helpers { damage_file, in_service, new_volume }
+import ../support/helpers { damage_file, in_service, named_groups, new_volume, served_groups }
+import ../support/ledger { Ledger }
 import ../support/shelf { Shelf, check_mounted }
 
 type DriveCount = Int where 2 <= it <= 4
@@ -15,16 +16,13 @@ const tiny_capacity = 170
 // Each large file starts with this, so that it can be found in an image.
 const marker = "a large file starts here"
 
-// The ledger is kept from the calls and their answers alone, and never looks inside an image.
 type World {
   volume: Volume,
+  shelf: Shelf = Shelf {},
+  ledger: Ledger = Ledger {},
 
   // Whether files get damaged and drives fill up, which are reasons to refuse a change.
   is_harsh: Bool,
-  shelf: Shelf = Shelf {},
-
-  // The groups that haven't been removed, and that no repair has accounted for.
-  owed: Set<Text> = Set(),
 
   // The drive's number, for each replacement since the last repair.
   unsettled: List<Int> = [],
@@ -63,19 +61,10 @@ fn run_world(take rng: Rng, count: DriveCount, is_harsh: Bool) {
     numbers = in_service(world.volume)
     whole = Volume.mount(world.shelf.images_of(world.volume, numbers))
     check_mounted(whole, numbers, world.unsettled)
-    check_nothing_vanished(world.volume, world.owed)
-    check_nothing_vanished(whole, world.owed)
+    world.ledger.check(world.volume)
+    world.ledger.check(whole)
     check_warning(world.volume, world.should_warn)
     check_warning(whole, not world.unsettled.is_empty())
-  }
-}
-
-// The harm, whatever the rule for warnings may be.
-fn check_nothing_vanished(volume: Volume, owed: Set<Text>) {
-  report = volume.report(volume.present_drives())
-  for group in owed {
-    expect report.may_omit_losses or report.served.has(group) or report.lost.has(group)
-    if not report.served.has(group) { expect volume.read("{group}/steps") fails :unavailable }
   }
 }
 
@@ -115,37 +104,28 @@ fn World.replace(edit self, number: Int, new_capacity: Size) {
   @unsettled.push(number)
   repair = @volume.replace(number, new_capacity)
   expect (repair is not none) == @shelf.is_empty()
-  if repair is some(account) { @take_account(account) }
+  if repair is some(account) { @check_repair(account) }
 }
 
 fn World.repair(edit self) {
   if @shelf.is_empty() {
-    @take_account(@volume.repair())
+    @check_repair(@volume.repair())
   } else {
     expect @volume.repair() fails :drive_missing
   }
 }
 
-fn World.take_account(edit self, repair: Repair) {
-  // A group whose copies are all damaged is still there, and so is still owed.
-  kept = @named_groups()
-  expect not repair.lost.any(group => kept.has(group))
-  expect repair.unreadable == @volume.report(@volume.present_drives()).lost
-  @owed.retain(group => kept.has(group) or not (repair.may_omit_losses or repair.lost.has(group)))
-  check_nothing_vanished(@volume, @owed)
+fn World.check_repair(edit self, repair: Repair) {
+  @ledger.take_account(@volume, repair)
+  @ledger.check(@volume)
   expect repair.may_omit_losses == @should_warn
   @unsettled.clear()
   @should_warn = false
 }
 
-fn World.named_groups(self) -> List<Text> {
-  report = @volume.report(@volume.present_drives())
-  report.served + report.lost
-}
-
 // It may move the group to another drive, or leave too little room for a repair.
 fn World.write_large_file(edit self, edit rng: Rng) {
-  group = rng.choice(@named_groups()) else return
+  group = rng.choice(named_groups(@volume)) else return
   @volume.write("{group}/large", marker.pad_end(rng.below(1100))) catch error {
     @check_refusal(error)
   }
@@ -158,22 +138,22 @@ fn World.check_refusal(self, error: Error) {
 }
 
 fn World.change(edit self, edit rng: Rng, fresh_path: Str) {
-  groups = if @is_harsh { @named_groups() } else { @volume.report(@volume.present_drives()).served }
+  groups = if @is_harsh { named_groups(@volume) } else { served_groups(@volume) }
   group = rng.choice(groups) else ""
   {
     match if group.is_empty() { 0 } else { rng.below(7) } {
       0 | 1 | 2 => {
         @volume.declare(fresh_path, copies: if rng.chance(0.3) { 2 } else { 1 })
-        @owed.add(fresh_path)
+        @ledger.owed[fresh_path] = none
       }
       3 => {
         @volume.rename(group, fresh_path)
-        _ = @owed.swap_remove(group)
-        @owed.add(fresh_path)
+        @ledger.remove(group)
+        @ledger.owed[fresh_path] = none
       }
       4 => {
         @volume.remove_tree(group)
-        _ = @owed.swap_remove(group)
+        @ledger.remove(group)
       }
       else => for n in 0..100 { @volume.write("{group}/steps", "{n}") }
     }

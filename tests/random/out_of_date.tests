@@ -4,7 +4,9 @@ import drives { Volume }
 import random { Rng }
 import /src/format { Label, Version }
 import ../models/files { is_within }
-import ../support/helpers { first_is_old, images_of, in_service, new_volume, view_of }
+import ../support/helpers {
+  first_is_old, images_of, in_service, new_volume, served_groups, view_of,
+}
 import ../support/shelf { Shelf, check_mounted }
 
 type DriveCount = Int where 2 <= it <= 5
@@ -148,17 +150,17 @@ fn World.even_out(edit self) {
   )
 }
 
-fn World.groups(self) -> List<Text> { @volume.report(@volume.present_drives()).served }
-
 // The drives that have a group at a path, or below it.
 fn World.carriers(self, path: Str) -> List<Int> {
-  @groups().filter(group => is_within(group, path)).flat_map(group => @volume.holders(group))
+  served_groups(@volume)
+    .filter(group => is_within(group, path))
+    .flat_map(group => @volume.holders(group))
 }
 
 // A change is to the drives that have its groups, before it or after.
 fn World.change(edit self, edit rng: Rng, name: Str) {
   fresh = "/area{rng.below(3)}/{name}"
-  group = rng.choice(@groups()) else ""
+  group = rng.choice(served_groups(@volume)) else ""
   kind = if group.is_empty() { 0 } else { rng.below(12) }
   (from, to): (Text, Text) = match kind {
     0 | 1 => (fresh, fresh)
@@ -266,7 +268,7 @@ fn changed_apart(edit rng: Rng, take images: List<List<u8>>) -> Volume {
   for _ in 0..rng.below(30) {
     if rng.chance(0.1) { volume = Volume.mount(volume.unmount()) }
     if volume.usage().drives.any(drive => drive.room < 20) { break }
-    group = rng.choice(volume.report(volume.present_drives()).served) else break
+    group = rng.choice(served_groups(volume)) else break
     volume.write("{group}/note", "x") catch :drive_missing {}
   }
 

@@ -2,18 +2,13 @@
 // been told. Any few of them may be mounted, so some learn of a retirement late, or never.
 import drives { Repair, Volume }
 import random { Rng }
-import ../support/helpers { mounted, new_volume, text_at }
+import ../support/helpers { mounted, new_volume, served_groups }
+import ../support/ledger { Ledger }
 import ../support/shelf { Shelf }
 
 const capacity = 100_000
 
-type World {
-  volume: Volume,
-  shelf: Shelf = Shelf {},
-
-  // The groups that no repair has accounted for, and what was last written in each.
-  owed: Map<Text, Text> = Map(),
-}
+type World { volume: Volume, shelf: Shelf = Shelf {}, ledger: Ledger = Ledger {} }
 
 test "no group goes missing with a retired drive until a repair has accounted for it" (seed: u64) {
   set_time_limit(120s)
@@ -37,21 +32,8 @@ fn run_world(take rng: Rng) {
       }
     }
 
-    world.check(world.volume)
-    world.check(Volume.mount(world.shelf.images_of(world.volume, world.all_drives())))
-  }
-}
-
-// The harm: each group is as it was last written, or else the user is told that it isn't there.
-fn World.check(self, volume: Volume) {
-  report = volume.report(volume.present_drives())
-  for group, contents in @owed {
-    if report.served.has(group) {
-      expect text_at(volume, "{group}/steps") == contents
-    } else {
-      expect report.may_omit_losses or report.lost.has(group)
-      expect volume.read("{group}/steps") fails :unavailable
-    }
+    world.ledger.check(world.volume)
+    world.ledger.check(Volume.mount(world.shelf.images_of(world.volume, world.all_drives())))
   }
 }
 
@@ -69,14 +51,11 @@ fn World.give_up_a_drive(edit self, edit rng: Rng) {
   @shelf.discard(number)
   account = if rng.chance(0.7) { @volume.retire(number) } else { @volume.replace(number, capacity) }
   expect (account is not none) == (missing.size == 1)
-  if account is some(repair) { @take_account(repair) }
+  if account is some(repair) { @check_repair(repair) }
 }
 
-fn World.take_account(edit self, repair: Repair) {
-  served = @volume.report(@volume.present_drives()).served
-  @owed.retain((group, _) => {
-    served.has(group) or not (repair.may_omit_losses or repair.lost.has(group))
-  })
+fn World.check_repair(edit self, repair: Repair) {
+  @ledger.take_account(@volume, repair)
 
   // What's left on the shelf is of drives that this volume has given up. It's whole without them.
   @shelf = Shelf {}
@@ -85,13 +64,13 @@ fn World.take_account(edit self, repair: Repair) {
 }
 
 fn World.write(edit self, edit rng: Rng, contents: Str) {
-  group = rng.choice(@volume.report(@volume.present_drives()).served) else return
+  group = rng.choice(served_groups(@volume)) else return
   @volume.write("{group}/steps", contents) catch :drive_missing {
     expect not @volume.missing_drives().is_empty()
     return
   }
 
-  @owed[group] = contents
+  @ledger.owed[group] = contents
 }
 
 // Makes one of the calls that need every drive.
@@ -101,11 +80,11 @@ fn World.change_whole(edit self, edit rng: Rng, one: Int, step: Int) {
     0 | 1 => if count < 5 { _ = @volume.add_drive(capacity) }
     2 | 3 => if count > 1 { expect @volume.retire(one) is none }
     4 => _ = @volume.even_out()
-    5 => @take_account(@volume.repair())
+    5 => @check_repair(@volume.repair())
     else => {
       @volume.declare("/g{step}", copies: if rng.chance(0.3) { min(2, count) } else { 1 })
       @volume.write("/g{step}/steps", "first")
-      @owed["/g{step}"] = "first"
+      @ledger.owed["/g{step}"] = "first"
     }
   }
 }

@@ -6,7 +6,7 @@ import ../models/bytes { Drive, carriers, whole_copies }
 import ../models/files { Change, Model, is_within }
 import ../models/refusals { may_evict, obstacles }
 import ../models/sharing { check_room_was_shared }
-import ../support/helpers { damage_file, mounted, new_volume, text_at, view_of }
+import ../support/helpers { damage_file, mounted, new_volume, served_groups, text_at, view_of }
 import ../support/shelf { Shelf, check_mounted }
 
 const drive_count = 3
@@ -98,7 +98,7 @@ fn check_mixed_ages(edit rng: Rng, history: [List<List<u8>>]) {
   mixed =
     Volume.mount(List.filled_by(drive_count, number => copy recent[rng.below(recent.size)][number]))
   expect mixed.set_aside.all(image => image.reason is :out_of_date)
-  for path in served_by(mixed) {
+  for path in served_groups(mixed) {
     holders = mixed.holders(path)
     views = holders.map(
       number => view_of(mounted(mixed, [number]))
@@ -337,5 +337,3 @@ fn World.check_reads(self, volume: Volume, served: [Text]) {
     }
   }
 }
-
-fn served_by(volume: Volume) -> List<Text> { volume.report(volume.present_drives()).served }

@@ -3,7 +3,10 @@
 import drives { Repair, Volume }
 import random { Rng }
 import ../models/files { is_within }
-import ../support/helpers { damage_file, mounted, new_volume, text_at, view_of }
+import ../support/helpers {
+  damage_file, mounted, named_groups, new_volume, served_groups, text_at, view_of,
+}
+import ../support/ledger { Ledger }
 import ../support/shelf { Shelf }
 
 // It's small, so that groups move and logs are compacted.
@@ -22,9 +25,7 @@ type Loss = no | yes | before_mount
 // All that's outside the volume in hand, whether that's the first or a second.
 type World {
   shelf: Shelf = Shelf {},
-
-  // The groups that haven't been removed or accounted for, and what was last written in each.
-  owed: Map<Text, Text> = Map(),
+  ledger: Ledger = Ledger {},
 
   // Each drive is given up only once, so that two volumes never both replace it.
   given_up: Set<Int> = Set(),
@@ -83,7 +84,7 @@ fn all_answers(volume: Volume) -> List<Text> {
 
 fn World.plug_in(edit self, edit volume: Volume, number: Int) {
   others = volume.present_drives()
-  before = volume.report(others)
+  known = named_groups(volume)
   @shelf.plug_in(edit volume, number)
 
   fresh = mounted(volume, others + [number])
@@ -93,20 +94,11 @@ fn World.plug_in(edit self, edit volume: Volume, number: Int) {
   for group in wanted.served + wanted.lost { expect volume.holders(group) == fresh.holders(group) }
   expect volume.short_groups().filter(group => not report.lost.has(group))
     == fresh.short_groups().filter(group => not wanted.lost.has(group))
-  @check_remembered(volume, fresh, known: before.served + before.lost)
+  @check_remembered(volume, fresh, known)
 
-  // The harm: a file is as it was last written, and no group is denied or dropped from the report.
   // While a drive is still out, the volume may have heard nothing of a group from elsewhere.
-  named = report.served + report.lost
-  for group, contents in @owed {
-    was_named = before.served.has(group) or before.lost.has(group)
-    if report.served.has(group) {
-      expect text_at(volume, "{group}/steps") == contents
-    } else if was_named or volume.missing_drives().is_empty() {
-      expect named.has(group) or report.may_omit_losses
-      expect volume.read("{group}/steps") fails :unavailable
-    }
-  }
+  unheard_of = @ledger.owed.keys().filter(group => not known.has(group))
+  @ledger.check(volume, excused: if volume.missing_drives().is_empty() { [] } else { unheard_of })
 }
 
 // A volume differs from a fresh mount of its drives by the groups that it only remembers.
@@ -150,20 +142,20 @@ fn World.change(edit self, edit rng: Rng, edit volume: Volume) {
         @use_path_again(path)
         @write(edit rng, edit volume, path)
       }
-      5 | 6 => if @owed.has(group) {
+      5 | 6 => if @ledger.owed.has(group) {
         volume.rename(group, path)
-        contents = @owed.swap_remove(group) else panic("it's owed")
+        contents = @ledger.owed.swap_remove(group) else panic("it's owed")
         @use_path_again(path)
-        @owed[path] = contents
+        @ledger.owed[path] = contents
       }
       7 => {
         volume.remove_tree(group)
-        _ = @owed.swap_remove(group)
+        @ledger.remove(group)
       }
       8 => volume.set_copies(group, rng.between(1, 3))
       9 => {
         repair = volume.repair()
-        @take_account(volume, repair)
+        @note_repair(volume, repair)
       }
       10 => _ = volume.even_out()
       11 => if present.size < 4 { _ = volume.add_drive(capacity) }
@@ -178,14 +170,14 @@ fn World.change(edit self, edit rng: Rng, edit volume: Volume) {
 }
 
 fn World.write(edit self, edit rng: Rng, edit volume: Volume, group: Str) {
-  if not volume.report(volume.present_drives()).served.has(group) { return }
+  if not served_groups(volume).has(group) { return }
   contents = "{marker} {rng.below(1000)}".pad_end(rng.below(600))
   volume.write("{group}/steps", contents)
-  @owed[group] = contents
+  @ledger.owed[group] = contents
 }
 
 fn World.use_path_again(edit self, path: Str) {
-  @owed.retain((group, _) => not overlap(group, path))
+  @ledger.owed.retain((group, _) => not overlap(group, path))
 }
 
 fn World.give_up_a_drive(edit self, edit rng: Rng, edit volume: Volume) {
@@ -196,19 +188,15 @@ fn World.give_up_a_drive(edit self, edit rng: Rng, edit volume: Volume) {
   // A volume can't answer for a group from elsewhere that it has had no sign of, as NOTES.md says.
   report = volume.report(volume.present_drives())
   if not report.may_omit_losses {
-    @owed.retain((group, _) => report.served.has(group) or report.lost.has(group))
+    @ledger.owed.retain((group, _) => report.served.has(group) or report.lost.has(group))
   }
 
   account = if rng.chance(0.5) { volume.retire(number) } else { volume.replace(number, capacity) }
   @loss = :yes
-  if account is some(repair) { @take_account(volume, repair) }
+  if account is some(repair) { @note_repair(volume, repair) }
 }
 
-fn World.take_account(edit self, volume: Volume, repair: Repair) {
+fn World.note_repair(edit self, volume: Volume, repair: Repair) {
+  @ledger.take_account(volume, repair)
   if not @is_in_second_volume { @loss = :no }
-  report = volume.report(volume.present_drives())
-  kept = report.served + report.lost
-  @owed.retain((group, _) => {
-    kept.has(group) or not (repair.may_omit_losses or repair.lost.has(group))
-  })
 }

@@ -58,6 +58,14 @@ pub fn in_service(volume: Volume) -> List<Int> {
   (volume.present_drives() + volume.missing_drives()).sorted()
 }
 
+pub fn served_groups(volume: Volume) -> List<Text> { volume.report(volume.present_drives()).served }
+
+// All that a report names, as served or as lost.
+pub fn named_groups(volume: Volume) -> List<Text> {
+  report = volume.report(volume.present_drives())
+  report.served + report.lost
+}
+
 pub fn images_of(volume: Volume, numbers: [Int]) -> List<List<u8>> {
   numbers.map(number => copy volume.image(number))
 }
