@@ -4,6 +4,7 @@ import random { Rng }
 import ../models/bytes { Drive, carriers }
 import ../models/files { Model }
 import ../models/sharing { check_room_was_shared }
+import ../support/alone { seen_alone }
 import ../support/helpers { damage_file, images_of, mounted, new_volume, view_of }
 
 type DriveCount = Int where 2 <= it <= 5
@@ -69,17 +70,9 @@ fn World.damage(edit self, edit rng: Rng, chance: F64) {
   @volume = Volume.mount(images)
 }
 
-// What each drive has, when it's mounted alone.
 fn World.drives(self, capacities: [Size]) -> List<Drive> {
   List.filled_by(capacities.size, number => {
-    report = mounted(@volume, [number]).report([number])
-    Drive {
-      is_present: true,
-      capacity: capacities[number],
-      header_size: 48 + 16 * capacities.size,
-      groups: report.served + report.lost,
-      damaged: report.lost,
-    }
+    seen_alone(number, @volume.image(number), @model, capacities[number], capacities.size)
   })
 }
 

@@ -3,7 +3,8 @@ import drives { Error, Volume }
 import random { Rng }
 import ../models/bytes { Drive, carriers, size_of, whole_copies }
 import ../models/files { Model, is_within }
-import ../support/helpers { damage_file, first_is_old, images_of, mounted, view_of }
+import ../support/alone { seen_alone }
+import ../support/helpers { damage_file, first_is_old, images_of }
 
 // On roomy drives nothing is damaged, so nothing is in the way of evening out.
 type World { volume: Volume, is_roomy: Bool, capacities: List<Size>, model: Model = Model {} }
@@ -63,28 +64,14 @@ fn World.damage(edit self, edit rng: Rng) {
 
 fn World.images(self) -> List<List<u8>> { images_of(@volume, @volume.present_drives()) }
 
-// What each drive has when it's mounted alone, by its number. A retired one has nothing.
+// What each drive has, by its number. A retired one has nothing.
 fn World.drives(self) -> List<Drive> {
-  header_size = 48 + 16 * @capacities.size
   List.filled_by(@capacities.size, number => {
-    blank = Drive {
-      is_present: false,
-      capacity: @capacities[number],
-      header_size,
-      groups: [],
-      damaged: [],
+    if @volume.present_drives().has(number) {
+      seen_alone(number, @volume.image(number), @model, @capacities[number], @capacities.size)
+    } else {
+      Drive { is_present: false, capacity: 0, header_size: 0, groups: [], damaged: [] }
     }
-
-    if not @volume.present_drives().has(number) { return blank }
-
-    alone = mounted(@volume, [number])
-    report = alone.report([number])
-    groups = (report.served + report.lost).sorted()
-    drive = Drive { ..blank, is_present: true, groups, damaged: report.lost }
-    expect view_of(alone) == @model.view(groups)
-      .filter((path, _) => not drive.damaged.has(@model.group_above(path) else ""))
-    expect alone.usage().drives[0].room == drive.room(@model)
-    drive
   })
 }
 

@@ -6,12 +6,12 @@ import ../models/bytes { Drive, carriers, whole_copies }
 import ../models/files { Change, Model, is_within }
 import ../models/refusals { may_evict, obstacles }
 import ../models/sharing { check_room_was_shared }
+import ../support/alone { seen_alone }
 import ../support/helpers { damage_file, mounted, new_volume, served_groups, text_at, view_of }
 import ../support/shelf { Shelf, check_mounted }
 
 const drive_count = 3
 const all_drives: List<Int> = [0, 1, 2]
-const header_size = 48 + 16 * drive_count
 
 // On tight drives, changes are refused for lack of room, groups move, and logs are compacted.
 table Space | capacity: Size {
@@ -277,27 +277,13 @@ fn World.damaged_groups(self, numbers: [Int]) -> List<Text> {
   })
 }
 
-// Each drive, even an unplugged one, shows whole and current groups, their paths, and nothing else.
+// Each drive is as the model says, even an unplugged one, and each group has the copies it should.
 fn World.check_each_drive(edit self) {
   @seen.clear()
   for number, image in @images() {
-    expect image.size <= @space.capacity
-    alone = Volume.mount([copy image])
-    report = alone.report([number])
-    damaged = @damaged_groups([number])
-    expect report.lost == damaged
-
-    // A damaged copy keeps its path, and shows nothing inside.
-    groups = report.served + damaged
-    shown =
-      @model.view(groups).filter((path, _) => not damaged.has(@model.group_above(path) else ""))
-    expect view_of(alone) == shown
-
-    // No byte is spent on anything else.
-    is_present = not @shelf.has(number)
-    drive = Drive { is_present, capacity: @space.capacity, header_size, groups, damaged }
-    expect alone.usage().drives[0].room == drive.room(@model)
-    @seen.push(drive)
+    drive = seen_alone(number, image, @model, @space.capacity, drive_count)
+    expect drive.damaged == @damaged_groups([number])
+    @seen.push(Drive { ..drive, is_present: not @shelf.has(number) })
   }
 
   short = @volume.short_groups()
