@@ -15,6 +15,7 @@ part volume/evacuating
 part volume/mounting
 part volume/plugging
 part volume/reading
+part volume/removing
 part volume/renaming
 part volume/repairing
 part volume/reporting
@@ -184,6 +185,11 @@ fn Volume.drive(self, number: Int) -> edit Drive {
   drive
 }
 
+// The present drives that have a path, which may be a directory above the groups.
+fn Volume.drives_with(self, path: Str) -> List<Int> {
+  @present_drives().filter(number => @drive(number).follow(path).1.is_empty())
+}
+
 fn Volume.group(self, id: Id) -> edit Group {
   edit group = @index.value(id) else panic("a directory was taken for a group")
   group
@@ -194,9 +200,9 @@ fn Volume.source(self, id: Id) -> read Drive fails Error {
   @drive(@group(id).holders.first() else fail :unavailable)
 }
 
-// The failure for a path that's in no known group.
-fn Volume.unknown_path(self) -> Error {
-  if @knows_every_group { :not_found } else { :unavailable }
+// The failure for a path that's in no known group. It's `if_sure` only if there are no others.
+fn Volume.unknown_path(self, if_sure: Error = :not_found) -> Error {
+  if @knows_every_group { if_sure } else { :unavailable }
 }
 
 // Where a path leads, as far as the index can tell without asking a drive.

@@ -1,4 +1,5 @@
-// Each change makes all of its checks before it touches a drive.
+// Makes groups, files and folders, and has the checks that other changes share. Each change makes
+// all of its checks before it touches a drive.
 part of drives
 
 // Makes an empty group, on `copies` different drives. The directories above it come with it.
@@ -67,19 +68,24 @@ fn Volume.check_free_for_group(self, path: Str) fails Error {
   }
 }
 
-// Returns the group that a path is in, if a change would reach all of its copies.
+// Returns the group that a path is in, if it can be changed.
 fn Volume.group_to_change(self, path: Str) -> Id fails Error {
   id = match @place_of(path) {
-    :nowhere if not @knows_every_group => fail :unavailable
-    :nowhere | :ancestor(_) => fail :outside_group
+    :nowhere => fail @unknown_path(if_sure: :outside_group)
+    :ancestor(_) => fail :outside_group
     :group(found) | :in_group(found) => found
   }
 
+  @check_can_change(id)
+  id
+}
+
+// Fails unless a change would reach all of a group's copies.
+fn Volume.check_can_change(self, id: Id) fails Error {
   group = @group(id)
   if group.holders.is_empty() { fail :unavailable }
   if not group.damaged.is_empty() { fail :needs_repair }
   if group.holders.size < group.copies { @check_every_drive() }
-  id
 }
 
 // Returns what's at a path in a group, or none if something could be made there.

@@ -6,10 +6,13 @@ pub fn Volume.set_copies(edit self, path: Str, copies: Int) fails Error {
   full = parse(path)
   count = @checked_copies(copies)
   @check_every_drive()
-  place = @place_of(full)
-  if place is :nowhere and not @knows_every_group { fail :unavailable }
-  :group(id) = place else fail :not_a_group
-  _ = @group_to_change(full)
+  id = match @place_of(full) {
+    :nowhere => fail @unknown_path(if_sure: :not_a_group)
+    :ancestor(_) | :in_group(_) => fail :not_a_group
+    :group(found) => found
+  }
+
+  @check_can_change(id)
 
   before = @group(id).holders.sorted_by(number => @drive(number).group_count)
   added = @new_homes(id, max(count - before.size, 0), growth: 0) else fail :no_room

@@ -1,3 +1,4 @@
+// Makes a volume from the images of its drives, and gives the images back.
 part of drives
 
 // An image that wasn't used, by its position in the list that was mounted. One is out of date if it

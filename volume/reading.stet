@@ -1,3 +1,4 @@
+// Reads files and directories, and says which drives have them.
 part of drives
 
 // A file's case holds its size in bytes.

@@ -1,3 +1,4 @@
+// Renames files, folders, groups and the directories above them.
 part of drives
 
 // Moves a file, a folder, a group or a directory of groups to a path that's free, on every drive
@@ -14,53 +15,18 @@ pub fn Volume.rename(edit self, from: Str, to: Str) fails Error {
   }
 }
 
-// Removes a file, or a folder or group that's empty.
-pub fn Volume.remove(edit self, path: Str) fails Error {
-  if not @is_leaf(parse(path)) { fail :not_empty }
-  @remove_tree(path)
-}
-
-// Whether there's nothing inside what's at a path.
-fn Volume.is_leaf(self, path: Str) -> Bool fails Error {
-  match @place_of(path) {
-    :nowhere => fail @unknown_path()
-    :ancestor(id) => @index.is_leaf(id)
-    :group(id) | :in_group(id) => @source(id).is_leaf(path) else fail :not_found
-  }
-}
-
-// Removes a file, or a folder or group with all that's in it.
-pub fn Volume.remove_tree(edit self, path: Str) fails Error {
-  full = parse(path)
-  match @place_of(full) {
-    :nowhere => fail @unknown_path()
-    :ancestor(_) => fail :outside_group
-    :group(id) => {
-      @check_every_drive()
-      @remove_from(@carriers(full), full)
-      @unindex(id)
-    }
-    :in_group(_) => {
-      id = @group_to_change(full)
-      _ = @item_at(id, full)
-      @group(id).contents_size -= @source(id).size_of(full)
-      @remove_from(copy @group(id).holders, full)
-    }
-  }
-}
-
 // No file is copied, since each drive moves its own part of the directory.
 fn Volume.rename_groups(edit self, id: Id, from: Str, to: Str) fails Error {
   @check_every_drive()
   @check_free_for_group(to)
-  carriers = @carriers(from)
-  for number in carriers {
+  numbers = @drives_with(from)
+  for number in numbers {
     drive = @drive(number)
     if not drive.can_grow_by(drive.path_cost(to) + name_growth(from, to)) { fail :no_room }
   }
 
-  for number in carriers { @drive(number).move(from, to) }
-  @commit(carriers)
+  for number in numbers { @drive(number).move(from, to) }
+  @commit(numbers)
 
   (folder, name) = paths.split_last(to)
   old_parent = @index.parent(id)
@@ -105,16 +71,6 @@ fn Volume.rename_contents(edit self, from: Str, to: Str) fails Error {
 fn name_growth(from: Str, to: Str) -> Int {
   format.stored_size(paths.split_last(to).1, :folder)
     - format.stored_size(paths.split_last(from).1, :folder)
-}
-
-// The present drives that have a path.
-fn Volume.carriers(self, path: Str) -> List<Int> {
-  @present_drives().filter(number => @drive(number).follow(path).1.is_empty())
-}
-
-fn Volume.remove_from(edit self, numbers: [Int], path: Str) {
-  for number in numbers { @drive(number).remove(path) }
-  @commit(numbers)
 }
 
 fn Volume.unindex(edit self, id: Id) {

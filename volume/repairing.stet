@@ -1,3 +1,4 @@
+// Replaces missing drives, and gives groups back the copies that they lack.
 part of drives
 
 // `lost` are the groups that had no copy left, and are now gone. `short` are those that still have

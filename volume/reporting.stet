@@ -1,3 +1,4 @@
+// Says what any set of drives could serve, and how their space is spent.
 part of drives
 
 // The paths of groups, sorted. Every file of a served group can be read, and none of a lost one.
