@@ -12,6 +12,7 @@ part volume/balancing
 part volume/changing
 part volume/copies
 part volume/evacuating
+part volume/indexing
 part volume/mounting
 part volume/plugging
 part volume/reading
@@ -101,27 +102,6 @@ pub unique type Volume {
     @knows_every_group == old @knows_every_group
   }
 
-// `copies` is how many were asked for, and `holders` are the present drives that have a whole one.
-// A copy in which any file is `damaged` serves nothing, so that nobody works from part of a group.
-// `contents_size` is the bytes that all that's inside it takes in each copy. Every change there
-// keeps it up to date, so that looking for room needn't go through the files.
-type Group { copies: u32, contents_size: Int, holders: List<Int>, damaged: List<Int> = [] }
-  // No drive counts for two of a group's copies, whether they're whole or damaged.
-  claim placement.are_different(@holders) and placement.are_different(@damaged)
-  claim every number in @holders { not @damaged.has(number) }
-
-// The present drives that have a copy, whole or damaged.
-fn Group.carriers(self) -> List<Int> { @holders + @damaged }
-
-// Whether the volume only remembers the group, since no present drive has a copy.
-fn Group.is_absent(self) -> Bool { @holders.is_empty() and @damaged.is_empty() }
-
-// The drives are all different, and none has a copy of the group, even a damaged one.
-spec fn Group.are_new_homes(self, homes: [Int]) -> Bool {
-  placement.are_different(homes)
-    and every number in homes { not @holders.has(number) and not @damaged.has(number) }
-}
-
 // Makes an empty volume, with a drive for each capacity, in bytes. Give each volume its own `id`,
 // so that its drives can't be mistaken for another's.
 pub fn Volume.format(id: u64, capacities: [Size]) -> Volume fails Error {
@@ -190,11 +170,6 @@ fn Volume.drives_with(self, path: Str) -> List<Int> {
   @present_drives().filter(number => @drive(number).follow(path).1.is_empty())
 }
 
-fn Volume.group(self, id: Id) -> edit Group {
-  edit group = @index.value(id) else panic("a directory was taken for a group")
-  group
-}
-
 // A drive to read a group from.
 fn Volume.source(self, id: Id) -> read Drive fails Error {
   @drive(@group(id).holders.first() else fail :unavailable)
@@ -203,30 +178,6 @@ fn Volume.source(self, id: Id) -> read Drive fails Error {
 // The failure for a path that's in no known group. It's `if_sure` only if there are no others.
 fn Volume.unknown_path(self, if_sure: Error = :not_found) -> Error {
   if @knows_every_group { if_sure } else { :unavailable }
-}
-
-// Where a path leads, as far as the index can tell without asking a drive.
-type Place = ancestor(Id) | group(Id) | in_group(Id) | nowhere
-
-fn Volume.place_of(self, path: Str) -> Place {
-  (id, rest) = @index.follow(path)
-  if @index.value(id) is none {
-    if rest.is_empty() { :ancestor(id) } else { :nowhere }
-  } else {
-    if rest.is_empty() { :group(id) } else { :in_group(id) }
-  }
-}
-
-// Adds to the index whichever directories on a path are missing, and returns the last.
-fn Volume.index_path(edit self, path: Str) -> Id {
-  (last, missing) = @index.follow(path)
-  var id = last, rest = missing
-  while paths.split_first(rest) is some((name, below)) {
-    id = @index.add(id, name, none)
-    rest = below
-  }
-
-  id
 }
 
 // Ends a change, on all the drives that it touched.

@@ -14,8 +14,7 @@ pub fn Volume.declare(edit self, path: Str, copies: Int = 1) fails Error {
   holders = @choose_drives(full, size, count, except: []) else fail :no_room
   for number in holders { @drive(number).put(full, item) }
   @commit(holders)
-  id = @index_path(full)
-  @index.value(id) = Group { copies: count, contents_size: 0, holders }
+  @index_group(full, count, contents_size: 0, holders)
 }
 
 // Creates or replaces a file in every copy of its group, and makes the folders that lead to it.
@@ -44,7 +43,7 @@ fn Volume.put(edit self, id: Id, path: Str, item: Item, contents: [u8], freed: I
   size = format.stored_size(paths.split_last(path).1, item)
   growth = @source(id).path_cost(path) + size - freed
   @make_room(id, growth)
-  @group(id).contents_size += growth
+  @note_growth(id, growth)
   holders = copy @group(id).holders
   for number in holders { @drive(number).put(path, item, contents) }
   @commit(holders)

@@ -59,19 +59,6 @@ fn Volume.new_homes(self, id: Id, count: Int, growth: Int) -> List<Int>? {
   @choose_drives(@index.path_of(id), size, count, carriers)
 }
 
-// The bytes that a copy of a group takes, without the directories above it.
-fn Volume.copy_size(self, id: Id) -> Int {
-  group = @group(id)
-  format.stored_size(@index.name(id), :group(group.copies)) + group.contents_size
-}
-
-// One copy of a group, and its `copy_size`.
-type SizedCopy { id: Id, path: Text, size: Int }
-
-fn Volume.sized_copy(self, id: Id) -> SizedCopy {
-  SizedCopy { id, path: @index.path_of(id), size: @copy_size(id) }
-}
-
 fn Volume.add_copies(edit self, id: Id, homes: [Int]) {
   proved require if @group(id) returns group { group.are_new_homes(homes) }
 

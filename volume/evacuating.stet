@@ -35,20 +35,8 @@ fn Volume.plan_homes(self, copies: [SizedCopy]) -> List<Arrivals> fails Error {
     edit arrivals = plan[homes[0]]
     arrivals.groups.push(moving.id)
     arrivals.size += moving.size + offers[homes[0]].path_cost
-    var at = @index.parent(moving.id)
-    while at != tree.root and arrivals.directories.add(at) { at = @index.parent(at) }
+    @add_directories(moving.id, edit arrivals.directories)
   }
 
   plan
-}
-
-// The bytes for the directories above a group, on a drive that had just these ones.
-fn Volume.path_cost_beside(self, id: Id, directories: Set<Id>) -> Int {
-  var at = @index.parent(id), cost = 0
-  while at != tree.root and not directories.has(at) {
-    cost += format.stored_size(@index.name(at), :ancestor)
-    at = @index.parent(at)
-  }
-
-  cost
 }

@@ -80,10 +80,6 @@ fn Volume.take_out(edit self, number: Int) -> Drive {
   drive
 }
 
-fn Volume.group_ids(self, top: Id = tree.root) -> List<Id> {
-  @index.subtree(top).filter(id => @index.value(id) is not none)
-}
-
 type Opened { position: Int, drive: Drive, versions: List<Version> }
 
 // The volume's id, and the number of drives that it was formatted with.
@@ -171,14 +167,11 @@ fn Volume.index_groups(edit self) fails Error {
     if numbers.size > copies or @place_of(path) is not :nowhere { fail :diverged }
     found: List<read Drive> = numbers.map(number => @drive(number))
     are_intact = drives.check_copies(found, path, is_first_intact: false) else fail :diverged
-    var group = Group { copies, contents_size: found[0].size_below(path), holders: [] }
+    id = @index_group(path, copies, found[0].size_below(path), holders: [])
     for at, number in numbers {
       // allow(slow-guard): it looks only at the group's few copies.
-      group.add_mounted_copy(number, are_intact[at])
+      @group(id).add_mounted_copy(number, are_intact[at])
     }
-
-    id = @index_path(path)
-    @index.value(id) = group
   }
 }
 

@@ -122,24 +122,15 @@ fn Volume.index_drive(edit self, number: Int, copies: [FoundCopy]) {
   claim identical(@drives, old @drives) and @knows_every_group == old @knows_every_group
 
   for found in copies {
-    id = found.known else @index_path(found.path)
-
     // A group that's only remembered may have been changed in any way elsewhere.
-    if found.known is none or @group(id).is_absent() {
-      contents_size = @drive(number).size_below(found.path)
-      @index.value(id) = Group { copies: found.copies, contents_size, holders: [] }
+    id = if found.known is some(known) and not @group(known).is_absent() {
+      known
+    } else {
+      @index_group(found.path, found.copies, @drive(number).size_below(found.path), holders: [])
     }
 
     // allow(slow-guard): it looks only at the group's few copies.
     @group(id).add_mounted_copy(number, found.is_intact)
-  }
-}
-
-fn Volume.forget_absent_groups(edit self) {
-  claim identical(@drives, old @drives) and @versions == old @versions
-
-  for id in @group_ids() {
-    if @group(id).is_absent() { @unindex(id) }
   }
 }
 

@@ -30,7 +30,7 @@ pub fn Volume.remove_tree(edit self, path: Str) fails Error {
     :in_group(_) => {
       id = @group_to_change(full)
       _ = @item_at(id, full)
-      @group(id).contents_size -= @source(id).size_of(full)
+      @note_growth(id, -@source(id).size_of(full))
       @remove_from(copy @group(id).holders, full)
     }
   }

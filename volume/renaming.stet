@@ -27,11 +27,7 @@ fn Volume.rename_groups(edit self, id: Id, from: Str, to: Str) fails Error {
 
   for number in numbers { @drive(number).move(from, to) }
   @commit(numbers)
-
-  (folder, name) = paths.split_last(to)
-  old_parent = @index.parent(id)
-  @index.move(id, @index_path(folder), name)
-  @prune_index(old_parent)
+  @move_in_index(id, to)
 }
 
 fn Volume.rename_contents(edit self, from: Str, to: Str) fails Error {
@@ -50,8 +46,8 @@ fn Volume.rename_contents(edit self, from: Str, to: Str) fails Error {
   })
 
   @move_copies(new_group, cramped, growth: copied)
-  @group(old_group).contents_size -= leaving
-  @group(new_group).contents_size += copied
+  @note_growth(old_group, -leaving)
+  @note_growth(new_group, copied)
 
   old_holders = copy @group(old_group).holders
   new_holders = copy @group(new_group).holders
@@ -71,20 +67,4 @@ fn Volume.rename_contents(edit self, from: Str, to: Str) fails Error {
 fn name_growth(from: Str, to: Str) -> Int {
   format.stored_size(paths.split_last(to).1, :folder)
     - format.stored_size(paths.split_last(from).1, :folder)
-}
-
-fn Volume.unindex(edit self, id: Id) {
-  parent = @index.parent(id)
-  @index.remove(id)
-  @prune_index(parent)
-}
-
-// Drops a directory that no longer leads to a group, and so on upward.
-fn Volume.prune_index(edit self, from: Id) {
-  var id = from
-  while id != tree.root and @index.is_leaf(id) {
-    parent = @index.parent(id)
-    @index.remove(id)
-    id = parent
-  }
 }

@@ -54,12 +54,7 @@ pub fn Volume.usage(self) -> Usage {
 fn Volume.size_of_directories(self) -> Int {
   var seen = Set<Id>(), size = 0
   for id in @group_ids() {
-    if @group(id).is_absent() { continue }
-    var at = @index.parent(id)
-    while at != tree.root and seen.add(at) {
-      size += format.stored_size(@index.name(at), :ancestor)
-      at = @index.parent(at)
-    }
+    if not @group(id).is_absent() { size += @add_directories(id, edit seen) }
   }
 
   size
