@@ -8,6 +8,7 @@
 
 pub module
 
+part volume/admitting
 part volume/balancing
 part volume/changing
 part volume/copies
@@ -22,6 +23,7 @@ part volume/repairing
 part volume/reporting
 part volume/resizing
 
+import ./src/comparison { Accepted }
 import ./src/drive as drives { Drive }
 import ./src/format { Company, Item, Label, Version }
 import ./src/path as paths

@@ -11,11 +11,8 @@ import ./tree { Id, Tree, root }
 // A small log isn't worth rewriting until it has this much waste.
 const tolerated_waste = 4096
 
-// This much of a file stays in the processor's cache while its copies are compared.
-const piece_size = 1 << 16
-
 // `offset` is where a file's contents are in the image.
-data Stored { item: Item, offset: Size = 0 }
+internal data Stored { item: Item, offset: Size = 0 }
 
 pub type Drive {
   pub readonly label: Label,
@@ -26,7 +23,7 @@ pub type Drive {
   pub readonly group_count: Size = 0,
   drive_count: u32,
   log_checksum: u32 = 0,
-  nodes: Tree<Stored> = Tree.new(Stored { item: :ancestor }),
+  internal readonly nodes: Tree<Stored> = Tree.new(Stored { item: :ancestor }),
 }
 
 // Returns an empty drive, whose image can be opened once `commit` has been called.
@@ -128,71 +125,6 @@ pub fn Drive.damaged_files(self, full_path: Str) -> List<Text> {
   @nodes.subtree(@id_of(full_path)).filter(id => @is_damaged(id)).map(id => @nodes.path_of(id))
 }
 
-// Says which of these drives' copies of a path are intact. Returns none if they differ in a name, a
-// size or a checksum, or in the bytes of a file that's undamaged in two of them. Checksums can't
-// show that, since all the files that end in their own have the same one.
-pub fn check_copies(copies: [read Drive], full_path: Str, is_first_intact: Bool) -> List<Bool>? {
-  first = copies[0]
-  ids = first.nodes.subtree(first.id_of(full_path))
-  var twins: List<List<Id>> = [ids], are_intact = List.filled(copies.size, true)
-  for other in copies[1..] {
-    twins.push(try other.twins_of(other.id_of(full_path), first, ids))
-  }
-
-  var files = List<[u8]>()
-  for at, id in ids {
-    :file(file) = first.item(id) else continue
-    files.clear()
-    for n, drive in copies { files.push(drive.contents(twins[n][at])) }
-    if are_alike(files, checksum: if is_first_intact { none } else { file.checksum }) { continue }
-
-    var undamaged: [u8]? = none
-    for n, contents in files {
-      if file_item(contents) != :file(file) {
-        are_intact[n] = false
-      } else if undamaged is some(earlier) and earlier != contents {
-        return none
-      } else {
-        undamaged = contents
-      }
-    }
-  }
-
-  are_intact
-}
-
-// Whether files of one size have the same bytes, and the checksum if one is given. Fetching them
-// takes longer than either test, so it goes a piece at a time, and fetches each only once.
-fn are_alike(files: [[u8]], checksum: u32?) -> Bool {
-  var found: u32 = 0
-  for start in 0..files[0].size by piece_size {
-    end = min(start + piece_size, files[0].size)
-    piece = files[0][start..end]
-    if files[1..].any(other => other[start..end] != piece) { return false }
-    if checksum is not none { found = crc.crc32c(found, piece) }
-  }
-
-  checksum is none or checksum == found
-}
-
-// Returns the node below `top` for each of `ids`, which are a subtree of another drive. It's none
-// unless the two subtrees have the same names, sizes and checksums.
-fn Drive.twins_of(self, top: Id, other: Drive, ids: [Id]) -> List<Id>? {
-  var twins: List<Id> = [top], parent_at = 0
-  for id in ids[1..] {
-    while ids[parent_at] != other.nodes.parent(id) { parent_at += 1 }
-    twin = try @nodes.child(twins[parent_at], other.nodes.name(id))
-    if @item(twin) != other.item(id) { return none }
-    twins.push(twin)
-  }
-
-  if @item(top) == other.item(ids[0]) and @nodes.subtree(top).size == ids.size {
-    twins
-  } else {
-    none
-  }
-}
-
 // The bytes that the missing directories above a path would take.
 pub fn Drive.path_cost(self, full_path: Str) -> Int {
   var rest = @nodes.follow(path.split_last(full_path).0).1, cost = 0
@@ -289,19 +221,19 @@ fn Drive.copy_children(edit self, source: Drive, from: Id, to: Id) {
   }
 }
 
-fn Drive.item(self, id: Id) -> Item { @nodes.value(id).item }
+internal fn Drive.item(self, id: Id) -> Item { @nodes.value(id).item }
 
-fn Drive.id_of(self, full_path: Str) -> Id {
+internal fn Drive.id_of(self, full_path: Str) -> Id {
   @nodes.find(full_path) else panic("a drive lacks a path that the volume expects of it")
 }
 
-fn Drive.contents(self, id: Id) -> [u8] {
+internal fn Drive.contents(self, id: Id) -> [u8] {
   stored = @nodes.value(id)
   size = if stored.item is :file(file) { file.size } else { 0 }
   @image[stored.offset..stored.offset + size]
 }
 
-fn Drive.is_damaged(self, id: Id) -> Bool {
+internal fn Drive.is_damaged(self, id: Id) -> Bool {
   @item(id) is :file(_) and @item(id) != file_item(@contents(id))
 }
 

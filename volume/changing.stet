@@ -14,7 +14,8 @@ pub fn Volume.declare(edit self, path: Str, copies: Int = 1) fails Error {
   holders = @choose_drives(full, size, count, except: []) else fail :no_room
   for number in holders { @drive(number).put(full, item) }
   @commit(holders)
-  @index_group(full, count, contents_size: 0, holders)
+  id = @index_path(full)
+  @set_group(id, count, contents_size: 0, holders)
 }
 
 // Creates or replaces a file in every copy of its group, and makes the folders that lead to it.

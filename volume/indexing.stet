@@ -46,19 +46,23 @@ fn Volume.place_of(self, path: Str) -> Place {
   }
 }
 
-// Puts a group at a path that's free, or in the place of the group that's there.
-fn Volume.index_group(
-  edit self,
-  path: Str,
-  copies: u32,
-  contents_size: Int,
-  take holders: List<Int>,
-) -> ignorable Id {
+// Adds to the index whichever directories on a path are missing, and returns the last.
+fn Volume.index_path(edit self, path: Str) -> Id {
+  (last, missing) = @index.follow(path)
+  var id = last, rest = missing
+  while paths.split_first(rest) is some((name, below)) {
+    id = @index.add(id, name, none)
+    rest = below
+  }
+
+  id
+}
+
+// Makes a group of a node that `index_path` has just added, or starts afresh the one that's there.
+fn Volume.set_group(edit self, id: Id, copies: u32, contents_size: Int, take holders: List<Int>) {
   proved require placement.are_different(holders)
 
-  id = @index_path(path)
   @index.value(id) = Group { copies, contents_size, holders }
-  id
 }
 
 // Moves a group, or a directory of groups, to a path that's free.
@@ -81,18 +85,6 @@ fn Volume.forget_absent_groups(edit self) {
   for id in @group_ids() {
     if @group(id).is_absent() { @unindex(id) }
   }
-}
-
-// Adds to the index whichever directories on a path are missing, and returns the last.
-fn Volume.index_path(edit self, path: Str) -> Id {
-  (last, missing) = @index.follow(path)
-  var id = last, rest = missing
-  while paths.split_first(rest) is some((name, below)) {
-    id = @index.add(id, name, none)
-    rest = below
-  }
-
-  id
 }
 
 // Drops a directory that no longer leads to a group, and so on upward.

@@ -40,7 +40,7 @@ pub fn Volume.mount(take images: List<List<u8>>) -> Volume fails Error {
   volume.take_attendance()
   volume.set_aside.sort_by(image => image.position)
   volume.knows_every_group = volume.is_complete()
-  volume.index_groups()
+  volume.admit_groups()
   volume
 }
 
@@ -152,9 +152,9 @@ fn Volume.is_complete(self) -> Bool {
   @has_every_drive() and @unsettled_drives().is_empty()
 }
 
-// Checks each group's copies together, and puts it in the index. Versions can't tell when two
-// copies of one image were each changed, so the copies are compared.
-fn Volume.index_groups(edit self) fails Error {
+// Fills a new volume's index. A group's copies are checked together, so that each is read only
+// once.
+fn Volume.admit_groups(edit self) fails Error {
   claim identical(@drives, old @drives) and @versions == old @versions
   claim @knows_every_group == old @knows_every_group
 
@@ -164,20 +164,7 @@ fn Volume.index_groups(edit self) fails Error {
   }
 
   for (path, copies), numbers in carriers {
-    if numbers.size > copies or @place_of(path) is not :nowhere { fail :diverged }
-    found: List<read Drive> = numbers.map(number => @drive(number))
-    are_intact = drives.check_copies(found, path, is_first_intact: false) else fail :diverged
-    id = @index_group(path, copies, found[0].size_below(path), holders: [])
-    for at, number in numbers {
-      // allow(slow-guard): it looks only at the group's few copies.
-      @group(id).add_mounted_copy(number, are_intact[at])
-    }
+    admission = @admission(path, copies, numbers.map(number => @drive(number)))
+    @admit(admission, numbers)
   }
-}
-
-fn Group.add_mounted_copy(edit self, number: Int, is_intact: Bool) {
-  // Each drive is indexed once, and its tree has only one node at a path.
-  require not @holders.has(number) and not @damaged.has(number)
-
-  if is_intact { @holders.push(number) } else { @damaged.push(number) }
 }

@@ -27,17 +27,19 @@ pub fn Volume.plug_in(edit self, take image: List<u8>) -> Int fails Error {
 
   (drive, versions) = drives.open(image) catch _ { fail :unreadable }
   @check_can_rejoin(drive.label, versions)
-  survey = @survey(drive)
+  groups = drive.groups()
+  admissions = groups.map(((path, copies)) => @admission(path, copies, [drive]))
 
   number = drive.label.number
   @learn_versions(versions)
-  for id in survey.displaced { @unindex(id) }
-  if not survey.displaced.is_empty() { @knows_every_group = false }
+  displaced = Set.of(admissions.flat_map(admission => copy admission.displaced))
+  for id in displaced { @unindex(id) }
+  if not displaced.is_empty() { @knows_every_group = false }
 
   @drives[number] = drive
   @note_missed_losses(number, versions)
   @take_attendance()
-  @index_drive(number, survey.found)
+  for admission in admissions { @admit(admission, [number]) }
 
   if not @knows_every_group and @is_complete() {
     // If each drive has itself come back, a group that none has was renamed or removed elsewhere.
@@ -64,73 +66,6 @@ fn Volume.check_can_rejoin(self, label: Label, versions: [Version]) fails Error 
   // A mount would set that drive aside. Here its bytes would have nowhere to go.
   for other in @present_drives() {
     if versions.size > @versions.size or versions[other] > @versions[other] { fail :outdates_drive }
-  }
-}
-
-// A drive's copy of a group. `known` is the group in the index, unless it's new there.
-type FoundCopy { path: Text, copies: u32, known: Id?, is_intact: Bool }
-
-// `displaced` are the groups that no present drive has, and that are above or inside a found one.
-type Survey { found: List<FoundCopy> = [], displaced: Set<Id> = Set() }
-
-// Checks the groups of a drive that isn't in the index yet, as a mount would, and changes nothing.
-fn Volume.survey(self, drive: Drive) -> Survey fails Error {
-  var survey = Survey {}
-  for (path, copies) in take drive.groups() {
-    known: Id? = match @place_of(path) {
-      :nowhere => none
-      :group(id) => {
-        if @group(id).carriers().size == copies { fail :diverged }
-        id
-      }
-      :ancestor(top) | :in_group(top) => {
-        for id in @group_ids(top) {
-          if not @group(id).is_absent() { fail :diverged }
-          survey.displaced.add(id)
-        }
-
-        none
-      }
-    }
-
-    is_intact = if known is some(id) { @check_copy(id, drive, path) } else { drive.is_intact(path) }
-    survey.found.push(FoundCopy { path, copies, known, is_intact })
-  }
-
-  survey
-}
-
-// Fails if a drive's copy of a group differs from the volume's. Returns whether it's intact.
-fn Volume.check_copy(self, id: Id, drive: Drive, path: Str) -> Bool fails Error {
-  carriers = @group(id).carriers()
-  first = @drive(carriers.first() else return drive.is_intact(path))
-  is_first_intact = not @group(id).holders.is_empty()
-  are_intact = drives.check_copies([first, drive], path, is_first_intact) else fail :diverged
-
-  // The first copy speaks for the others, except for the files that are damaged in it.
-  if not is_first_intact and carriers.size > 1 {
-    for file in first.damaged_files(path) {
-      other = carriers[1..].first_where(number => @drive(number).is_intact(file)) else continue
-      if drive.is_intact(file) and drive.read(file) != @drive(other).read(file) { fail :diverged }
-    }
-  }
-
-  are_intact[1]
-}
-
-fn Volume.index_drive(edit self, number: Int, copies: [FoundCopy]) {
-  claim identical(@drives, old @drives) and @knows_every_group == old @knows_every_group
-
-  for found in copies {
-    // A group that's only remembered may have been changed in any way elsewhere.
-    id = if found.known is some(known) and not @group(known).is_absent() {
-      known
-    } else {
-      @index_group(found.path, found.copies, @drive(number).size_below(found.path), holders: [])
-    }
-
-    // allow(slow-guard): it looks only at the group's few copies.
-    @group(id).add_mounted_copy(number, found.is_intact)
   }
 }
 

@@ -93,7 +93,7 @@ fn Volume.short_ids(self) -> List<Id> {
 }
 
 // Makes the first damaged copy whole, if each file that's damaged there is whole in another. The
-// mount made sure that the copies list the same files, so this needs no more room.
+// copies list the same files, or they wouldn't have been admitted, so this needs no more room.
 fn Volume.rebuild(edit self, id: Id) {
   target = @group(id).damaged.first() else return
   others = copy @group(id).damaged[1..]
