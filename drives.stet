@@ -14,6 +14,7 @@ part volume/changing
 part volume/copies
 part volume/evacuating
 part volume/indexing
+part volume/losses
 part volume/mounting
 part volume/plugging
 part volume/reading
@@ -72,9 +73,6 @@ pub unique type Volume {
   // How far each drive has got. A drive saves this list whenever it changes.
   versions: List<Version>,
 
-  // How far each had got when the volume last had every drive, as of the first to be taken out.
-  versions_when_whole: List<Version> = [],
-
   // The first two drives that are present, so that a change needn't search for one to tell.
   witnesses: List<Int> = [],
 
@@ -84,13 +82,8 @@ pub unique type Volume {
   // The groups, and the directories above them, which have no value. It's kept only in memory.
   index: Tree<Group?> = Tree.new(none),
 
-  // The index may lack the groups of a drive that was missing at the mount, or that had been
-  // replaced or retired with no repair since, or that has since been in a whole volume elsewhere.
-  knows_every_group: Bool = true,
-
-  // A missing drive was replaced or retired, here or elsewhere, since this volume's last account. A
-  // repair elsewhere can settle the drives, but may not know the names that this index remembers.
-  owes_account: Bool = false,
+  // Whether the index may lack some groups, and whether an account is owed.
+  losses: Losses = Losses {},
 
   // The images that `mount` was given and couldn't use.
   pub readonly set_aside: List<SetAside> = [],
@@ -101,7 +94,7 @@ pub unique type Volume {
   }
   // Only a repair, or a drive's return, stops a volume from warning that it may omit losses.
   claim every pub method except [plug_in, repair, replace, retire] {
-    @knows_every_group == old @knows_every_group
+    @losses.may_omit == old @losses.may_omit
   }
 
 // Makes an empty volume, with a drive for each capacity, in bytes. Give each volume its own `id`,
@@ -175,11 +168,6 @@ fn Volume.drives_with(self, path: Str) -> List<Int> {
 // A drive to read a group from.
 fn Volume.source(self, id: Id) -> read Drive fails Error {
   @drive(@group(id).holders.first() else fail :unavailable)
-}
-
-// The failure for a path that's in no known group. It's `if_sure` only if there are no others.
-fn Volume.unknown_path(self, if_sure: Error = :not_found) -> Error {
-  if @knows_every_group { if_sure } else { :unavailable }
 }
 
 // Ends a change, on all the drives that it touched.

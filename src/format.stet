@@ -38,9 +38,8 @@ const retired_bit: u32 = 1 << 30
 // The bytes aren't a drive, or have been changed or cut short.
 pub data Damaged {}
 
-// What a drive says of itself. It's unsettled if no repair has given an account since it came
-// as a replacement, or since it missed one or outlasted a drive that was retired without an
-// account.
+// What a drive says of itself. It's unsettled if groups may have been lost that no repair has
+// accounted for. volume/losses.stet says when that starts and stops.
 pub data Label { volume: u64, number: u32, capacity: Size, is_unsettled: Bool = false }
 
 // Which drives were present for a change: all of them, some, or only the one that was changed.

@@ -55,7 +55,7 @@ fn Volume.accepted_copies(self, id: Id) -> Accepted {
 // Puts the copies in the index. `numbers` are their drives, which are now present.
 fn Volume.admit(edit self, admission: Admission, numbers: [Int]) {
   claim identical(@drives, old @drives) and @versions == old @versions
-  claim @knows_every_group == old @knows_every_group
+  claim @losses.may_omit == old @losses.may_omit
 
   // A group that's only remembered may have been changed in any way elsewhere.
   id = admission.known else @index_path(admission.path)

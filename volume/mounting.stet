@@ -10,16 +10,7 @@ pub type SetAsideReason = unreadable | out_of_date
 // drive, and is listed in `set_aside`. Every file's checksum is tested here, and a damaged copy of
 // a group counts as missing too.
 pub fn Volume.mount(take images: List<List<u8>>) -> Volume fails Error {
-  // It warns unless every drive in service is there, and none is unsettled.
-  claim if succeeds and result.knows_every_group {
-    every number, slot in result.drives {
-      if slot is some(drive) {
-        not drive.label.is_unsettled
-      } else {
-        result.versions[number].is_retired
-      }
-    }
-  }
+  claim if succeeds and not result.losses.may_omit { result.is_whole_and_settled() }
 
   var opened = List<Opened>(), set_aside = List<SetAside>()
   for position, image in take images {
@@ -39,7 +30,7 @@ pub fn Volume.mount(take images: List<List<u8>>) -> Volume fails Error {
 
   volume.take_attendance()
   volume.set_aside.sort_by(image => image.position)
-  volume.knows_every_group = volume.is_complete()
+  volume.warn_unless_complete()
   volume.admit_groups()
   volume
 }
@@ -68,7 +59,7 @@ pub fn Volume.unplug(edit self, number: Int) -> ignorable List<u8> fails Error {
 
 // Returns a present drive, whose copies no longer count.
 fn Volume.take_out(edit self, number: Int) -> Drive {
-  if @company is :together { @versions_when_whole = @versions }
+  @note_departure()
   for id in @group_ids() {
     edit group = @group(id)
     group.holders.retain(holder => holder != number)
@@ -119,7 +110,7 @@ fn Volume.mount_image(edit self, take image: Opened) fails Error {
 
   if @drives[number] is not none { fail :duplicate_drive }
   @drives[number] = take image.drive
-  @note_missed_losses(number, image.versions)
+  @unsettle_if_uninformed(number, knew: image.versions)
 }
 
 // Whether a drive whose header has these versions lacks a change that the volume knows it had.
@@ -128,35 +119,11 @@ fn Volume.is_out_of_date(self, number: Int, versions: [Version]) -> Bool {
     or (@versions.get(number) is some(known) and versions[number] < known)
 }
 
-// A drive that missed a replacement or a retirement may be the only sign that it's unsettled, as in
-// images from before headers had the flag. Whatever next writes its header may end that sign, but
-// saves the flag. `versions` are those that the drive knew of.
-fn Volume.note_missed_losses(edit self, number: Int, versions: [Version]) {
-  for other, version in versions {
-    if version.is_given_up_by(@versions[other]) { @drive(number).set_unsettled(true) }
-  }
-}
-
-// Whether the present drives are sure to have every group that no repair has accounted for.
-fn Volume.is_complete(self) -> Bool {
-  claim if result {
-    every number, slot in @drives {
-      if slot is some(drive) {
-        not drive.label.is_unsettled
-      } else {
-        @versions.get(number)?.is_retired == true
-      }
-    }
-  }
-
-  @has_every_drive() and @unsettled_drives().is_empty()
-}
-
 // Fills a new volume's index. A group's copies are checked together, so that each is read only
 // once.
 fn Volume.admit_groups(edit self) fails Error {
   claim identical(@drives, old @drives) and @versions == old @versions
-  claim @knows_every_group == old @knows_every_group
+  claim @losses.may_omit == old @losses.may_omit
 
   var carriers = Map<(Text, u32), List<Int>>()
   for number in @present_drives() {

@@ -14,16 +14,7 @@ pub fn Volume.plug_in(edit self, take image: List<u8>) -> Int fails Error {
 
   claim if succeeds { @keeps_images_of(old self) }
 
-  // It stops warning only if every drive is there and none is unsettled.
-  claim if @knows_every_group and not old @knows_every_group {
-    every number, slot in @drives {
-      if slot is some(drive) {
-        not drive.label.is_unsettled
-      } else {
-        @versions.get(number)?.is_retired == true
-      }
-    }
-  }
+  claim if old @losses.may_omit and not @losses.may_omit { @is_whole_and_settled() }
 
   (drive, versions) = drives.open(image) catch _ { fail :unreadable }
   @check_can_rejoin(drive.label, versions)
@@ -31,22 +22,16 @@ pub fn Volume.plug_in(edit self, take image: List<u8>) -> Int fails Error {
   admissions = groups.map(((path, copies)) => @admission(path, copies, [drive]))
 
   number = drive.label.number
+  knew = copy @versions
   @learn_versions(versions)
-  displaced = Set.of(admissions.flat_map(admission => copy admission.displaced))
-  for id in displaced { @unindex(id) }
-  if not displaced.is_empty() { @knows_every_group = false }
+  @note_news(knew, heard: versions)
+  @displace(Set.of(admissions.flat_map(admission => copy admission.displaced)))
 
   @drives[number] = drive
-  @note_missed_losses(number, versions)
+  @unsettle_if_uninformed(number, knew: versions)
   @take_attendance()
   for admission in admissions { @admit(admission, [number]) }
-
-  if not @knows_every_group and @is_complete() {
-    // If each drive has itself come back, a group that none has was renamed or removed elsewhere.
-    if not @owes_account { @forget_absent_groups() }
-    @knows_every_group = true
-  }
-
+  @stop_warning_if_complete()
   number
 }
 
@@ -69,30 +54,14 @@ fn Volume.check_can_rejoin(self, label: Label, versions: [Version]) fails Error 
   }
 }
 
-// Takes in what a returning drive has seen elsewhere. It may know of drives that were added there.
+// Takes in how far a returning drive knows the others to have got, even those added elsewhere.
 fn Volume.learn_versions(edit self, versions: [Version]) {
-  before = copy @versions
   for number, version in versions {
     if number == @versions.size {
       @drives.push(none)
       @versions.push(Version {})
     }
 
-    // A whole volume may have put a new group on any drive, and told only one other.
-    if @has_missed(number, version) { @knows_every_group = false }
-    if @versions[number].is_given_up_by(version) { @owes_account = true }
     if version > @versions[number] { @versions[number] = version }
   }
-
-  for number in @present_drives() { @note_missed_losses(number, before) }
-}
-
-// Whether a version shows that, elsewhere, a drive was given up or changed with every drive
-// present.
-fn Volume.has_missed(self, number: Int, version: Version) -> Bool {
-  if @versions[number].is_far_behind(version) { return true }
-
-  // If this volume has since given the drive up, its version outranks such a change and hides it.
-  last = @versions_when_whole.get(number) else return false
-  last.is_far_behind(version) and not last.is_given_up_by(version)
 }

@@ -10,7 +10,7 @@ pub fn Volume.read(self, path: Str) -> [u8] fails Error {
   from self
 
   // A volume that may omit losses denies a file only if it has a whole copy of the file's group.
-  claim if fails :not_found and not @knows_every_group {
+  claim if fails :not_found and @losses.may_omit {
     @place_of(path) is :group(id) | :in_group(id) and not @group(id).holders.is_empty()
   }
 

@@ -16,18 +16,19 @@ pub data Repair {
 // that went. Until then it returns none, and the replacement is unsettled: a volume that's mounted
 // before the next repair can't name what was lost, even with every drive present.
 pub fn Volume.replace(edit self, number: Int, capacity: Size) -> Repair? fails Error {
-  claim if succeeds and result is none { @knows_every_group == old @knows_every_group }
-  claim if succeeds and result is some(repair) { repair.may_omit_losses or old @knows_every_group }
+  claim if succeeds and result is none { @losses.may_omit == old @losses.may_omit }
+  claim if succeeds and result is some(repair) {
+    repair.may_omit_losses or not old @losses.may_omit
+  }
 
   @check_in_service(number)
   if @drives[number] is not none { fail :drive_present }
   count = u32(@drives.size)
   check_capacity(capacity, count)
 
-  label = Label { volume: @id, number: u32(number), capacity, is_unsettled: true }
-  @drives[number] = Drive(label, count)
+  @drives[number] = Drive(Label { volume: @id, number: u32(number), capacity }, count)
   @versions[number] = @versions[number].next_generation()
-  @owes_account = true
+  @owe_account(heirs: [number])
   @take_attendance()
 
   // Each drive is told, so that any of them can tell that the old one is out of date.
@@ -40,7 +41,7 @@ pub fn Volume.replace(edit self, number: Int, capacity: Size) -> Repair? fails E
 // unreadable, and left for its owner to remove. The account settles every replacement and
 // retirement.
 pub fn Volume.repair(edit self) -> Repair fails Error {
-  claim if succeeds { result.may_omit_losses == not old @knows_every_group }
+  claim if succeeds { result.may_omit_losses == old @losses.may_omit }
 
   @check_every_drive()
 
@@ -60,13 +61,7 @@ pub fn Volume.repair(edit self) -> Repair fails Error {
   }
 
   @restore_copies(restorable)
-
-  unsettled = @unsettled_drives()
-  for number in unsettled { @drive(number).set_unsettled(false) }
-  @commit(unsettled)
-  @owes_account = false
-
-  may_omit_losses = not replace(edit @knows_every_group, true)
+  may_omit_losses = @settle()
   Repair {
     lost: lost.sorted(),
     short: @short_groups(),
@@ -78,14 +73,6 @@ pub fn Volume.repair(edit self) -> Repair fails Error {
 // The paths of the known groups that have fewer whole copies present than they should, sorted.
 pub fn Volume.short_groups(self) -> List<Text> {
   @short_ids().map(id => @index.path_of(id)).sorted()
-}
-
-fn Volume.unsettled_drives(self) -> List<Int> {
-  claim every number, slot in @drives {
-    if slot is some(drive) and drive.label.is_unsettled { result.has(number) }
-  }
-
-  @present_drives().filter(number => @drive(number).label.is_unsettled)
 }
 
 fn Volume.short_ids(self) -> List<Id> {

@@ -2,14 +2,17 @@
 part of drives
 
 // The paths of groups, sorted. Every file of a served group can be read, and none of a lost one.
-// `may_omit_losses` says that the volume was mounted without some drive, or while a replacement or
-// retirement was unsettled, and so can't name the groups that were only on the drives that are
-// gone.
+//
+// `may_omit_losses` says that there may be other groups, which the volume can't name. Either it was
+// mounted without some drive, or while a replacement or retirement was unsettled. Or a drive that
+// was plugged in showed that, elsewhere, a drive was replaced or retired, a change was made with
+// every drive, or a group came to be above or inside one that was only remembered. It lasts until a
+// repair, or until plugging in leaves no drive missing or unsettled.
 pub data Report { served: List<Text>, lost: List<Text>, may_omit_losses: Bool }
 
 // Says what would be left if only these drives survived. They have to be present, in any order.
 pub fn Volume.report(self, survivors: [Int]) -> Report fails Error {
-  claim if succeeds { result.may_omit_losses == not @knows_every_group }
+  claim if succeeds { result.may_omit_losses == @losses.may_omit }
 
   var survives = List.filled(@drives.size, false)
   for number in survivors {
@@ -23,7 +26,7 @@ pub fn Volume.report(self, survivors: [Int]) -> Report fails Error {
     side.push(@index.path_of(id))
   }
 
-  Report { served: served.sorted(), lost: lost.sorted(), may_omit_losses: not @knows_every_group }
+  Report { served: served.sorted(), lost: lost.sorted(), may_omit_losses: @losses.may_omit }
 }
 
 // Sizes are in bytes. `directories` is the part of `used` that's spent on those above the groups.

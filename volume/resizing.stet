@@ -26,8 +26,10 @@ pub fn Volume.add_drive(edit self, capacity: Size) -> Int fails Error {
 // no drive is missing, it repairs the volume and says how that went, and until then it returns
 // none.
 pub fn Volume.retire(edit self, number: Int) -> Repair? fails Error {
-  claim if succeeds and result is none { @knows_every_group == old @knows_every_group }
-  claim if succeeds and result is some(repair) { repair.may_omit_losses or old @knows_every_group }
+  claim if succeeds and result is none { @losses.may_omit == old @losses.may_omit }
+  claim if succeeds and result is some(repair) {
+    repair.may_omit_losses or not old @losses.may_omit
+  }
 
   // A present drive goes only if none is missing, and without a repair.
   claim if succeeds and (old @drives).get(number) is some(some(_)) {
@@ -39,25 +41,19 @@ pub fn Volume.retire(edit self, number: Int) -> Repair? fails Error {
   if @drives[number] is not none {
     @check_every_drive()
     @evacuate(number)
-    leaving = @take_out(number)
-    @record_retirement(number, leaving.label.is_unsettled)
+    retired = @take_out(number)
+    @inherit_mark(retired)
+    @record_retirement(number)
     return none
   }
 
-  @record_retirement(number, is_unsettled: true)
-  @owes_account = true
+  @owe_account(heirs: @present_drives())
+  @record_retirement(number)
   if @has_every_drive() { @repair() } else { none }
 }
 
-// If a repair is owed, the drives that stay have to say so, since no new one takes this one's
-// place.
-fn Volume.record_retirement(edit self, number: Int, is_unsettled: Bool) {
+fn Volume.record_retirement(edit self, number: Int) {
   @versions[number] = @versions[number].retired()
   @take_attendance()
-  others = @present_drives()
-  if is_unsettled {
-    for other in others { @drive(other).set_unsettled(true) }
-  }
-
-  @commit(others)
+  @commit(@present_drives())
 }
