@@ -19,7 +19,7 @@ pub type Accepted = nothing | whole(read Drive) | damaged(List<read Drive>)
 // Returns the numbers of the newcomers whose copies are damaged. It fails if a new copy differs
 // from another, or from those that were accepted. That's found in the same pass as the damage,
 // since fetching a large file a second time would take longer than either test.
-pub fn find_damaged(full_path: Str, newcomers: [read Drive], accepted: Accepted) -> List<Int>
+pub inline fn find_damaged(full_path: Str, newcomers: [read Drive], accepted: Accepted) -> List<Int>
     fails Diverged {
   (first, others) = match accepted {
     :nothing if newcomers is [only] => {

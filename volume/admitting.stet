@@ -24,8 +24,9 @@ type Admission {
   displaced: List<Id>,
 }
 
-// Checks these drives' copies of a group, which aren't in the index yet.
-fn Volume.admission(self, path: Str, copies: u32, newcomers: [read Drive]) -> Admission
+// Checks these drives' copies of a group, which aren't in the index yet. This, `find_damaged` and
+// `admit` are inline because their calls would add a few percent for the smallest groups.
+inline fn Volume.admission(self, path: Str, copies: u32, newcomers: [read Drive]) -> Admission
     fails Error {
   from path
 
@@ -53,7 +54,7 @@ fn Volume.accepted_copies(self, id: Id) -> Accepted {
 }
 
 // Puts the copies in the index. `numbers` are their drives, which are now present.
-fn Volume.admit(edit self, admission: Admission, numbers: [Int]) {
+inline fn Volume.admit(edit self, admission: Admission, numbers: [Int]) {
   claim identical(@drives, old @drives) and @versions == old @versions
   claim @losses.may_omit == old @losses.may_omit
 
