@@ -1,4 +1,4 @@
-// The two procedures that README.md shows, on 600 groups.
+// Two of the procedures that README.md shows, on 600 groups.
 import drives { Volume }
 import ./support/helpers { group_counts, new_volume, remounted, view_of }
 

@@ -7,7 +7,7 @@
 // `may_omit_losses`, and a path in no known group is "unavailable".
 // - It starts at a mount, if a drive is missing or unsettled.
 // - It starts when a plugged-in image shows that, elsewhere, a drive was given up or a change was
-//   made with every drive. So it does when the image's groups displace remembered ones.
+//   made with every drive. It also starts when its groups displace remembered ones.
 // - It stops at a repair, whose account is the last to carry it, or when plugging in leaves no
 //   drive missing or unsettled.
 //
@@ -18,9 +18,9 @@
 //
 // Those two are only in memory. The mark `is_unsettled`, in a drive's header, carries the debt to
 // the next mount, which can't name what was lost and so has to warn.
-// - A replacement starts with it, and the drives that are present get it when a missing one, or one
-//   that has it, is retired. So does a drive that turns out to have missed another's being given
-//   up.
+// - A replacement drive starts with it.
+// - The present drives get it when a missing drive, or one that has the mark, is retired.
+// - A drive gets it when it turns out not to know that another was given up.
 // - A repair clears it, in whichever volume has the drive then.
 part of drives
 

@@ -113,7 +113,8 @@ fn Volume.mount_image(edit self, take image: Opened) fails Error {
   @unsettle_if_uninformed(number, knew: image.versions)
 }
 
-// Whether a drive whose header has these versions lacks a change that the volume knows it had.
+// Whether a drive whose header has these versions is behind what the volume knows of it. Versions
+// only count changes, so one that lacks a change can catch up by making others.
 fn Volume.is_out_of_date(self, number: Int, versions: [Version]) -> Bool {
   versions.size < @versions.size
     or (@versions.get(number) is some(known) and versions[number] < known)
