@@ -37,20 +37,15 @@ These are besides the ones in SPEC.md and README.md.
   into one.
 
 ### Room
-- An eighth of each drive is kept for its log, and can't be filled. Only the header may grow into it,
-  when a drive is added. An addition is refused for lack of room only if some drive can't hold the
-  longer header.
+- Adding a drive is refused for lack of room only if some drive can't hold the longer header, even in the
+  eighth that's kept for its log.
 - Only the group that's being changed is moved to make room. Renaming a group or a directory above
   one moves none. A rename needs room for the new path before the old one is freed. So one full drive
   can stop the renaming of a directory that it carries, though the others are empty.
 - What's renamed into another group needs room for its contents only on the drives that lack them.
   But if that group has to move, its new drive needs room for all of it, beside all that's there.
 
-### Damage and repair
-- One damaged file makes that copy of its group serve nothing. If another copy is whole, it's read
-  instead, and the group can't be changed until `repair`. If none is, the group is unavailable.
-- Damage to a drive's header or to its log's records, even to just one, makes the whole drive count as
-  missing.
+### Repairs
 - Rebuilding a group needs no free room, and it then regains its other copies like any with one whole
   copy. A group in which some file is damaged in every copy is left as it is.
 - A repair first drops each damaged copy of a group that has a whole one, so that room may go to another
@@ -58,24 +53,21 @@ These are besides the ones in SPEC.md and README.md.
   that a drive has room for. Among equals, it goes to one that should have the most copies.
 
 ### Losses
-- A volume remembers the groups of a drive that's unplugged while it runs, and learns a drive's groups
-  when that's plugged in. While it *warns*, which means that its reports say `may_omit_losses`, any path
-  outside the groups that it knows is "unavailable", even one that never existed. It says "not found"
-  only when it's sure.
+- While a volume *warns*, which means that its reports say `may_omit_losses`, any path outside the groups
+  that it knows is "unavailable", even one that never existed. It says "not found" only when it's sure.
 - Replacing or retiring a missing drive leaves the volume *unsettled* until a repair has given its
   account, whether that repair was asked for or came with giving up the last missing drive. Changes,
   mounts, plugging in and retiring a present drive settle nothing. A volume that's mounted while it's
   unsettled warns even with every drive, and so does its next repair, which settles it for later mounts.
   An image from before headers had the unsettled flag warns if some drive hasn't changed since it missed
   a replacement, and otherwise counts as settled.
-- An unsettled volume allows every change. The lost groups that it remembers stay unavailable, and keep
-  their paths, until they're removed or a repair names them. If it can't name what it lost, a group can
-  be declared at, above or inside a lost one's path, or renamed to there. What the new group lacks is
-  then "not found", and reports still warn.
+- An unsettled volume allows every change. If it can't name what it lost, a group can be declared at,
+  above or inside a lost one's path, or renamed to there. What the new group lacks is then "not found",
+  and reports still warn.
 - A plugged-in image starts the warning if it shows that, elsewhere, a change was made with every drive
-  or a drive was replaced or retired. The volume still names the groups that it remembers. Until an image
-  shows such a change, it says "not found" of a group that was declared there, or renamed to that path.
-  If it gives up that group's drives first, it may never hear, and rules 8 and 9 don't cover the group.
+  or a drive was replaced or retired. Until an image shows such a change, the volume says "not found" of
+  a group that was declared there, or renamed to that path. If it gives up that group's drives first, it
+  may never hear, and rules 8 and 9 don't cover the group.
 - A plugged-in group takes the place of any that the volume only remembers at, above or inside its path.
   Unless their paths are the same, that starts the warning too.
 - Plugging in stops the warning once no drive is missing, unless the volume is unsettled. It then forgets
@@ -83,6 +75,8 @@ These are besides the ones in SPEC.md and README.md.
   replaced or retired instead, here or elsewhere, and this volume has given no account since, it keeps
   them all as lost, even if a repair elsewhere has settled the drives. A drive that was both added and
   given up elsewhere counts as one that was missing, since a remembered group may have moved to it.
+- The lost groups that a volume remembers are unavailable, and its reports name them. They keep their
+  paths until they're removed, a plugged-in group takes their place, or its own repair names them.
 
 ### Old and diverged images
 - An old image serves what it had then when it's mounted alone. Beside the drives that show it up, it's
@@ -125,8 +119,7 @@ These are besides the ones in SPEC.md and README.md.
   packing might have fitted.
 - `declare` and `set_copies` refuse more copies than there are drives in service, even if the group
   already asks for that many.
-- Drives are balanced by their number of groups, and only `even_out` spreads groups out again. It takes a
-  drive's smallest groups first, whatever their directories cost, and leaves a group that has a damaged
-  copy where it is. It ends when no other copy could move to a drive that lacks it, has room for it, and
-  holds at least two fewer groups. Where neither room nor damage is in the way, it moves as few copies as
-  it can.
+- Only `even_out` spreads groups out again. It takes a drive's smallest groups first, whatever their
+  directories cost, and leaves a group that has a damaged copy where it is. It ends when no other copy
+  could move to a drive that lacks it, has room for it, and holds at least two fewer groups. Where neither
+  room nor damage is in the way, it moves as few copies as it can.
